@@ -1,0 +1,19 @@
+// Why a request is refused, and what the client is told.
+
+pub type Refusal =
+  | unknown_command
+  | syntax(column: Int, problem: Text)
+  | duplicate_node(key: Text)
+  | not_saved
+  | maybe_saved
+
+// The second word is for programs, and the rest is for people.
+pub fn Refusal.reply(self) -> Text {
+  match self {
+    :unknown_command => "ERR unknown that isn't a command"
+    :syntax(column, problem) => "ERR syntax at column {column}: {problem}"
+    :duplicate_node(key) => "ERR exists there is already a node #{key}"
+    :not_saved => "ERR unavailable nothing was saved, so try again later"
+    :maybe_saved => "ERR uncertain it may have been saved, so check before you send it again"
+  }
+}
