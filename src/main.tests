@@ -12,11 +12,19 @@ fn send(connection: Str, request: Str) -> Text {
   write_bytes(connection, "{request}\n", 10s).bytes().utf8_lossy().trim_end()
 }
 
-test "a confirmed node survives a power failure" {
+test "confirmed nodes and edges survive a power failure" {
   with_server(() => {
-    expect send("before", "NODE (#acme)") == "OK"
+    expect send("before", `NODE (#acme:Company:Client {name: "Acme", staff: 40})`) == "OK"
+    expect send("before", "NODE (#bolt)") == "OK"
+    expect send("before", `EDGE (#acme)-[:PARTNER {active: true}]->(#bolt)`) == "OK"
     power_loss()
     start([])
+    expect send("after", "GET #acme")
+      == `OK {"key":"acme","labels":["Company","Client"],"properties":{"name":"Acme","staff":40}}`
+    expect send("after", "GET 0")
+      == `OK {"from":"acme","to":"bolt","label":"PARTNER","properties":{"active":true}}`
+    expect send("after", "GET #cog") == "ERR missing there is no node #cog"
+    expect send("after", "GET 1") == "ERR missing there is no edge 1"
     expect send("after", "NODE (#acme)") == "ERR exists there is already a node #acme"
   })
 }

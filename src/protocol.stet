@@ -1,12 +1,13 @@
 // Parses a line into a request.
 import scan { Scanner }
-import ./elements { Node }
+import ./elements { EdgeId }
+import ./graphs { Addition }
 import ./refusal { Refusal }
 import ./syntax
 
-pub type Verb = node
+pub type Verb = node | edge | get
 
-pub type Request = add(Node)
+pub type Request = add(Addition) | get_node(key: Text) | get_edge(EdgeId)
 
 // Returns none if the line isn't a command at all.
 pub fn verb_of(line: [u8]) -> Verb? {
@@ -24,9 +25,16 @@ fn read_request(verb: Verb, line: Str) -> Request {
   var scanner = scan.new(line)
   scanner.skip_while(syntax.name_bytes)
   request: Request = match verb {
-    :node => :add(syntax.read_node(edit scanner))
+    :node => :add(:node(syntax.read_node(edit scanner)))
+    :edge => :add(:edge(syntax.read_edge(edit scanner)))
+    :get => read_get(edit scanner)
   }
 
   scanner.expect_end()
   request
+}
+
+fn read_get(edit scanner: Scanner) -> Request {
+  if scanner.skip_to_token() == '#' { return :get_node(syntax.read_key(edit scanner)) }
+  :get_edge(syntax.read_number(edit scanner, "#key, or an edge's number", 0, Size.max_items()))
 }

@@ -4,6 +4,8 @@ pub type Refusal =
   | unknown_command
   | syntax(column: Int, problem: Text)
   | duplicate_node(key: Text)
+  | missing_node(key: Text)
+  | missing_edge(id: Size)
   | not_saved
   | maybe_saved
 
@@ -13,6 +15,8 @@ pub fn Refusal.reply(self) -> Text {
     :unknown_command => "ERR unknown that isn't a command"
     :syntax(column, problem) => "ERR syntax at column {column}: {problem}"
     :duplicate_node(key) => "ERR exists there is already a node #{key}"
+    :missing_node(key) => "ERR missing there is no node #{key}"
+    :missing_edge(id) => "ERR missing there is no edge {id}"
     :not_saved => "ERR unavailable nothing was saved, so try again later"
     :maybe_saved => "ERR uncertain it may have been saved, so check before you send it again"
   }

@@ -1,10 +1,10 @@
 // Handles one connection: it reads each line, carries it out, and sends the reply.
 import error
+import json
 import net
 import server/listener
 import server/rules
-import ./elements { Node }
-import ./graphs { database }
+import ./graphs { Addition, database }
 import ./protocol
 import ./refusal { Refusal }
 
@@ -40,15 +40,21 @@ pub fn send_goodbye(socket: net.Conn, reason: listener.EndReason) {
 
 fn respond(line: [u8]) -> Text {
   match protocol.parse(line) {
-    :add(node) => save(node)
+    :add(addition) => {
+      save(addition)
+      "OK"
+    }
+    :get_node(key) => {
+      graph = database.state()
+      "OK {json.encode(graph.node(graph.id_of(key)))}"
+    }
+    :get_edge(id) => "OK {json.encode(database.state().keyed_edge(id))}"
   }
-
-  "OK"
 }
 
-// Returns once the node is on disk.
-fn save(node: Node) {
-  database.change(rules.no_caller(), (graph, _) => graph.add_node(node)) catch error.Error(e) {
+// Returns once the addition is on disk.
+fn save(addition: Addition) {
+  database.change(rules.no_caller(), (graph, _) => graph.add(addition)) catch error.Error(e) {
     Log.line("can't save a change: {e}")
     fail if e.had_no_effect() { Refusal.not_saved } else { Refusal.maybe_saved }
   }

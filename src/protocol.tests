@@ -1,0 +1,39 @@
+import json
+import ./elements { Value }
+
+fn problem_with(line: [u8]) -> Text {
+  _ = parse(line) catch refusal { return refusal.reply() }
+  "none"
+}
+
+fn value_of(spelling: Str) -> Value? {
+  :add(:node(node)) = parse("NODE (#a \{x: {spelling}})") else return none
+  node.properties.get("x")
+}
+
+test "any value reads back from the JSON that GET shows" (value: Value) {
+  expect value_of(json.encode(value)) == value
+}
+
+test "a value that can't be kept exactly is refused" {
+  spelling = each("1.5", "9223372036854775808", "null", "", `"open`, `"\ud800"`, `"a\`)
+  expect value_of(spelling) fails :syntax(_, _)
+}
+
+test "names and strings are accepted up to their limits" {
+  expect problem_with("GET #{"k".repeat(128)}") == "none"
+  expect problem_with("GET #{"k".repeat(129)}").ends_with("a key has at most 128 bytes")
+  expect value_of(json.quote("x".repeat(8_192))) == Value.text("x".repeat(8_192))
+  expect value_of(json.quote("x".repeat(8_193))) fails :syntax(_, _)
+}
+
+test "a verb can be in either case, and spaces between parts don't matter" {
+  expect parse(`edge ( #a ) -[ :R { x : -1 , y : "é" } ]-> ( #b ) `)
+    == parse(`EDGE(#a)-[:R{x:-1,y:"\u00e9"}]->(#b)`)
+}
+
+expect problem_with(`NODE (#a {x: 1, x: 2})`) == "ERR syntax at column 18: x is given twice"
+expect parse("EDGE (#a)-[]->(#b)") fails :syntax(12, _)
+expect parse("NODE (#a) (#b)") fails :syntax(11, _)
+expect problem_with(concat(["NODE ", [0xff]])) == "ERR syntax at column 1: the line isn't UTF-8"
+expect parse("") fails :unknown_command
