@@ -5,9 +5,15 @@ import ./graphs { Addition }
 import ./refusal { Refusal }
 import ./syntax
 
-pub type Verb = node | edge | get
+pub type Verb = begin | node | edge | commit | rollback | get
 
-pub type Request = add(Addition) | get_node(key: Text) | get_edge(EdgeId)
+pub type Request =
+  | begin
+  | add(Addition)
+  | commit
+  | rollback
+  | get_node(key: Text)
+  | get_edge(EdgeId)
 
 // Returns none if the line isn't a command at all.
 pub fn verb_of(line: [u8]) -> Verb? {
@@ -25,8 +31,11 @@ fn read_request(verb: Verb, line: Str) -> Request {
   var scanner = scan.new(line)
   scanner.skip_while(syntax.name_bytes)
   request: Request = match verb {
+    :begin => :begin
     :node => :add(:node(syntax.read_node(edit scanner)))
     :edge => :add(:edge(syntax.read_edge(edit scanner)))
+    :commit => :commit
+    :rollback => :rollback
     :get => read_get(edit scanner)
   }
 

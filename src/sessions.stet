@@ -1,0 +1,51 @@
+// What one client has in progress, and what each of its requests does.
+import json
+import ./graphs { database }
+import ./protocol
+import ./refusal { Refusal }
+import ./transactions { Transaction }
+
+pub type Session { transaction: Transaction? = none }
+
+pub fn Session.new() -> Session { Session {} }
+
+// Carries out one line, and returns the reply.
+pub fn Session.respond(edit self, line: [u8]) -> Text {
+  @run(line) catch Refusal(refusal) {
+    is_part = protocol.verb_of(line) is some(:begin | :node | :edge)
+    if is_part and edit @transaction is some(transaction) { transaction.spoil() }
+    fail refusal
+  }
+}
+
+fn Session.run(edit self, line: [u8]) -> Text {
+  match protocol.parse(line) {
+    :begin => {
+      if @transaction is not none { fail Refusal.in_transaction }
+      @transaction = Transaction()
+      "OK"
+    }
+    :add(addition) => {
+      edit transaction = @transaction else fail Refusal.no_transaction
+      transaction.add(addition, line.size)
+      "OK"
+    }
+    :commit => {
+      @end_transaction().commit()
+      "OK"
+    }
+    :rollback => {
+      _ = @end_transaction()
+      "OK"
+    }
+    :get_node(key) => {
+      graph = database.state()
+      "OK {json.encode(graph.node(graph.id_of(key)))}"
+    }
+    :get_edge(id) => "OK {json.encode(database.state().keyed_edge(id))}"
+  }
+}
+
+fn Session.end_transaction(edit self) -> Transaction {
+  @transaction.take() else fail Refusal.no_transaction
+}

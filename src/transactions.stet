@@ -1,0 +1,41 @@
+// A transaction collects additions in its session, so the graph sees nothing of them until COMMIT.
+import error
+import server/rules
+import ./graphs { Addition, database }
+import ./refusal { Refusal }
+
+// Other writers wait while a commit is applied, so these keep it short.
+const max_additions = 10_000
+const max_bytes = 1 << 20
+
+pub type Transaction {
+  additions: List<Addition> = [],
+  bytes: Size = 0,  // the size of the lines that the additions came in
+  is_spoiled: Bool = false,
+}
+
+pub fn Transaction.new() -> Transaction { Transaction {} }
+
+pub fn Transaction.add(edit self, take addition: Addition, line_size: Size) {
+  if @additions.size >= max_additions or line_size > max_bytes - @bytes {
+    fail Refusal.limit("a transaction has at most {max_additions} additions and {max_bytes} bytes")
+  }
+
+  @additions.push(addition)
+  @bytes += line_size
+}
+
+// Records that a part of the transaction was refused. A client may send COMMIT before it has read
+// that refusal, and the rest mustn't be saved without that part.
+pub fn Transaction.spoil(edit self) { @is_spoiled = true }
+
+// Saves all of the additions or none, and returns once they're on disk.
+pub fn Transaction.commit(self) {
+  if @is_spoiled { fail Refusal.spoiled }
+  database.change(rules.no_caller(), (graph, _) => {
+    for addition in @additions { graph.add(addition) }
+  }) catch error.Error(e) {
+    Log.line("can't save a transaction: {e}")
+    fail if e.had_no_effect() { Refusal.not_saved } else { Refusal.maybe_saved }
+  }
+}
