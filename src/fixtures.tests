@@ -1,11 +1,24 @@
 // Helpers that several modules' tests share.
 import scan
+import ./graphs { Graph }
 import ./pattern_syntax
 import ./patterns { Pattern }
+import ./protocol
 
 pub fn pattern_of(text: Str) -> Pattern {
   var scanner = scan.new(text)
   pattern = pattern_syntax.read_pattern(edit scanner)
   scanner.expect_end()
   pattern
+}
+
+// Builds a graph from NODE and EDGE commands, one on each line.
+pub fn graph_of(commands: Text) -> Graph {
+  var graph = Graph()
+  for line in commands.lines() {
+    :add(addition) = protocol.parse(line) else panic("expected NODE or EDGE")
+    graph.add(addition)
+  }
+
+  graph
 }

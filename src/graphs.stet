@@ -2,6 +2,7 @@
 import server/saved_state
 import server/store
 import ./elements { Edge, EdgeId, KeyedEdge, Node, NodeId }
+import ./patterns { Hop, NodeTest }
 import ./refusal { Refusal }
 
 data NodeIndexes { key: store.Index<Text> }
@@ -10,9 +11,23 @@ NodeIndexes is store.Indexes<NodeId, Node> {
   fn add_keys(edit self, _id: NodeId, node: Node) { @key.add_unique(node.key) }
 }
 
+const any_label = ""  // No real label is empty.
+
+// An edge is found from each of its ends, both with its label and with `any_label`.
+data EdgeIndexes { outgoing: store.Index<(NodeId, Text)>, incoming: store.Index<(NodeId, Text)> }
+
+EdgeIndexes is store.Indexes<EdgeId, Edge> {
+  fn add_keys(edit self, _id: EdgeId, edge: Edge) {
+    @outgoing.add((edge.from, edge.label))
+    @outgoing.add((edge.from, any_label))
+    @incoming.add((edge.to, edge.label))
+    @incoming.add((edge.to, any_label))
+  }
+}
+
 pub type Graph {
   nodes: store.Table<NodeId, Node, store.InMemory, NodeIndexes> = store.Table(),
-  edges: store.Table<EdgeId, Edge> = store.Table(),
+  edges: store.Table<EdgeId, Edge, store.InMemory, EdgeIndexes> = store.Table(),
 }
 
 pub Graph is store.Tables
@@ -62,11 +77,52 @@ pub fn Graph.find_node(self, key: Str) -> NodeId? {
 
 pub fn Graph.id_of(self, key: Str) -> NodeId { @find_node(key) else fail Refusal.missing_node(key) }
 
-pub fn Graph.node(self, id: NodeId) -> Node {
-  @nodes.get(id) else panic("the id came from this graph, and nodes are never removed")
-}
+pub fn Graph.node(self, id: NodeId) -> Node { @nodes.get(id) else panic("nodes are never removed") }
 
 pub fn Graph.keyed_edge(self, id: EdgeId) -> KeyedEdge {
   Edge { from, to, label, properties } = @edges.get(id) else fail Refusal.missing_edge(id)
   KeyedEdge { from: @node(from).key, to: @node(to).key, label, properties }
+}
+
+// ## Searching
+
+// The graph only grows, and ids are given in order. So what it held at some moment is the nodes and
+// edges whose ids are below these counts.
+pub data Snapshot { nodes: Size, edges: Size }
+
+// The ids from `start`, up to but not including `end`.
+pub data IdRange { start: Size, end: Size }
+
+pub fn Graph.snapshot(self) -> Snapshot { Snapshot { nodes: @nodes.size(), edges: @edges.size() } }
+
+pub fn Graph.node_fits(self, id: NodeId, test: NodeTest) -> Bool {
+  @nodes.read(id, node => test.accepts(node)) else panic("nodes are never removed")
+}
+
+pub fn Graph.edge_fits(self, id: EdgeId, hop: Hop, near: NodeId) -> Bool {
+  @edges.read(id, edge => hop.accepts(edge, near)) else panic("edges are never removed")
+}
+
+pub fn Graph.other_end(self, id: EdgeId, near: NodeId) -> NodeId {
+  @edges.read(id, edge => if edge.from == near { edge.to } else { edge.from })
+    else panic("edges are never removed")
+}
+
+// The first of a node's edges in `ids` that has the hop's label and direction.
+pub fn Graph.first_edge_at(self, node: NodeId, hop: Hop, ids: IdRange) -> EdgeId? {
+  claim if result is some(id) { ids.start <= id < ids.end }
+
+  key: (NodeId, Text) = (node, hop.label else any_label)
+  var first = ids.end
+  if hop.direction is not :incoming {
+    var rows = @edges.all_with_key(it => it.outgoing, key).from(ids.start)
+    if rows.next() is some(row) { first = min(first, row.key()) }
+  }
+
+  if hop.direction is not :outgoing {
+    var rows = @edges.all_with_key(it => it.incoming, key).from(ids.start)
+    if rows.next() is some(row) { first = min(first, row.key()) }
+  }
+
+  if first < ids.end { first } else { none }
 }

@@ -1,0 +1,55 @@
+import ./fixtures { graph_of, pattern_of }
+
+// Returns all of the matches in order, each as its keys and edge numbers, as in "a0b1c".
+fn matches(graph: Graph, pattern: Text) -> Text {
+  var traversal = Traversal(graph, pattern_of(pattern))
+  page = traversal.fetch(graph, 1_000, 1_000)
+  if not traversal.is_finished() { panic("the graph is too large for this helper") }
+  page.trails.map(trail => spell(graph, trail)).sorted().join(" ")
+}
+
+fn spell(graph: Graph, trail: Trail) -> Text {
+  var text = graph.node(trail.nodes[0]).key
+  for i, edge in trail.edges { text.add("{edge}{graph.node(trail.nodes[i + 1]).key}") }
+  text
+}
+
+fn triangle() -> Graph {
+  graph_of("""
+    NODE (#a)
+    NODE (#b:Mid)
+    NODE (#c:Mid)
+    EDGE (#a)-[:R \{weight: 1}]->(#b)
+    EDGE (#b)-[:R \{weight: 2}]->(#c)
+    EDGE (#c)-[:S]->(#a)
+    """)
+}
+
+test "a hop keeps to its direction, its label and its tests" {
+  expect matches(triangle(), "(#a)-[]->()") == "a0b"
+  expect matches(triangle(), "(#a)<-[]-()") == "a2c"
+  expect matches(triangle(), "()-[:S]-()") == "a2c c2a"
+  expect matches(triangle(), `()-[*1..3 {weight > 1}]->()`) == "b1c"
+}
+
+test "a path may come back to a node, but never along an edge that it has used" {
+  expect matches(triangle(), "(#a)-[*0..9]->()") == "a a0b a0b1c a0b1c2a"
+  expect matches(triangle(), "(#a)-[]-()-[]-(#a)") == ""
+}
+
+test "a path that fits in several ways is returned once" {
+  expect matches(triangle(), "(#a)-[*1..2]->()-[*1..2]->()") == "a0b1c a0b1c2a"
+}
+
+test "a loop is one path, and parallel edges are two" {
+  graph = graph_of("""
+    NODE (#a)
+    NODE (#b)
+    EDGE (#a)-[:R]->(#a)
+    EDGE (#a)-[:R]->(#b)
+    EDGE (#a)-[:R]->(#b)
+    """)
+  expect matches(graph, "(#a)-[]-()") == "a0a a1b a2b"
+}
+
+expect matches(Graph(), "()") == ""
