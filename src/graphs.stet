@@ -79,9 +79,13 @@ pub fn Graph.id_of(self, key: Str) -> NodeId { @find_node(key) else fail Refusal
 
 pub fn Graph.node(self, id: NodeId) -> Node { @nodes.get(id) else panic("nodes are never removed") }
 
+pub fn Graph.key_of(self, id: NodeId) -> Text {
+  @nodes.read(id, node => node.key) else panic("nodes are never removed")
+}
+
 pub fn Graph.keyed_edge(self, id: EdgeId) -> KeyedEdge {
   Edge { from, to, label, properties } = @edges.get(id) else fail Refusal.missing_edge(id)
-  KeyedEdge { from: @node(from).key, to: @node(to).key, label, properties }
+  KeyedEdge { from: @key_of(from), to: @key_of(to), label, properties }
 }
 
 // ## Searching

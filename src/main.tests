@@ -106,6 +106,108 @@ test "whatever fails, a transaction is saved whole or not at all, and a confirme
   })
 }
 
+// ## Cursors
+
+// Commits a hub with this many spokes. Spoke i is reached by edge i.
+fn add_star(spokes: Size) {
+  var lines: List<Text> = ["NODE (#hub)"]
+  for i in 0..spokes {
+    lines += ["NODE (#s{i} \{rank: {i}})", "EDGE (#hub)-[:R]->(#s{i})"]
+  }
+
+  if commit("writer", lines.map(line => line[..])) != "OK" { panic("the star wasn't saved") }
+}
+
+fn spoke(i: Int) -> Text { "PATH \{\"nodes\":[\"hub\",\"s{i}\"],\"edges\":[{i}]}" }
+
+// Fetches from cursor 1 until it's done, and returns its PATH lines.
+fn fetch_all(connection: Str, limits: Str) -> List<Text> {
+  var paths = List<Text>()
+  loop {
+    for line in send(connection, "FETCH 1 {limits}").lines() {
+      if line.starts_with("DONE") { return paths }
+      if line.starts_with("PATH") {
+        paths.push(line)
+      } else if not line.starts_with("MORE") {
+        panic("the fetch was refused")
+      }
+    }
+  }
+}
+
+test "each fetch carries on where the last one stopped" {
+  with_server(() => {
+    add_star(3)
+    expect send("reader", "MATCH (#hub)-[:R]->()") == "OK 1"
+    expect send("reader", "FETCH 1 2") == "{spoke(0)}\n{spoke(1)}\nMORE 2 3"
+    expect send("reader", "FETCH 1 2") == "{spoke(2)}\nDONE 1 4"
+    expect send("reader", "FETCH 1") == "ERR missing this session has no open cursor 1"
+  })
+}
+
+test "a fetch that uses up its allowance returns what it has, even if that's nothing" {
+  with_server(() => {
+    add_star(5)
+    expect send("reader", `MATCH (#hub)-[:R]->({rank >= 3})`) == "OK 1"
+    expect send("reader", "FETCH 1 10 3") == "MORE 0 3"
+    expect send("reader", "FETCH 1 10 2") == "{spoke(3)}\nMORE 1 2"
+    expect send("reader", "FETCH 1 10 9") == "{spoke(4)}\nDONE 1 6"
+  })
+}
+
+test "a long page keeps exactly to its size and its allowance" {
+  with_server(() => {
+    add_star(1_000)
+    expect send("reader", "MATCH (#hub)-[:R]->()") == "OK 1"
+    all = List.filled_by(1_000, spoke)
+    expect send("reader", "FETCH 1 870") == "{all[..870].join("\n")}\nMORE 870 871"
+    expect send("reader", "FETCH 1 870 65") == "{all[870..935].join("\n")}\nMORE 65 65"
+    expect fetch_all("reader", "64 64") == all[935..]
+  })
+}
+
+test "a cursor doesn't see what's committed after MATCH, and a later cursor does" {
+  with_server(() => {
+    add_star(2)
+    expect send("writer", "BEGIN\nNODE (#s2)\nEDGE (#hub)-[:R]->(#s2)") == "OK\nOK\nOK"
+    expect send("early", "MATCH ()-[:R]->()") == "OK 1"
+    expect send("writer", "COMMIT") == "OK"
+    expect send("late", "MATCH ()-[:R]->()") == "OK 1"
+    expect send("early", "FETCH 1 1") == "{spoke(0)}\nMORE 1 2"
+    expect commit("writer", ["EDGE (#hub)-[:R]->(#s1)", "EDGE (#s1)-[:R]->(#s0)"]) == "OK"
+    expect fetch_all("early", "1") == [spoke(1)]
+    expect fetch_all("late", "1") == [spoke(0), spoke(1), spoke(2)]
+  })
+}
+
+test "readers that race with writers see whole transactions, each once" {
+  with_server(() => {
+    add_star(1)
+    results = simulate(only: [], () => tasks.map_index(3, i => {
+      edges = ["EDGE (#hub)-[:R]->(#s0)", "EDGE (#s0)-[:R]->(#hub)"]
+      expect send("client-{i}", "BEGIN\n{edges.join("\n")}\nCOMMIT\nMATCH ()-[]->()")
+        .ends_with("OK\nOK 1")
+      expect commit("client-{i}", edges) == "OK"
+      fetch_all("client-{i}", "2 5")
+    }))
+
+    // Each sees the star's edge and its own first pair, but not its own second pair.
+    for paths in results {
+      expect paths.size % 2 == 1 and 3 <= paths.size <= 11
+      expect Set.of(paths).size == paths.size
+    }
+  })
+}
+
+test "a session's cursors are its own, and it can have only so many" {
+  with_server(() => {
+    for id in 1..=32 { expect send("owner", "MATCH ()") == "OK {id}" }
+    expect send("owner", "MATCH ()") == "ERR limit a session has at most 32 open cursors"
+    expect send("other", each("FETCH 1", "CLOSE 1")).starts_with("ERR missing")
+    expect send("owner", "CLOSE 1\nMATCH ()\nFETCH 2\nMATCH ()") == "OK\nOK 33\nDONE 0 0\nOK 34"
+  })
+}
+
 // ## Connections
 
 test "a line that isn't a command closes the connection, and a mistake in a command doesn't" {

@@ -1,11 +1,19 @@
 // Parses a line into a request.
 import scan { Scanner }
+import ./cursors { CursorId, Fetch }
 import ./elements { EdgeId }
 import ./graphs { Addition }
+import ./pattern_syntax { read_pattern }
+import ./patterns { Pattern }
 import ./refusal { Refusal }
 import ./syntax
 
-pub type Verb = begin | node | edge | commit | rollback | get
+const default_page_size = 100
+const max_page_size = 10_000
+const default_allowance = 10_000
+const max_allowance = 100_000
+
+pub type Verb = begin | node | edge | commit | rollback | get | match | fetch | close
 
 pub type Request =
   | begin
@@ -14,6 +22,9 @@ pub type Request =
   | rollback
   | get_node(key: Text)
   | get_edge(EdgeId)
+  | open(Pattern)
+  | fetch(Fetch)
+  | close(CursorId)
 
 // Returns none if the line isn't a command at all.
 pub fn verb_of(line: [u8]) -> Verb? {
@@ -37,6 +48,9 @@ fn read_request(verb: Verb, line: Str) -> Request {
     :commit => :commit
     :rollback => :rollback
     :get => read_get(edit scanner)
+    :match => :open(read_pattern(edit scanner))
+    :fetch => :fetch(read_fetch(edit scanner))
+    :close => :close(read_cursor(edit scanner))
   }
 
   scanner.expect_end()
@@ -46,4 +60,21 @@ fn read_request(verb: Verb, line: Str) -> Request {
 fn read_get(edit scanner: Scanner) -> Request {
   if scanner.skip_to_token() == '#' { return :get_node(syntax.read_key(edit scanner)) }
   :get_edge(syntax.read_number(edit scanner, "#key, or an edge's number", 0, Size.max_items()))
+}
+
+fn read_fetch(edit scanner: Scanner) -> Fetch {
+  cursor = read_cursor(edit scanner)
+  page_size = read_limit(edit scanner, "a page size", max_page_size) else default_page_size
+  allowance = read_limit(edit scanner, "a work allowance", max_allowance) else default_allowance
+  Fetch { cursor, page_size, allowance }
+}
+
+fn read_cursor(edit scanner: Scanner) -> CursorId {
+  syntax.read_number(edit scanner, "a cursor", 1, Size.max_items())
+}
+
+// Returns none at the end of the line.
+fn read_limit(edit scanner: Scanner, what: Str, high: Size) -> Size? {
+  _ = try scanner.skip_to_token()
+  syntax.read_number(edit scanner, what, 1, high)
 }

@@ -37,3 +37,12 @@ expect parse("EDGE (#a)-[]->(#b)") fails :syntax(12, _)
 expect parse("NODE (#a) (#b)") fails :syntax(11, _)
 expect problem_with(concat(["NODE ", [0xff]])) == "ERR syntax at column 1: the line isn't UTF-8"
 expect parse("") fails :unknown_command
+
+expect parse("FETCH 7") == :fetch(Fetch { cursor: 7, page_size: 100, allowance: 10_000 })
+
+expect parse("FETCH 7 10000 100000")
+  == :fetch(Fetch { cursor: 7, page_size: 10_000, allowance: 100_000 })
+
+test "a fetch that could make no progress, or is over a limit, is refused" {
+  expect parse("FETCH 1 {each("0", "1 0", "-1", "10001", "1 100001", "1 1 1")}") fails :syntax(_, _)
+}

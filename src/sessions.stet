@@ -1,24 +1,27 @@
 // What one client has in progress, and what each of its requests does.
 import json
+import server/listener
+import ./cursors { Cursors }
 import ./graphs { database }
 import ./protocol
 import ./refusal { Refusal }
 import ./transactions { Transaction }
 
-pub type Session { transaction: Transaction? = none }
+pub type Session { transaction: Transaction? = none, cursors: Cursors = Cursors() }
 
 pub fn Session.new() -> Session { Session {} }
 
-// Carries out one line, and returns the reply.
-pub fn Session.respond(edit self, line: [u8]) -> Text {
-  @run(line) catch Refusal(refusal) {
+// Carries out one line, and returns the reply, or what is left of it once a long page has been
+// sent.
+pub fn Session.respond(edit self, line: [u8], edit connection: listener.Connection) -> Text {
+  @run(line, edit connection) catch Refusal(refusal) {
     is_part = protocol.verb_of(line) is some(:begin | :node | :edge)
     if is_part and edit @transaction is some(transaction) { transaction.spoil() }
     fail refusal
   }
 }
 
-fn Session.run(edit self, line: [u8]) -> Text {
+fn Session.run(edit self, line: [u8], edit connection: listener.Connection) -> Text {
   match protocol.parse(line) {
     :begin => {
       if @transaction is not none { fail Refusal.in_transaction }
@@ -43,6 +46,12 @@ fn Session.run(edit self, line: [u8]) -> Text {
       "OK {json.encode(graph.node(graph.id_of(key)))}"
     }
     :get_edge(id) => "OK {json.encode(database.state().keyed_edge(id))}"
+    :open(pattern) => "OK {@cursors.open(pattern)}"
+    :fetch(fetch) => @cursors.fetch(fetch, edit connection)
+    :close(id) => {
+      @cursors.close(id)
+      "OK"
+    }
   }
 }
 

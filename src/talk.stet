@@ -17,7 +17,7 @@ pub fn handle_connection(edit connection: listener.Connection) {
   loop {
     connection.mark_idle()  // A shutdown doesn't wait for a connection that is between requests.
     line = connection.read_line(max_line_size)
-    reply = session.respond(line) catch Refusal(refusal) {
+    reply = session.respond(line, edit connection) catch Refusal(refusal) {
       // The client may be speaking another protocol, so its later lines mustn't run as commands.
       if refusal is :unknown_command { return connection.send("{refusal.reply()}\n") }
       refusal.reply()
