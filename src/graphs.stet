@@ -4,24 +4,33 @@ import server/store
 import ./elements { Edge, EdgeId, KeyedEdge, Node, NodeId }
 import ./patterns { Hop, NodeTest }
 import ./refusal { Refusal }
+import ./terms { Term, TermRange, terms_of }
 
-data NodeIndexes { key: store.Index<Text> }
+data NodeIndexes { key: store.Index<Text>, terms: store.Index<Term> }
 
 NodeIndexes is store.Indexes<NodeId, Node> {
-  fn add_keys(edit self, _id: NodeId, node: Node) { @key.add_unique(node.key) }
+  fn add_keys(edit self, id: NodeId, node: Node) {
+    @key.add_unique(node.key)
+    for term in terms_of(id, node.labels.keys(), node.properties) { @terms.add(term) }
+  }
 }
 
 const any_label = ""  // No real label is empty.
 
 // An edge is found from each of its ends, both with its label and with `any_label`.
-data EdgeIndexes { outgoing: store.Index<(NodeId, Text)>, incoming: store.Index<(NodeId, Text)> }
+data EdgeIndexes {
+  outgoing: store.Index<(NodeId, Text)>,
+  incoming: store.Index<(NodeId, Text)>,
+  terms: store.Index<Term>,
+}
 
 EdgeIndexes is store.Indexes<EdgeId, Edge> {
-  fn add_keys(edit self, _id: EdgeId, edge: Edge) {
+  fn add_keys(edit self, id: EdgeId, edge: Edge) {
     @outgoing.add((edge.from, edge.label))
     @outgoing.add((edge.from, any_label))
     @incoming.add((edge.to, edge.label))
     @incoming.add((edge.to, any_label))
+    for term in terms_of(id, [edge.label], edge.properties) { @terms.add(term) }
   }
 }
 
@@ -94,6 +103,15 @@ pub fn Graph.keyed_edge(self, id: EdgeId) -> KeyedEdge {
 // edges whose ids are below these counts.
 pub data Snapshot { nodes: Size, edges: Size }
 
+pub type Kind = node | edge
+
+pub fn Snapshot.count(self, kind: Kind) -> Size {
+  match kind {
+    :node => @nodes
+    :edge => @edges
+  }
+}
+
 // The ids from `start`, up to but not including `end`.
 pub data IdRange { start: Size, end: Size }
 
@@ -129,4 +147,29 @@ pub fn Graph.first_edge_at(self, node: NodeId, hop: Hop, ids: IdRange) -> EdgeId
   }
 
   if first < ids.end { first } else { none }
+}
+
+pub fn Graph.count_terms(self, kind: Kind, range: TermRange) -> Size {
+  low = (range.field, range.low)
+  high = (range.field, range.high)
+  match kind {
+    :node => @nodes.all_by(it => it.terms).from(low).before(high).count()
+    :edge => @edges.all_by(it => it.terms).from(low).before(high).count()
+  }
+}
+
+// The first term from `from` on whose element is in the snapshot. Newer ones are passed over here,
+// and not charged as work, or a busy writer could keep a small allowance from ever getting past
+// them.
+pub fn Graph.first_term(self, kind: Kind, from: Term, snapshot: Snapshot) -> Term? {
+  match kind {
+    :node => for row in @nodes.all_by(it => it.terms).from(from) {
+      if row.key() < snapshot.nodes { return row.walk_key() }
+    }
+    :edge => for row in @edges.all_by(it => it.terms).from(from) {
+      if row.key() < snapshot.edges { return row.walk_key() }
+    }
+  }
+
+  none
 }

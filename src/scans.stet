@@ -1,0 +1,67 @@
+// Goes through the nodes or the edges that might fit one part of a pattern, one at a time.
+import ./graphs { Graph, Kind, Snapshot }
+import ./patterns { Hop, NodeTest, PropertyTest }
+import ./terms { Term, TermRange }
+
+type Place = id(Size) | term(Term)
+
+// Candidates that follow one another, by id or in an index.
+data Run { next: Place, left: Size }
+
+// The runs are in reverse order, and none is empty.
+pub type Scan { pub readonly kind: Kind, runs: List<Run> }
+
+fn Scan.new(kind: Kind, runs: [Run]) -> Scan {
+  Scan { kind, runs: runs.filter(run => run.left > 0).reversed() }
+}
+
+// How many candidates are still to come.
+pub fn Scan.size(self) -> Int { @runs.sum(run => run.left) }
+
+pub fn Scan.is_empty(self) -> Bool { @runs.is_empty() }
+
+// The shortest scan that has every node which passes the test.
+pub fn for_node(graph: Graph, test: NodeTest) -> Scan {
+  key = test.key else return shortest(graph, :node, test.labels, test.tests)
+  id = graph.find_node(key) else return Scan(:node, [])
+  Scan(:node, [Run { next: :id(id), left: 1 }])
+}
+
+// The shortest scan that has every edge which the hop could follow.
+pub fn for_hop(graph: Graph, hop: Hop) -> Scan {
+  labels: List<Text> = if hop.label is some(label) { [label] } else { [] }
+  shortest(graph, :edge, labels, hop.tests)
+}
+
+// Chooses among scanning everything, one label and one property.
+fn shortest(graph: Graph, kind: Kind, labels: [Text], tests: [PropertyTest]) -> Scan {
+  choices: List<List<TermRange>> = labels.map(label => [terms.label_range(label)])
+    + Set.of(tests.map(test => test.name)).map(name => terms.property_ranges(name, tests))
+  var best = Scan(kind, [Run { next: :id(0), left: graph.snapshot().count(kind) }])
+  for ranges in choices {
+    scan = Scan(kind, ranges.map(range => run_through(graph, kind, range)))
+    if scan.size() < best.size() { best = scan }
+  }
+
+  best
+}
+
+fn run_through(graph: Graph, kind: Kind, range: TermRange) -> Run {
+  Run { next: :term((range.field, range.low, 0)), left: graph.count_terms(kind, range) }
+}
+
+// `snapshot` is that of the graph when the scan was made.
+pub fn Scan.next_id(edit self, graph: Graph, snapshot: Snapshot) -> Size? {
+  run = try @runs.pop()
+  (id, next) = match run.next {
+    :id(found) => (found, Place.id(found + 1))
+    :term(from) => {
+      (field, sort_key, found) =
+        graph.first_term(@kind, from, snapshot) else panic("what was counted is never removed")
+      (found, Place.term((field, sort_key, found + 1)))
+    }
+  }
+
+  if run.left > 1 { @runs.push(Run { next, left: run.left - 1 }) }
+  id
+}

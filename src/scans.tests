@@ -1,0 +1,68 @@
+import ./elements { Node, Properties, Value }
+import ./patterns { Comparison }
+
+fn add_nodes(edit graph: Graph, values: [Value]) {
+  for value in values {
+    properties: Properties = Map.of_pairs([("x", value)])
+    graph.add(:node(Node { key: "n{graph.snapshot().nodes}", properties }))
+  }
+}
+
+// The graph gets a second node for each value after the scan is made.
+fn scanned_ids(values: [Value], tests: List<PropertyTest>) -> List<Size> {
+  var graph = Graph(), ids = List<Size>()
+  add_nodes(edit graph, values)
+  snapshot = graph.snapshot()
+  var scan = for_node(graph, NodeTest { tests })
+  add_nodes(edit graph, values)
+  while scan.next_id(graph, snapshot) is some(id) { ids.push(id) }
+  ids.sorted()
+}
+
+fn passing_ids(values: [Value], tests: List<PropertyTest>) -> List<Size> {
+  var ids = List<Size>()
+  for id, value in values {
+    properties: Properties = Map.of_pairs([("x", value)])
+    if tests.all(test => test.accepts(properties)) { ids.push(id) }
+  }
+
+  ids
+}
+
+const awkward_values: List<Value> = [
+  :integer(Int.min_value()),
+  :integer(-1),
+  :integer(0),
+  :integer(9),
+  :integer(16),
+  :integer(Int.max_value()),
+  :text(""),
+  :text("\0"),
+  :text("\0".repeat(8_192)),
+  :text("a"),
+  :text("a\0"),
+  :text("a\u{1}"),
+  :text("a/b"),
+  :text("ab"),
+  :text("\u{10ffff}"),
+  :flag(false),
+  :flag(true),
+]
+
+test "a scan has just the values that pass a test, at the edges of each type" {
+  comparison = each(Comparison.all)
+  for value in awkward_values {
+    tests: List<PropertyTest> = [PropertyTest { name: "x", comparison, value }]
+    expect scanned_ids(awkward_values, tests) == passing_ids(awkward_values, tests)
+  }
+}
+
+test "tests of one property narrow a scan together" (
+  values: List<Value>,
+  first: (Comparison, Value),
+  second: (Comparison, Value),
+) {
+  tests =
+    [first, second].map(((comparison, value)) => PropertyTest { name: "x", comparison, value })
+  expect scanned_ids(values, tests) == passing_ids(values, tests)
+}

@@ -1,0 +1,68 @@
+// How labels and properties are laid out in an index, so that the elements which pass a test are
+// next to each other, and can be counted without being visited.
+import ./elements { Properties, Value }
+import ./patterns { PropertyTest }
+
+// A field, a sort key and an element's id. The id lets a scan resume among equal values.
+pub type Term = (Text, Text, Size)
+
+// A field's terms whose sort keys are from `low`, up to but not including `high`.
+pub data TermRange { field: Text, low: Text = "", high: Text = "~" }
+
+// No property's name has a colon.
+fn label_field(label: Str) -> Text { ":{label}" }
+
+pub fn terms_of(id: Size, labels: [Text], properties: Properties) -> List<Term> {
+  var terms = List<Term>()
+  for label in labels { terms.push((label_field(label), "", id)) }
+  for name, value in properties { terms.push((name, sort_key(value), id)) }
+  terms
+}
+
+// A text that sorts as the value does among those of its type.
+fn sort_key(value: Value) -> Text {
+  (prefix, _) = type_bounds(value)
+  match value {
+    :integer(number) => prefix + (u64.wrap(number) ^ (1 << 63)).hex(16)  // Negatives come first.
+    :text(text) => prefix + text
+    :flag(flag) => "{prefix}{flag}"
+  }
+}
+
+// The sort keys of a value's type begin with the first of these, and so are below the second.
+table type_bounds(value: Value) -> (Str, Str) {
+  :integer(_) => ("a", "b")
+  :text(_)    => ("b", "c")
+  :flag(_)    => ("c", "d")
+}
+
+pub fn label_range(label: Str) -> TermRange { TermRange { field: label_field(label) } }
+
+// The terms of a property that pass all of the tests of it, in order. Each `!=` can split a range.
+pub fn property_ranges(name: Str, tests: [PropertyTest]) -> List<TermRange> {
+  var ranges: List<TermRange> = [TermRange { field: name }]
+  for test in tests {
+    if test.name != name { continue }
+    ranges = ranges.flat_map(range => range.passing(test)).filter(range => range.low < range.high)
+  }
+
+  ranges
+}
+
+fn TermRange.passing(self, test: PropertyTest) -> List<TermRange> {
+  (first, past_last) = type_bounds(test.value)
+  key = sort_key(test.value)
+  next_key = "{key}\0"
+  match test.comparison {
+    :equal => [@within(key, next_key)]
+    :unequal => [@within(@low, key), @within(next_key, @high)]
+    :less => [@within(first, key)]
+    :at_most => [@within(first, next_key)]
+    :greater => [@within(next_key, past_last)]
+    :at_least => [@within(key, past_last)]
+  }
+}
+
+fn TermRange.within(self, low: Str, high: Str) -> TermRange {
+  TermRange { field: @field, low: max(@low[..], low), high: min(@high[..], high) }
+}
