@@ -115,6 +115,8 @@ pub fn Snapshot.count(self, kind: Kind) -> Size {
 // The ids from `start`, up to but not including `end`.
 pub data IdRange { start: Size, end: Size }
 
+pub fn Snapshot.edge_ids(self) -> IdRange { IdRange { start: 0, end: @edges } }
+
 pub fn Graph.snapshot(self) -> Snapshot { Snapshot { nodes: @nodes.size(), edges: @edges.size() } }
 
 pub fn Graph.node_fits(self, id: NodeId, test: NodeTest) -> Bool {
@@ -125,9 +127,8 @@ pub fn Graph.edge_fits(self, id: EdgeId, hop: Hop, near: NodeId) -> Bool {
   @edges.read(id, edge => hop.accepts(edge, near)) else panic("edges are never removed")
 }
 
-pub fn Graph.other_end(self, id: EdgeId, near: NodeId) -> NodeId {
-  @edges.read(id, edge => if edge.from == near { edge.to } else { edge.from })
-    else panic("edges are never removed")
+pub fn Graph.ends_of(self, id: EdgeId) -> (NodeId, NodeId) {
+  @edges.read(id, edge => (edge.from, edge.to)) else panic("edges are never removed")
 }
 
 // The first of a node's edges in `ids` that has the hop's label and direction.

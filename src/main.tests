@@ -140,7 +140,7 @@ test "each fetch carries on where the last one stopped" {
     add_star(3)
     expect send("reader", "MATCH (#hub)-[:R]->()") == "OK 1"
     expect send("reader", "FETCH 1 2") == "{spoke(0)}\n{spoke(1)}\nMORE 2 3"
-    expect send("reader", "FETCH 1 2") == "{spoke(2)}\nDONE 1 4"
+    expect send("reader", "FETCH 1 2") == "{spoke(2)}\nDONE 1 2"
     expect send("reader", "FETCH 1") == "ERR missing this session has no open cursor 1"
   })
 }
@@ -151,7 +151,7 @@ test "a fetch that uses up its allowance returns what it has, even if that's not
     expect send("reader", `MATCH (#hub)-[:R]->({rank >= 3})`) == "OK 1"
     expect send("reader", "FETCH 1 10 3") == "MORE 0 3"
     expect send("reader", "FETCH 1 10 2") == "{spoke(3)}\nMORE 1 2"
-    expect send("reader", "FETCH 1 10 9") == "{spoke(4)}\nDONE 1 6"
+    expect send("reader", "FETCH 1 10 9") == "{spoke(4)}\nDONE 1 2"
   })
 }
 

@@ -5,6 +5,7 @@
 import ./elements { EdgeId, NodeId }
 import ./graphs { Graph, IdRange }
 import ./patterns { Pattern }
+import ./trails { Trail }
 
 // One way in which the path fits so far: its last `taken` edges belong to this hop. The hop after
 // the last one stands for a whole match.
@@ -64,6 +65,28 @@ fn Progress.can_extend(self, pattern: Pattern, hop: Size) -> Bool {
 
 pub fn Progress.is_match(self, pattern: Pattern) -> Bool {
   @positions.any(position => position.hop == pattern.hops.size)
+}
+
+// Whether the trail matches in some way that puts the pattern's node `anchor` before its origin.
+pub fn fits_with_earlier_anchor(
+  graph: Graph,
+  pattern: Pattern,
+  anchor: Size,
+  trail: Trail,
+) -> Bool {
+  require trail.origin > 0
+
+  var progress = start(graph, pattern, trail.nodes[0]) else return false
+  for i, edge in trail.edges {
+    if i + 1 == trail.origin {
+      progress.positions.retain(position => position.hop >= anchor)
+    }
+
+    progress =
+      progress.after(graph, pattern, trail.nodes[i], edge, trail.nodes[i + 1]) else return false
+  }
+
+  progress.is_match(pattern)
 }
 
 // The first of a node's edges in `ids` that has a label and a direction that could come next. Its

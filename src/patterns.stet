@@ -23,6 +23,27 @@ pub data Hop {
 
 pub data Pattern { start: NodeTest, hops: List<Hop> }
 
+// The node before the hop at this position, or the last node if that's the number of hops.
+pub fn Pattern.node(self, position: Size) -> NodeTest {
+  if position == 0 { @start } else { @hops[position - 1].end }
+}
+
+// The pattern that matches the same paths, read from their other end.
+pub fn Pattern.reversed(self) -> Pattern {
+  var hops = List<Hop>()
+  for position, hop in reverse @hops {
+    hops.push(Hop { ..hop, direction: opposite(hop.direction), end: @node(position) })
+  }
+
+  Pattern { start: @node(@hops.size), hops }
+}
+
+table opposite(direction: Direction) -> Direction {
+  :outgoing => :incoming
+  :incoming => :outgoing
+  :either   => :either
+}
+
 // A missing property fails every test, and values of different types are never in order.
 pub fn PropertyTest.accepts(self, properties: Properties) -> Bool {
   actual = properties.get(@name) else return false

@@ -2,21 +2,35 @@
 import ./elements { EdgeId, NodeId }
 
 // `edges[i]` joins `nodes[i]` to `nodes[i + 1]`.
-pub type Trail { pub readonly nodes: List<NodeId>, pub readonly edges: List<EdgeId> }
-  claim @nodes.size == @edges.size + 1
+pub type Trail {
+  pub readonly nodes: List<NodeId>,
+  pub readonly edges: List<EdgeId>,
+  pub readonly origin: Size,  // the position of the node that it grew from
+}
+  claim @nodes.size == @edges.size + 1 and @origin < @nodes.size
   // **No path uses the same edge twice.**
   claim every i in 0..@edges.size {
     every j in 0..i { @edges[i] != @edges[j] }
   }
 
-pub fn Trail.new(node: NodeId) -> Trail { Trail { nodes: [node], edges: [] } }
+pub type End = first | last
 
-pub fn Trail.end(self) -> NodeId { @nodes[@edges.size] }
+pub fn Trail.new(node: NodeId) -> Trail { Trail { nodes: [node], edges: [], origin: 0 } }
 
-pub fn Trail.extended(self, edge: EdgeId, node: NodeId) -> Trail? {
+pub fn Trail.node_at(self, end: End) -> NodeId {
+  match end {
+    :first => @nodes[0]
+    :last => @nodes[@edges.size]
+  }
+}
+
+pub fn Trail.extended(self, end: End, edge: EdgeId, node: NodeId) -> Trail? {
   // An edge is turned down only if the trail already has it.
   claim (result is none) == @edges.has(edge)
 
   if @edges.has(edge) { return none }
-  Trail { nodes: @nodes + [node], edges: @edges + [edge] }
+  match end {
+    :first => Trail { nodes: [node] + @nodes, edges: [edge] + @edges, origin: @origin + 1 }
+    :last => Trail { nodes: @nodes + [node], edges: @edges + [edge], origin: @origin }
+  }
 }

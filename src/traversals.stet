@@ -1,28 +1,44 @@
 // A depth-first search that can stop after any unit of work. Its whole stack is plain data, and it
 // holds no part of the graph, so it can wait between fetches for as long as the client likes.
-import ./elements { EdgeId }
+//
+// From each starting point it matches the plan's forward half, and for each of those matches it
+// goes back to the starting point and matches the backward half.
+import ./elements { EdgeId, NodeId }
 import ./graphs { Graph, IdRange, Snapshot }
 import ./matching { Progress }
 import ./patterns { Pattern }
-import ./trails { Trail }
+import ./plans { Plan }
+import ./scans { Scan }
+import ./trails { End, Trail }
 
-// A trail that fits so far. The edges at its end are tried in the order of their ids.
-data Frame { trail: Trail, progress: Progress, untried: IdRange }
+// Which half of the plan is being matched, and the end of the trail that grows meanwhile.
+table Phase | end: End {
+  forward   | :last
+  backward  | :first
+}
+
+fn half(plan: Plan, phase: Phase) -> read Pattern {
+  if phase is :forward { plan.forward } else { plan.backward }
+}
+
+// A trail that fits so far. The edges at its growing end are tried in the order of their ids.
+data Frame { phase: Phase, trail: Trail, progress: Progress, untried: IdRange }
 
 pub type Traversal {
   pub readonly snapshot: Snapshot,
-  pattern: Pattern,
-  next_start: Size = 0,
+  plan: Plan,
+  starts: Scan,
   frames: List<Frame> = [],
 }
 
 pub data Page { trails: List<Trail>, work: Size }
 
 pub fn Traversal.new(graph: Graph, pattern: Pattern) -> Traversal {
-  Traversal { snapshot: graph.snapshot(), pattern }
+  start = plans.best_start(graph, pattern)
+  Traversal { snapshot: graph.snapshot(), plan: Plan(pattern, start.anchor), starts: start.scan }
 }
 
-pub fn Traversal.is_finished(self) -> Bool { @frames.is_empty() and @next_start == @snapshot.nodes }
+pub fn Traversal.is_finished(self) -> Bool { @frames.is_empty() and @starts.is_empty() }
 
 // `graph` is the one that the traversal began on, with whatever has been added since.
 pub fn Traversal.fetch(edit self, graph: Graph, page_size: Size, allowance: Size) -> Page {
@@ -39,30 +55,62 @@ pub fn Traversal.fetch(edit self, graph: Graph, page_size: Size, allowance: Size
 // this completes, if any.
 fn Traversal.step(edit self, graph: Graph) -> Trail? {
   while @frames.last() is some(frame) {
-    candidate = frame.progress.first_candidate(graph, @pattern, frame.trail.end(), frame.untried)
+    node = frame.trail.node_at(frame.phase.end)
+    candidate = frame.progress.first_candidate(graph, half(@plan, frame.phase), node, frame.untried)
     if candidate is some(edge) { return @try_edge(graph, edge) }
     _ = @frames.pop()
   }
 
-  if @is_finished() { return none }
-  node = @next_start
-  @next_start += 1
-  @enter(Trail(node), try matching.start(graph, @pattern, node))
+  @try_next_start(graph)
+}
+
+fn Traversal.try_next_start(edit self, graph: Graph) -> Trail? {
+  id = try @starts.next_id(graph, @snapshot)
+  if @starts.kind is :node { return @start_at(graph, id, @snapshot.edge_ids()) }
+
+  // The anchor may be at either end of an edge. Nothing can match until that edge is followed.
+  (from, to) = graph.ends_of(id)
+  only_this_edge = IdRange { start: id, end: id + 1 }
+  if to != from { _ = @start_at(graph, to, only_this_edge) }
+  @start_at(graph, from, only_this_edge)
+}
+
+fn Traversal.start_at(edit self, graph: Graph, node: NodeId, untried: IdRange) -> Trail? {
+  progress = try matching.start(graph, @plan.forward, node)
+  @enter(graph, Frame { phase: :forward, trail: Trail(node), progress, untried })
 }
 
 fn Traversal.try_edge(edit self, graph: Graph, edge: EdgeId) -> Trail? {
   top = @frames.size - 1
   @frames[top].untried.start = edge + 1
-  frame = @frames[top]
-  near = frame.trail.end()
-  far = graph.other_end(edge, near)
-  trail = try frame.trail.extended(edge, far)
-  @enter(trail, try frame.progress.after(graph, @pattern, near, edge, far))
+  Frame { phase, trail, progress, .. } = @frames[top]
+  near = trail.node_at(phase.end)
+  (from, to) = graph.ends_of(edge)
+  far = if from == near { to } else { from }
+  @enter(graph, Frame {
+    phase,
+    trail: try trail.extended(phase.end, edge, far),
+    progress: try progress.after(graph, half(@plan, phase), near, edge, far),
+    untried: @snapshot.edge_ids(),
+  })
 }
 
-// Puts a trail on the stack, and returns it if it's a match.
-fn Traversal.enter(edit self, take trail: Trail, take progress: Progress) -> Trail? {
-  found: Trail? = if progress.is_match(@pattern) { trail } else { none }
-  @frames.push(Frame { trail, progress, untried: IdRange { start: 0, end: @snapshot.edges } })
-  found
+// Puts a frame on the stack, and returns its trail if that matches the whole pattern.
+fn Traversal.enter(edit self, graph: Graph, take frame: Frame) -> Trail? {
+  phase = frame.phase
+  matched: Trail? = if frame.progress.is_match(half(@plan, phase)) { frame.trail } else { none }
+  @frames.push(frame)
+  trail = try matched
+  match phase {
+    :forward => @turn_back(graph, trail)
+    :backward => if @plan.is_repeat(graph, trail) { none } else { trail }
+  }
+}
+
+// Begins the backward half, for a trail that matches the forward half.
+fn Traversal.turn_back(edit self, graph: Graph, trail: Trail) -> Trail? {
+  progress = matching.start(graph, @plan.backward, trail.node_at(:first))
+    else panic("both halves begin with the same test")
+  @frames.push(Frame { phase: :backward, trail, progress, untried: @snapshot.edge_ids() })
+  if progress.is_match(@plan.backward) { trail } else { none }
 }

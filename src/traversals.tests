@@ -39,6 +39,10 @@ test "a path may come back to a node, but never along an edge that it has used" 
 
 test "a path that fits in several ways is returned once" {
   expect matches(triangle(), "(#a)-[*1..2]->()-[*1..2]->()") == "a0b1c a0b1c2a"
+
+  // This search starts in the middle, and a0b1c2a is found both from b and from c.
+  expect matches(triangle(), "()-[*1..2]->(:Mid)-[*1..2]->()")
+    == "a0b1c a0b1c2a b1c2a b1c2a0b c2a0b1c"
 }
 
 test "a loop is one path, and parallel edges are two" {
@@ -53,3 +57,46 @@ test "a loop is one path, and parallel edges are two" {
 }
 
 expect matches(Graph(), "()") == ""
+
+// ## How much work a search takes
+
+// A line of 500 companies, n0 to n499, with one shortcut and one project.
+fn chain() -> Graph {
+  var commands = "NODE (#p:Project)\n"
+  for i in 0..500 { commands.add("NODE (#n{i}:Company \{rank: {i}})\n") }
+  for i in 0..499 {
+    commands.add("EDGE (#n{i})-[:NEXT \{step: {i}}]->(#n{i + 1})\n")
+  }
+
+  graph_of(commands + "EDGE (#n100)-[:SHORTCUT]->(#n400)\nEDGE (#n300)-[:RUNS]->(#p)")
+}
+
+test "a search starts from its most selective part, wherever that is" {
+  graph = chain()
+  for pattern in [
+    "(#n250)-[]->(:Company)-[]->(:Company)",
+    "(:Company)-[]->(#n250)-[]->(:Company)",
+    "(:Company)-[]->(:Company)-[]->(:Project)",
+    "(:Company)-[]->()-[:SHORTCUT]->(:Company)",
+    `(:Company)-[]->()-[:NEXT {step: 250}]->(:Company)`,
+    `(:Company)-[]->(:Company {rank > 249, rank < 251})-[]->()`,
+  ] {
+    var traversal = Traversal(graph, pattern_of(pattern))
+    expect traversal.fetch(graph, 10, 4).trails.size == 1 and traversal.is_finished()
+  }
+
+  expect Traversal(graph, pattern_of("()-[*1..50]-(:Absent)")).is_finished()
+}
+
+test "a page of a search with countless matches takes only the work that fills it" {
+  var commands = ""
+  for i in 0..20 {
+    commands.add("NODE (#n{i})\n")
+    for j in 0..i { commands.add("EDGE (#n{j})-[:R]->(#n{i})\n") }
+  }
+
+  graph = graph_of(commands)
+  var traversal = Traversal(graph, pattern_of("()-[*1..100]-()"))
+  page = traversal.fetch(graph, 5, 100_000)
+  expect page.trails.size == 5 and page.work <= 15
+}

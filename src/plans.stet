@@ -1,0 +1,57 @@
+// Chooses where in a pattern its search starts.
+import ./graphs { Graph }
+import ./matching
+import ./patterns { Pattern }
+import ./scans { Scan }
+import ./trails { Trail }
+
+// A search grows outward from one of the pattern's nodes, its anchor. The scan gives either
+// candidates for that node, or candidates for the first edge after it.
+pub data Start { anchor: Size, scan: Scan }
+
+// On a tie, a node is better than a hop, and then the earlier one is.
+pub fn best_start(graph: Graph, pattern: Pattern) -> Start {
+  // **The search starts from the most selective part.**
+  claim possible_starts(graph, pattern).has(result)
+  claim every other in possible_starts(graph, pattern) { result.scan.size() <= other.scan.size() }
+
+  possible_starts(graph, pattern).min_by(start => start.scan.size())
+    else panic("every pattern has a node")
+}
+
+fn possible_starts(graph: Graph, pattern: Pattern) -> List<Start> {
+  var starts = List<Start>()
+  for anchor in 0..=pattern.hops.size {
+    starts.push(Start { anchor, scan: scans.for_node(graph, pattern.node(anchor)) })
+  }
+
+  for anchor, hop in pattern.hops {
+    // A hop that may have no edges has matches that no scan of edges would find.
+    if hop.min > 0 {
+      starts.push(Start { anchor, scan: scans.for_hop(graph, hop) })
+    }
+  }
+
+  starts
+}
+
+// A pattern that's cut in two at its anchor. Both halves begin there, so `backward` is reversed.
+pub data Plan { whole: Pattern, forward: Pattern, backward: Pattern }
+
+pub fn Plan.new(whole: Pattern, anchor: Size) -> Plan {
+  start = whole.node(anchor)
+  Plan {
+    whole,
+    forward: Pattern { start, hops: copy whole.hops[anchor..] },
+    backward: Pattern { start: whole.start, hops: copy whole.hops[..anchor] }.reversed(),
+  }
+}
+
+// If both halves vary in length, a matching path may have several nodes that could be the anchor,
+// and the search finds it once from each. Only the find from the earliest of them counts. That can
+// be told from the path alone, so a traversal needn't remember what it has returned.
+pub fn Plan.is_repeat(self, graph: Graph, trail: Trail) -> Bool {
+  could_shift = trail.origin > @backward.hops.sum(hop => hop.min)
+    and trail.edges.size - trail.origin < @forward.hops.sum(hop => hop.max)
+  could_shift and matching.fits_with_earlier_anchor(graph, @whole, @backward.hops.size, trail)
+}
