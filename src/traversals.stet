@@ -12,8 +12,12 @@ import ./scans { Scan }
 import ./trails { End, Trail }
 
 // Which half of the plan is being matched, and the end of the trail that grows meanwhile.
+//
+// A probe looks for one match of the backward half by itself. If there's none, its starting point
+// is dropped, where otherwise every forward match from there would be explored for nothing.
 table Phase | end: End {
   forward   | :last
+  probe     | :first
   backward  | :first
 }
 
@@ -29,6 +33,7 @@ pub type Traversal {
   plan: Plan,
   starts: Scan,
   frames: List<Frame> = [],
+  probed_start: NodeId? = none,  // the latest starting point whose probe succeeded
 }
 
 pub data Page { trails: List<Trail>, work: Size }
@@ -58,10 +63,16 @@ fn Traversal.step(edit self, graph: Graph) -> Trail? {
     node = frame.trail.node_at(frame.phase.end)
     candidate = frame.progress.first_candidate(graph, half(@plan, frame.phase), node, frame.untried)
     if candidate is some(edge) { return @try_edge(graph, edge) }
-    _ = @frames.pop()
+    @backtrack()
   }
 
   @try_next_start(graph)
+}
+
+fn Traversal.backtrack(edit self) {
+  if @frames.pop() is some(frame) and frame.phase is :probe and frame.trail.edges.is_empty() {
+    @frames.retain(other => other.trail.node_at(:first) != frame.trail.node_at(:first))
+  }
 }
 
 fn Traversal.try_next_start(edit self, graph: Graph) -> Trail? {
@@ -103,14 +114,26 @@ fn Traversal.enter(edit self, graph: Graph, take frame: Frame) -> Trail? {
   trail = try matched
   match phase {
     :forward => @turn_back(graph, trail)
+    :probe => {
+      @probed_start = trail.node_at(:last)
+      @frames.retain(other => other.phase is not :probe)
+      none
+    }
     :backward => if @plan.is_repeat(graph, trail) { none } else { trail }
   }
 }
 
 // Begins the backward half, for a trail that matches the forward half.
 fn Traversal.turn_back(edit self, graph: Graph, trail: Trail) -> Trail? {
-  progress = matching.start(graph, @plan.backward, trail.node_at(:first))
-    else panic("both halves begin with the same test")
-  @frames.push(Frame { phase: :backward, trail, progress, untried: @snapshot.edge_ids() })
-  if progress.is_match(@plan.backward) { trail } else { none }
+  start = trail.node_at(:first)
+  progress =
+    matching.start(graph, @plan.backward, start) else panic("both halves begin with the same test")
+  untried = @snapshot.edge_ids()
+  @frames.push(Frame { phase: :backward, trail, progress, untried })
+  if progress.is_match(@plan.backward) { return trail }
+  if @probed_start != start {
+    @frames.push(Frame { phase: :probe, trail: Trail(start), progress, untried })
+  }
+
+  none
 }

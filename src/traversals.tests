@@ -82,21 +82,33 @@ test "a search starts from its most selective part, wherever that is" {
     `(:Company)-[]->(:Company {rank > 249, rank < 251})-[]->()`,
   ] {
     var traversal = Traversal(graph, pattern_of(pattern))
-    expect traversal.fetch(graph, 10, 4).trails.size == 1 and traversal.is_finished()
+    expect traversal.fetch(graph, 10, 6).trails.size == 1 and traversal.is_finished()
   }
 
   expect Traversal(graph, pattern_of("()-[*1..50]-(:Absent)")).is_finished()
 }
 
-test "a page of a search with countless matches takes only the work that fills it" {
+// Twenty nodes, with an edge between every two.
+fn clique() -> Graph {
   var commands = ""
   for i in 0..20 {
     commands.add("NODE (#n{i})\n")
     for j in 0..i { commands.add("EDGE (#n{j})-[:R]->(#n{i})\n") }
   }
 
-  graph = graph_of(commands)
+  graph_of(commands)
+}
+
+test "a page of a search with countless matches takes only the work that fills it" {
+  graph = clique()
   var traversal = Traversal(graph, pattern_of("()-[*1..100]-()"))
   page = traversal.fetch(graph, 5, 100_000)
   expect page.trails.size == 5 and page.work <= 15
+}
+
+test "a starting point is soon dropped if either half has no match from it" {
+  graph = clique()  // No edge leads to n0.
+  pattern = each("()-[]->(#n0)-[*1..50]-()", "()-[*1..50]-(#n0)<-[]-()")
+  var traversal = Traversal(graph, pattern_of(pattern))
+  expect traversal.fetch(graph, 1, 5).trails.is_empty() and traversal.is_finished()
 }
