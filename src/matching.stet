@@ -67,20 +67,13 @@ pub fn Progress.is_match(self, pattern: Pattern) -> Bool {
   @positions.any(position => position.hop == pattern.hops.size)
 }
 
-// Whether the trail matches in some way that puts the pattern's node `anchor` before its origin.
-pub fn fits_with_earlier_anchor(
-  graph: Graph,
-  pattern: Pattern,
-  anchor: Size,
-  trail: Trail,
-) -> Bool {
-  require trail.origin > 0
+// Whether the trail matches in some way that puts the pattern's node `anchor` after its origin.
+pub fn fits_with_later_anchor(graph: Graph, pattern: Pattern, anchor: Size, trail: Trail) -> Bool {
+  require trail.origin < trail.edges.size
 
   var progress = start(graph, pattern, trail.nodes[0]) else return false
   for i, edge in trail.edges {
-    if i + 1 == trail.origin {
-      progress.positions.retain(position => position.hop >= anchor)
-    }
+    if i == trail.origin { progress.positions.retain(position => position.hop < anchor) }
 
     progress =
       progress.after(graph, pattern, trail.nodes[i], edge, trail.nodes[i + 1]) else return false

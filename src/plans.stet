@@ -48,10 +48,13 @@ pub fn Plan.new(whole: Pattern, anchor: Size) -> Plan {
 }
 
 // If both halves vary in length, a matching path may have several nodes that could be the anchor,
-// and the search finds it once from each. Only the find from the earliest of them counts. That can
-// be told from the path alone, so a traversal needn't remember what it has returned.
+// and the search finds it once from each. Only the find from the last of them counts. That can be
+// told from the path alone, so a traversal needn't remember what it has returned.
+//
+// It's the last because short forward halves are tried first. If it were the first, a traversal
+// could begin with a vast run of repeats.
 pub fn Plan.is_repeat(self, graph: Graph, trail: Trail) -> Bool {
-  could_shift = trail.origin > @backward.hops.sum(hop => hop.min)
-    and trail.edges.size - trail.origin < @forward.hops.sum(hop => hop.max)
-  could_shift and matching.fits_with_earlier_anchor(graph, @whole, @backward.hops.size, trail)
+  could_shift = trail.origin < @backward.hops.sum(hop => hop.max)
+    and trail.edges.size - trail.origin > @forward.hops.sum(hop => hop.min)
+  could_shift and matching.fits_with_later_anchor(graph, @whole, @backward.hops.size, trail)
 }

@@ -59,6 +59,11 @@ pub fn Traversal.fetch(edit self, graph: Graph, page_size: Size, allowance: Size
 // Does one unit of work, which is to try one edge or one starting point. Returns the match that
 // this completes, if any.
 fn Traversal.step(edit self, graph: Graph) -> Trail? {
+  trail = try @try_next(graph)
+  if @plan.is_repeat(graph, trail) { none } else { trail }
+}
+
+fn Traversal.try_next(edit self, graph: Graph) -> Trail? {
   while @frames.last() is some(frame) {
     node = frame.trail.node_at(frame.phase.end)
     candidate = frame.progress.first_candidate(graph, half(@plan, frame.phase), node, frame.untried)
@@ -119,7 +124,7 @@ fn Traversal.enter(edit self, graph: Graph, take frame: Frame) -> Trail? {
       @frames.retain(other => other.phase is not :probe)
       none
     }
-    :backward => if @plan.is_repeat(graph, trail) { none } else { trail }
+    :backward => trail
   }
 }
 

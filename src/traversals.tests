@@ -92,7 +92,7 @@ test "a search starts from its most selective part, wherever that is" {
 fn clique() -> Graph {
   var commands = ""
   for i in 0..20 {
-    commands.add("NODE (#n{i})\n")
+    commands.add(if i < 19 { "NODE (#n{i}:Most)\n" } else { "NODE (#n{i})\n" })
     for j in 0..i { commands.add("EDGE (#n{j})-[:R]->(#n{i})\n") }
   }
 
@@ -101,7 +101,8 @@ fn clique() -> Graph {
 
 test "a page of a search with countless matches takes only the work that fills it" {
   graph = clique()
-  var traversal = Traversal(graph, pattern_of("()-[*1..100]-()"))
+  pattern = each("()-[*1..100]-()", "()-[*0..50]-(:Most)-[*0..50]-()")
+  var traversal = Traversal(graph, pattern_of(pattern))
   page = traversal.fetch(graph, 5, 100_000)
   expect page.trails.size == 5 and page.work <= 15
 }
