@@ -65,6 +65,12 @@ pub Graph is saved_state.Stored {
 pub type Addition = node(Node) | edge(KeyedEdge)
 
 pub fn Graph.add(edit self, addition: Addition) {
+  // A new edge gets an id outside every snapshot that has been taken, and no other edge changes.
+  claim @edges.size() == old @edges.size() + (if succeeds and addition is :edge(_) { 1 } else { 0 })
+  claim every id: EdgeId {
+    if id != old @edges.size() { identical(@edges.row(id), (old @edges).row(id)) }
+  }
+
   match addition {
     :node(node) => {
       if @find_node(node.key) is not none { fail Refusal.duplicate_node(node.key) }
@@ -163,12 +169,16 @@ pub fn Graph.count_terms(self, kind: Kind, range: TermRange) -> Size {
 // and not charged as work, or a busy writer could keep a small allowance from ever getting past
 // them.
 pub fn Graph.first_term(self, kind: Kind, from: Term, snapshot: Snapshot) -> Term? {
+  claim if result is some((_, _, id)) { id < snapshot.count(kind) }
+
   match kind {
     :node => for row in @nodes.all_by(it => it.terms).from(from) {
-      if row.key() < snapshot.nodes { return row.walk_key() }
+      term = row.walk_key()
+      if term.2 < snapshot.nodes { return term }
     }
     :edge => for row in @edges.all_by(it => it.terms).from(from) {
-      if row.key() < snapshot.edges { return row.walk_key() }
+      term = row.walk_key()
+      if term.2 < snapshot.edges { return term }
     }
   }
 

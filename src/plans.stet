@@ -20,6 +20,8 @@ pub fn best_start(graph: Graph, pattern: Pattern) -> Start {
 }
 
 fn possible_starts(graph: Graph, pattern: Pattern) -> List<Start> {
+  claim every start in result { start.scan.snapshot == graph.snapshot() }
+
   var starts = List<Start>()
   for anchor in 0..=pattern.hops.size {
     starts.push(Start { anchor, scan: scans.for_node(graph, pattern.node(anchor)) })

@@ -8,11 +8,27 @@ type Place = id(Size) | term(Term)
 // Candidates that follow one another, by id or in an index.
 data Run { next: Place, left: Size }
 
-// The runs are in reverse order, and none is empty.
-pub type Scan { pub readonly kind: Kind, runs: List<Run> }
+// The runs are in reverse order.
+pub type Scan {
+  pub readonly kind: Kind,
+  pub readonly snapshot: Snapshot,  // what the graph held when the scan was made
+  runs: List<Run>,
+}
+  claim every run in @runs { run.left > 0 }
+  claim if @kind is :edge {
+    every run in @runs { run.ends_by(@snapshot.edges) }
+  }
 
-fn Scan.new(kind: Kind, runs: [Run]) -> Scan {
-  Scan { kind, runs: runs.filter(run => run.left > 0).reversed() }
+spec fn Run.ends_by(self, end: Int) -> Bool {
+  if @next is :id(id) { id + @left <= end } else { true }
+}
+
+fn Scan.new(graph: Graph, kind: Kind, runs: [Run]) -> Scan {
+  proved require if kind is :edge {
+    every run in runs { run.ends_by(graph.snapshot().edges) }
+  }
+
+  Scan { kind, snapshot: graph.snapshot(), runs: runs.filter(run => run.left > 0).reversed() }
 }
 
 // How many candidates are still to come.
@@ -23,8 +39,8 @@ pub fn Scan.is_empty(self) -> Bool { @runs.is_empty() }
 // The shortest scan that has every node which passes the test.
 pub fn for_node(graph: Graph, test: NodeTest) -> Scan {
   key = test.key else return shortest(graph, :node, test.labels, test.tests)
-  id = graph.find_node(key) else return Scan(:node, [])
-  Scan(:node, [Run { next: :id(id), left: 1 }])
+  id = graph.find_node(key) else return Scan(graph, :node, [])
+  Scan(graph, :node, [Run { next: :id(id), left: 1 }])
 }
 
 // The shortest scan that has every edge which the hop could follow.
@@ -35,11 +51,13 @@ pub fn for_hop(graph: Graph, hop: Hop) -> Scan {
 
 // Chooses among scanning everything, one label and one property.
 fn shortest(graph: Graph, kind: Kind, labels: [Text], tests: [PropertyTest]) -> Scan {
+  claim result.snapshot == graph.snapshot()
+
   choices: List<List<TermRange>> = labels.map(label => [terms.label_range(label)])
     + Set.of(tests.map(test => test.name)).map(name => terms.property_ranges(name, tests))
-  var best = Scan(kind, [Run { next: :id(0), left: graph.snapshot().count(kind) }])
+  var best = Scan(graph, kind, [Run { next: :id(0), left: graph.snapshot().count(kind) }])
   for ranges in choices {
-    scan = Scan(kind, ranges.map(range => run_through(graph, kind, range)))
+    scan = Scan(graph, kind, ranges.map(range => run_through(graph, kind, range)))
     if scan.size() < best.size() { best = scan }
   }
 
@@ -50,14 +68,15 @@ fn run_through(graph: Graph, kind: Kind, range: TermRange) -> Run {
   Run { next: :term((range.field, range.low, 0)), left: graph.count_terms(kind, range) }
 }
 
-// `snapshot` is that of the graph when the scan was made.
-pub fn Scan.next_id(edit self, graph: Graph, snapshot: Snapshot) -> Size? {
+pub fn Scan.next_id(edit self, graph: Graph) -> Size? {
+  claim if @kind is :edge and result is some(found) { found < @snapshot.edges }
+
   run = try @runs.pop()
   (id, next) = match run.next {
     :id(found) => (found, Place.id(found + 1))
     :term(from) => {
       (field, sort_key, found) =
-        graph.first_term(@kind, from, snapshot) else panic("what was counted is never removed")
+        graph.first_term(@kind, from, @snapshot) else panic("what was counted is never removed")
       (found, Place.term((field, sort_key, found + 1)))
     }
   }

@@ -12,10 +12,9 @@ fn add_nodes(edit graph: Graph, values: [Value]) {
 fn scanned_ids(values: [Value], tests: List<PropertyTest>) -> List<Size> {
   var graph = Graph(), ids = List<Size>()
   add_nodes(edit graph, values)
-  snapshot = graph.snapshot()
   var scan = for_node(graph, NodeTest { tests })
   add_nodes(edit graph, values)
-  while scan.next_id(graph, snapshot) is some(id) { ids.push(id) }
+  while scan.next_id(graph) is some(id) { ids.push(id) }
   ids.sorted()
 }
 

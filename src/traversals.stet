@@ -35,10 +35,22 @@ pub type Traversal {
   frames: List<Frame> = [],
   probed_start: NodeId? = none,  // the latest starting point whose probe succeeded
 }
+  claim @starts.snapshot == @snapshot
+  claim every frame in @frames { frame.is_in(@snapshot) }
+
+spec fn Frame.is_in(self, snapshot: Snapshot) -> Bool {
+  has_only_edges_of(@trail, snapshot) and @untried.end <= snapshot.edges
+}
+
+pub spec fn has_only_edges_of(trail: Trail, snapshot: Snapshot) -> Bool {
+  every edge in trail.edges { edge < snapshot.edges }
+}
 
 pub data Page { trails: List<Trail>, work: Size }
 
 pub fn Traversal.new(graph: Graph, pattern: Pattern) -> Traversal {
+  claim result.snapshot == graph.snapshot()
+
   start = plans.best_start(graph, pattern)
   Traversal { snapshot: graph.snapshot(), plan: Plan(pattern, start.anchor), starts: start.scan }
 }
@@ -47,6 +59,14 @@ pub fn Traversal.is_finished(self) -> Bool { @frames.is_empty() and @starts.is_e
 
 // `graph` is the one that the traversal began on, with whatever has been added since.
 pub fn Traversal.fetch(edit self, graph: Graph, page_size: Size, allowance: Size) -> Page {
+  // **A traversal never sees later edges.**
+  claim @snapshot == old @snapshot
+  claim every trail in result.trails { has_only_edges_of(trail, @snapshot) }
+
+  // **A fetch keeps to its page size and its allowance,** and stops sooner only if it has finished.
+  claim result.trails.size <= page_size and result.work <= allowance
+  claim result.trails.size == page_size or result.work == allowance or @is_finished()
+
   var trails = List<Trail>(), work: Size = 0
   while trails.size < page_size and work < allowance and not @is_finished() {
     if @step(graph) is some(trail) { trails.push(trail) }
@@ -59,6 +79,8 @@ pub fn Traversal.fetch(edit self, graph: Graph, page_size: Size, allowance: Size
 // Does one unit of work, which is to try one edge or one starting point. Returns the match that
 // this completes, if any.
 fn Traversal.step(edit self, graph: Graph) -> Trail? {
+  claim if result is some(found) { has_only_edges_of(found, @snapshot) }
+
   trail = try @try_next(graph)
   if @plan.is_repeat(graph, trail) { none } else { trail }
 }
@@ -81,7 +103,9 @@ fn Traversal.backtrack(edit self) {
 }
 
 fn Traversal.try_next_start(edit self, graph: Graph) -> Trail? {
-  id = try @starts.next_id(graph, @snapshot)
+  claim if result is some(found) { has_only_edges_of(found, @snapshot) }
+
+  id = try @starts.next_id(graph)
   if @starts.kind is :node { return @start_at(graph, id, @snapshot.edge_ids()) }
 
   // The anchor may be at either end of an edge. Nothing can match until that edge is followed.
@@ -92,11 +116,16 @@ fn Traversal.try_next_start(edit self, graph: Graph) -> Trail? {
 }
 
 fn Traversal.start_at(edit self, graph: Graph, node: NodeId, untried: IdRange) -> Trail? {
+  proved require untried.end <= @snapshot.edges
+
   progress = try matching.start(graph, @plan.forward, node)
   @enter(graph, Frame { phase: :forward, trail: Trail(node), progress, untried })
 }
 
 fn Traversal.try_edge(edit self, graph: Graph, edge: EdgeId) -> Trail? {
+  proved require edge < @snapshot.edges
+  claim if result is some(found) { has_only_edges_of(found, @snapshot) }
+
   top = @frames.size - 1
   @frames[top].untried.start = edge + 1
   Frame { phase, trail, progress, .. } = @frames[top]
@@ -113,6 +142,8 @@ fn Traversal.try_edge(edit self, graph: Graph, edge: EdgeId) -> Trail? {
 
 // Puts a frame on the stack, and returns its trail if that matches the whole pattern.
 fn Traversal.enter(edit self, graph: Graph, take frame: Frame) -> Trail? {
+  proved require frame.is_in(@snapshot)
+
   phase = frame.phase
   matched: Trail? = if frame.progress.is_match(half(@plan, phase)) { frame.trail } else { none }
   @frames.push(frame)
@@ -130,6 +161,8 @@ fn Traversal.enter(edit self, graph: Graph, take frame: Frame) -> Trail? {
 
 // Begins the backward half, for a trail that matches the forward half.
 fn Traversal.turn_back(edit self, graph: Graph, trail: Trail) -> Trail? {
+  proved require has_only_edges_of(trail, @snapshot)
+
   start = trail.node_at(:first)
   progress =
     matching.start(graph, @plan.backward, start) else panic("both halves begin with the same test")
