@@ -3,6 +3,8 @@
 //
 // From each starting point it matches the plan's forward half, and for each of those matches it
 // goes back to the starting point and matches the backward half.
+part paging
+
 import ./elements { EdgeId, NodeId }
 import ./graphs { Graph, IdRange, Snapshot }
 import ./matching { Progress }
@@ -67,8 +69,15 @@ pub fn Traversal.fetch(edit self, graph: Graph, page_size: Size, allowance: Size
   claim result.trails.size <= page_size and result.work <= allowance
   claim result.trails.size == page_size or result.work == allowance or @is_finished()
 
+  // Its result depends only on how much work it did, and not on which limit stopped it.
+  claim identical(self, after_work(old self, graph, result.work))
+  claim result.trails == found_by_work(old self, graph, result.work)
+
   var trails = List<Trail>(), work: Size = 0
   while trails.size < page_size and work < allowance and not @is_finished() {
+    invariant identical(self, after_work(old self, graph, work))
+    invariant trails == found_by_work(old self, graph, work)
+
     if @step(graph) is some(trail) { trails.push(trail) }
     work += 1
   }
