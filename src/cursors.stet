@@ -10,8 +10,9 @@ import ./traversals { Traversal }
 
 const max_open_cursors = 32
 
-// A fetch lets other sessions run after each slice of this many units of work.
-const work_per_slice = 64
+// A fetch lets other sessions run after each slice of this many units of work. A unit usually
+// takes microseconds, but a few milliseconds with the worst pattern that the limits allow.
+const work_per_slice = 16
 
 // A long page is sent in parts of about this many bytes, so it's never all in memory.
 const send_size = 32_768
@@ -49,6 +50,7 @@ data Reply { paths: Size = 0, work: Size = 0, unsent: Text = "" }
 // Sends all but the last part of the reply, which it returns.
 pub fn Cursors.fetch(edit self, fetch: Fetch, edit connection: listener.Connection) -> Text {
   edit traversal = @traversals.get(fetch.cursor) else fail Refusal.missing_cursor(fetch.cursor)
+  connection.flush()  // Replies to earlier requests needn't wait for this one.
   var reply = Reply {}
   while reply.paths < fetch.page_size
       and reply.work < fetch.allowance

@@ -34,6 +34,7 @@ fn Session.run(edit self, line: [u8], edit connection: listener.Connection) -> T
       "OK"
     }
     :commit => {
+      connection.flush()  // Replies to earlier requests needn't wait for the disk.
       @end_transaction().commit()
       "OK"
     }

@@ -10,6 +10,7 @@ pub const options: listener.Options = listener.Options {
   idle_timeout: 10m,
   request_read_timeout: 30s,
   shutdown_timeout: 4s,
+  memory_per_connection: 4 << 20,  // a large transaction, or several deep cursors
 }
 
 pub fn handle_connection(edit connection: listener.Connection) {
