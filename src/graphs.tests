@@ -1,0 +1,23 @@
+// These break each rule in `Graph.rules` on purpose, which no command does.
+import ./fixtures { graph_of }
+
+fn is_allowed(make_edit: fn(edit Graph)) -> Bool {
+  before = graph_of("NODE (#a)\nNODE (#b)\nEDGE (#a)-[:R]->(#b)")
+  var after = copy before, tx = saved_state.fake_tx("", Moment.epoch())
+  make_edit(edit after)
+  saved_state.run_rules(before, after, edit tx)
+  tx.broken_rule is none
+}
+
+fn edge_to(node: NodeId) -> Edge { Edge { from: 0, to: node, label: "R", properties: Map() } }
+
+test "what a snapshot holds can't be changed or removed" {
+  expect not is_allowed(graph => graph.edges.put(0, edge_to(0)))
+  expect not is_allowed(graph => graph.edges.remove(0))
+  expect not is_allowed(graph => graph.nodes.put(1, Node { key: "c" }))
+}
+
+test "an edge needs both of its ends" {
+  expect is_allowed(graph => graph.edges.put(1, edge_to(1)))
+  expect not is_allowed(graph => graph.edges.put(1, edge_to(2)))
+}
