@@ -47,6 +47,18 @@ test "confirmed nodes and edges survive a power failure" {
   })
 }
 
+test "the longest names and strings are saved, and can be searched for" {
+  name = "n".repeat(128)
+  filler = each(`\u0000`.repeat(10_000), "\u{10ffff}".repeat(16_000), "/".repeat(65_000))
+  property = "\{{name}: \"{filler}\"}"
+  with_server(() => {
+    edge = "EDGE (#a)-[:{name} {property}]->(#{name})"
+    expect commit("client", ["NODE (#a)", "NODE (#{name}:{name} {property})", edge]) == "OK"
+    expect send("client", "MATCH ({property})") == "OK 1"
+    expect fetch_all("client", "9").size == 1
+  })
+}
+
 test "a transaction shows nothing until it's committed, and nothing if it's dropped" {
   with_server(() => {
     for key in ["a", "b", "c"] { expect send(key, "BEGIN\nNODE (#{key})") == "OK\nOK" }

@@ -20,11 +20,9 @@ test "a value that can't be kept exactly is refused" {
   expect value_of(spelling) fails :syntax(_, _)
 }
 
-test "names and strings are accepted up to their limits" {
+test "names are accepted up to their limit" {
   expect problem_with("GET #{"k".repeat(128)}") == "none"
   expect problem_with("GET #{"k".repeat(129)}").ends_with("a key has at most 128 bytes")
-  expect value_of(json.quote("x".repeat(8_192))) == Value.text("x".repeat(8_192))
-  expect value_of(json.quote("x".repeat(8_193))) fails :syntax(_, _)
 }
 
 test "a verb can be in either case, and spaces between parts don't matter" {

@@ -27,7 +27,7 @@ pub fn Refusal.reply(self) -> Text {
     :missing_node(key) => "ERR missing there is no node #{key}"
     :missing_edge(id) => "ERR missing there is no edge {id}"
     :missing_cursor(id) => "ERR missing this session has no open cursor {id}"
-    :not_saved => "ERR unavailable nothing was saved, so try again later"
+    :not_saved => "ERR unavailable nothing was saved, and the server's log says why"
     :maybe_saved => "ERR uncertain it may have been saved, so check before you send it again"
   }
 }

@@ -37,7 +37,7 @@ const awkward_values: List<Value> = [
   :integer(Int.max_value()),
   :text(""),
   :text("\0"),
-  :text("\0".repeat(8_192)),
+  :text("\0".repeat(255)),
   :text("a"),
   :text("a\0"),
   :text("a\u{1}"),
@@ -64,4 +64,14 @@ test "tests of one property narrow a scan together" (
   tests =
     [first, second].map(((comparison, value)) => PropertyTest { name: "x", comparison, value })
   expect scanned_ids(values, tests) == passing_ids(values, tests)
+}
+
+test "a scan misses no long text and repeats none, though it can't tell them all apart" {
+  comparison = each(Comparison.all)
+  values = ["", "a", "aa", "ab", "é", "éa"].map(end => Value.text("é".repeat(255) + end))
+  for value in values {
+    tests: List<PropertyTest> = [PropertyTest { name: "x", comparison, value }]
+    passing = passing_ids(values, tests)
+    expect scanned_ids(values, tests).filter(id => passing.has(id)) == passing
+  }
 }

@@ -6,9 +6,8 @@ import json
 import scan { Scanner }
 import ./elements { KeyedEdge, Node, Properties, Value }
 
-// A name and a text have to fit in one key of the store's indexes.
+// A name has to fit in a key of the store's indexes.
 const max_name_size = 128
-const max_text_size = 8_192
 
 const digits = ascii_set("0123456789")
 pub const name_bytes = ascii_set_where(c => c.is_letter() or c.is_digit() or c is '_' | '-' | '.')
@@ -48,13 +47,8 @@ fn read_text(edit scanner: Scanner) -> Text {
 
   quoted = scanner.text_since(start)
   if json.has_lone_surrogate(quoted) { fail scanner.error_at(start, "half of a surrogate pair") }
-  text = json.try_decode<Text>(quoted)
+  json.try_decode<Text>(quoted)
     else fail scanner.error_at(start, "expected a string as JSON writes it")
-  if text.size > max_text_size {
-    fail scanner.error_at(start, "a string has at most {max_text_size} bytes")
-  }
-
-  text
 }
 
 pub fn read_labels(edit scanner: Scanner) -> List<Text> {
