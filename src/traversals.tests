@@ -56,6 +56,11 @@ test "a loop is one path, and parallel edges are two" {
   expect matches(graph, "(#a)-[]-()") == "a0a a1b a2b"
 }
 
+test "a search that starts from an edge tries both of its ends" {
+  expect matches(triangle(), "()<-[:R]-()-[:S]-()") == "b0a2c"
+  expect matches(triangle(), "()-[:R]->()-[:S]-()") == "b1c2a"
+}
+
 expect matches(Graph(), "()") == ""
 
 // ## How much work a search takes
