@@ -15,3 +15,18 @@
 4. A fetch stops as soon as my page is full or my allowance is used up, and no sooner unless it has finished. I can always carry on from there.
 5. My search starts from the part of the pattern that has the fewest candidates.
 6. My transaction is saved whole or not at all, and once it's confirmed it's never lost.
+
+## Other rules that a user would notice
+- A refused BEGIN, NODE or EDGE spoils the open transaction, so that its COMMIT saves nothing. Other refusals don't.
+- A repeated key or a missing end is reported at COMMIT. An edge's ends have to be committed already, or come before it in its transaction.
+- COMMIT ends the transaction, even if it's refused.
+- Edges are numbered from 0, in the order of their commits. Loops and parallel edges are allowed, so resending an `uncertain` transaction that has only edges may add them twice.
+- GET shows the latest committed graph. A transaction can be open beside cursors, and ending it doesn't close them.
+- A variable-length hop needs a greatest length. `*` and `*2..` are refused.
+- A missing property fails every test, even `!=`. Values of different types are unequal, and never in order. Strings are ordered by their bytes, and `false` is below `true`. There are no fractions.
+- Paths come in no promised order, and each reads from the pattern's left to its right.
+- `MORE` doesn't promise another path, and may follow an empty page. Finding that nothing is left can take a last unit of work.
+- A part's candidates are counted by its key, or else by its rarest label or property. Strings that share their first 256 characters count as equal for this. A hop that may have no edges is never the start.
+- Passing over what was committed after a cursor began isn't charged as work, though it takes time if the search starts from a range of values.
+- Verbs can be in either case, and everything else is case-sensitive.
+- The server closes a connection after a line that's too long or doesn't begin with a verb (an empty one too), after ten idle minutes, or if the session needs memory when none is left. Its transaction and its cursors go with it.
