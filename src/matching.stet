@@ -95,8 +95,6 @@ pub fn Progress.first_candidate(
 
   var first = ids.end
   for index, hop in pattern.hops {
-    invariant first == ids.end or ids.start <= first < ids.end
-
     if not @can_extend(pattern, index) { continue }
     if graph.first_edge_at(node, hop, IdRange { start: ids.start, end: first }) is some(id) {
       first = id
