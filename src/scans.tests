@@ -63,8 +63,19 @@ test "tests of one property narrow a scan together" (
 ) {
   tests =
     [first, second].map(((comparison, value)) => PropertyTest { name: "x", comparison, value })
-  expect scanned_ids(values, tests) == passing_ids(values, tests)
+  passing = passing_ids(values, tests)
+
+  // The index can't always tell two long texts apart, so it leaves those for the search to test.
+  may_tie = is_long_text(first.1) or is_long_text(second.1)
+  var scanned = scanned_ids(values, tests)
+  if may_tie {
+    scanned.retain(id => passing.has(id) or not is_long_text(values[id]))
+  }
+
+  expect scanned == passing
 }
+
+fn is_long_text(value: Value) -> Bool { value is :text(text) and text.char_count() >= 256 }
 
 test "a scan misses no long text and repeats none, though it can't tell them all apart" {
   comparison = each(Comparison.all)
