@@ -1,7 +1,8 @@
 // These tests run the real main on a simulated network, disk and clock.
 import tasks
 import server/scenarios {
-  checkpoint, power_loss, close, send_sigterm, set_disk_fault, start, write_bytes,
+  checkpoint, power_loss, close, send_sigterm, set_disk_fault, start, wait, write_bytes,
+  write_bytes_until,
 }
 
 with scenarios
@@ -16,8 +17,14 @@ fn send(connection: Str, request: Str) -> Text {
 
 // Sends a whole transaction without waiting for replies, and returns the reply to its COMMIT.
 fn commit(connection: Str, additions: [Str]) -> Text {
-  replies = send(connection, "BEGIN\n{additions.join("\n")}\nCOMMIT")
-  replies.lines().get(additions.size + 1) else ""
+  request = "BEGIN\n{additions.join("\n")}\nCOMMIT\n"
+
+  // On a slow disk, that reply comes well after the others.
+  replies = write_bytes_until(connection, request, 1m, reply => {
+    reply.bytes().count(byte => byte == '\n') == additions.size + 2
+  })
+
+  replies.bytes().utf8_lossy().lines().get(additions.size + 1) else ""
 }
 
 fn exists(element: Str) -> Bool {
@@ -111,6 +118,13 @@ test "when two sessions commit the same key at once, only one is saved" {
 test "whatever fails, a transaction is saved whole or not at all, and a confirmed one is kept" {
   with_server(() => {
     reply = simulate(() => commit("writer", ["NODE (#a)", "NODE (#b)", "EDGE (#a)-[:R]->(#b)"]))
+
+    // If the writer was cut off, its save may still be under way, and could land between two GETs.
+    // So look through one snapshot now, and make the separate reads once it has had time to end.
+    expect send("reader", "MATCH ()-[*0..1]->()") == "OK 1"
+    expect fetch_all("reader", "9").size is 0 | 3
+    wait(1m)
+
     was_saved = exists("#a")
     expect exists("#b") == was_saved and exists("0") == was_saved
     if reply == "OK" { expect was_saved }
