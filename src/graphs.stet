@@ -57,7 +57,44 @@ pub Graph is saved_state.Stored {
       ((from, to)) => after.nodes.has(from) and after.nodes.has(to),
     )
     tx.guard_rule("both ends of an edge exist", ends_exist)
+
+    // A snapshot is only two counts, so a gap would let a later element into it.
+    (node_count, edge_count) = (after.nodes.size(), after.edges.size())
+    has_no_gaps = after.nodes.all_changes(before.nodes, (id, _, _) => id < node_count)
+      and after.edges.all_changes(before.edges, (id, _, _) => id < edge_count)
+    tx.guard_rule("nodes and edges are numbered with no gaps", has_no_gaps)
+
+    // **Every commit only adds to the graph, and numbers what it adds after what was there.**
+    if not tx.skips_proof {
+      proved require if before.is_valid() { after.is_valid() and after.has_grown_from(before) }
+    }
   }
+}
+
+// ## What proofs know of a graph
+
+pub spec fn Graph.node_row(self, id: NodeId) -> Node? { @nodes.row(id) }
+pub spec fn Graph.edge_row(self, id: EdgeId) -> Edge? { @edges.row(id) }
+
+// The ids in use are just those below the counts, and every edge has both of its ends.
+pub spec fn Graph.is_valid(self) -> Bool {
+  (every id: NodeId { (@node_row(id) is not none) == (id < @nodes.size()) })
+    and (every id: EdgeId { (@edge_row(id) is not none) == (id < @edges.size()) })
+    and every id: EdgeId {
+      if @edge_row(id) is some(edge) { edge.from < @nodes.size() and edge.to < @nodes.size() }
+    }
+}
+
+pub proof fn new_graph_is_valid() { claim Graph().is_valid() }
+
+// It has all of the earlier graph's nodes and edges, unchanged.
+pub spec fn Graph.has_grown_from(self, earlier: Graph) -> Bool {
+  (every id: NodeId {
+    if earlier.node_row(id) is not none { identical(@node_row(id), earlier.node_row(id)) }
+  })
+    and every id: EdgeId {
+      if earlier.edge_row(id) is not none { identical(@edge_row(id), earlier.edge_row(id)) }
+    }
 }
 
 // ## Adding
@@ -70,6 +107,15 @@ pub fn Graph.add(edit self, addition: Addition) {
   claim every id: EdgeId {
     if id != old @edges.size() { identical(@edges.row(id), (old @edges).row(id)) }
   }
+
+  // The same goes for a new node.
+  claim @nodes.size() == old @nodes.size() + (if succeeds and addition is :node(_) { 1 } else { 0 })
+  claim every id: NodeId {
+    if id != old @nodes.size() { identical(@nodes.row(id), (old @nodes).row(id)) }
+  }
+
+  claim @has_grown_from(old self)
+  claim if (old self).is_valid() { @is_valid() }
 
   match addition {
     :node(node) => {
@@ -86,6 +132,8 @@ pub fn Graph.add(edit self, addition: Addition) {
 // ## Reading
 
 pub fn Graph.find_node(self, key: Str) -> NodeId? {
+  claim if result is some(id) { @node_row(id) is not none }
+
   var rows = @nodes.all_with_key(it => it.key, key)
   rows.next()?.key()
 }

@@ -21,3 +21,12 @@ test "an edge needs both of its ends" {
   expect is_allowed(graph => graph.edges.put(1, edge_to(1)))
   expect not is_allowed(graph => graph.edges.put(1, edge_to(2)))
 }
+
+test "a new node or edge can't skip a number" {
+  expect is_allowed(graph => graph.nodes.put(2, Node { key: "c" }))
+  expect not is_allowed(graph => graph.nodes.put(3, Node { key: "c" }))
+  expect not is_allowed(graph => graph.edges.put(2, edge_to(1)))
+  expect not is_allowed(graph => {
+    for id in [1, 3] { graph.edges.put(id, edge_to(1)) }
+  })
+}
