@@ -4,12 +4,15 @@ import random { Rng }
 import ./fixtures { graph_of, pattern_of }
 import ./traversals { Traversal }
 
-// A node or an edge has one label, and perhaps a property x.
-data Element { label: Text, x: Int? }
+type Datum = number(Int) | word(Text) | flag(Bool)
+
+// An edge has exactly one label, and a node has any number.
+data Element { labels: List<Text>, properties: List<(Text, Datum)> }
 data Link { from: Int, to: Int, element: Element }
 data World { nodes: List<Element> = [], links: List<Link> = [] }
 
-data Filter { label: Text?, tests: List<(Text, Int)> }
+data Check { name: Text, sign: Text, datum: Datum }
+data Filter { labels: List<Text>, checks: List<Check> }
 data Stop { id: Int?, filter: Filter }
 data Leg { forward: Bool, backward: Bool, fewest: Int, most: Int, filter: Filter }
 data Question { stops: List<Stop>, legs: List<Leg> }
@@ -58,67 +61,131 @@ fn World.follows(self, steps: [Int], leg: Leg) -> Bool {
 }
 
 fn Filter.passes(self, element: Element) -> Bool {
-  (@label is none or @label == element.label) and @tests.all(((sign, number)) => {
-    x = element.x else return false
-    if x < number { return sign is "<" | "<=" | "!=" }
-    if x > number { sign is ">" | ">=" | "!=" } else { sign is "=" | "<=" | ">=" }
-  })
+  @labels.all(label => element.labels.has(label)) and @checks.all(check => check.passes(element))
+}
+
+fn Check.passes(self, element: Element) -> Bool {
+  (_, actual) = element.properties.first_where(((name, _)) => name == @name) else return false
+  (actual_type, actual_rank) = actual.rank()
+  (given_type, given_rank) = @datum.rank()
+  if actual_type != given_type { return @sign == "!=" }
+  if actual_rank < given_rank { return @sign is "<" | "<=" | "!=" }
+  if actual_rank > given_rank { @sign is ">" | ">=" | "!=" } else { @sign is "=" | "<=" | ">=" }
+}
+
+// These are listed in order, so that the model needn't compare strings as the server does.
+const words: List<Text> = ["", "10", "9", "B", "a", "ab", "true", "é"]
+
+// A datum's type, and its place among the values of that type.
+fn Datum.rank(self) -> (Str, Int) {
+  match self {
+    :number(number) => ("number", number)
+    :word(word) => ("word", words.find(word) else panic("every word is listed"))
+    :flag(flag) => ("flag", if flag { 1 } else { 0 })
+  }
 }
 
 // ## Random cases
+
+// Plain cases have one label and one integer, so that long patterns often match. Varied ones have
+// several labels, and two properties of any types.
+type Style = plain | varied
 
 fn random_label(edit rng: Rng) -> Text {
   if rng.below(3) == 0 { "Rare" } else { "Common" }
 }
 
-fn random_element(edit rng: Rng) -> Element {
-  x: Int? = if rng.below(5) == 0 { none } else { rng.below(3) - 1 }
-  Element { label: random_label(edit rng), x }
+// One label has a property's name, since they share an index.
+fn random_labels(edit rng: Rng) -> List<Text> {
+  List.filled_by(rng.below(4), _ => ["Common", "Common", "Rare", "x"][rng.below(4)])
+}
+
+fn random_datum(edit rng: Rng, style: Style) -> Datum {
+  match if style is :plain { 0 } else { rng.below(4) } {
+    0 => :number(rng.below(3) - 1)
+    1 => :number([Int.min_value(), 0, 9, 10, Int.max_value()][rng.below(5)])
+    2 => :word(words[rng.below(words.size)])
+    else => :flag(rng.below(2) == 0)
+  }
+}
+
+fn property_names(style: Style) -> List<Text> {
+  if style is :plain { ["x"] } else { ["x", "xy"] }
+}
+
+fn random_element(edit rng: Rng, style: Style, is_node: Bool) -> Element {
+  labels: List<Text> = if is_node and style is :varied {
+    random_labels(edit rng)
+  } else {
+    [random_label(edit rng)]
+  }
+
+  names = property_names(style).filter(_ => rng.below(5) > 0)
+  Element { labels, properties: names.map(name => (name, random_datum(edit rng, style))) }
 }
 
 // So few nodes make for many loops, cycles and parallel edges.
-fn World.grow(edit self, edit rng: Rng) {
-  for _ in 0..=rng.below(6) { @nodes.push(random_element(edit rng)) }
+fn World.grow(edit self, edit rng: Rng, style: Style) {
+  for _ in 0..=rng.below(6) { @nodes.push(random_element(edit rng, style, is_node: true)) }
   for _ in 0..=rng.below(6) {
     from = rng.below(@nodes.size)
     to = rng.below(@nodes.size)
-    @links.push(Link { from, to, element: random_element(edit rng) })
+    @links.push(Link { from, to, element: random_element(edit rng, style, is_node: false) })
   }
 }
 
-fn random_filter(edit rng: Rng) -> Filter {
-  label: Text? = if rng.below(4) == 0 { random_label(edit rng) } else { none }
-  var tests = List<(Text, Int)>()
-  while rng.below(5) == 0 {
+fn random_filter(edit rng: Rng, style: Style, is_node: Bool) -> Filter {
+  labels: List<Text> = if rng.below(4) == 0 {
+    random_element(edit rng, style, is_node).labels
+  } else {
+    []
+  }
+
+  names = property_names(style)
+  var checks = List<Check>()
+  while rng.below(if style is :plain { 5 } else { 3 }) == 0 {
+    name = names[rng.below(names.size)]
     sign = ["=", "!=", "<", "<=", ">", ">="][rng.below(6)]
-    tests.push((sign, rng.below(3) - 1))
+    checks.push(Check { name, sign, datum: random_datum(edit rng, style) })
   }
 
-  Filter { label, tests }
+  Filter { labels, checks }
 }
 
-fn random_stop(edit rng: Rng) -> Stop {
+fn random_stop(edit rng: Rng, style: Style) -> Stop {
   id: Int? = if rng.below(8) == 0 { rng.below(4) } else { none }
-  Stop { id, filter: random_filter(edit rng) }
+  Stop { id, filter: random_filter(edit rng, style, is_node: true) }
 }
 
-fn random_leg(edit rng: Rng) -> Leg {
+fn random_leg(edit rng: Rng, style: Style) -> Leg {
   way = rng.below(4)
   fewest = [0, 0, 1, 1, 2][rng.below(5)]
   most = max(1, fewest + rng.below(3))
-  Leg { forward: way != 0, backward: way != 1, fewest, most, filter: random_filter(edit rng) }
+  filter = random_filter(edit rng, style, is_node: false)
+  Leg { forward: way != 0, backward: way != 1, fewest, most, filter }
 }
 
-fn random_question(edit rng: Rng) -> Question {
+fn random_question(edit rng: Rng, style: Style) -> Question {
   count = rng.below(4)
-  stops = List.filled_by(count + 1, _ => random_stop(edit rng))
-  Question { stops, legs: List.filled_by(count, _ => random_leg(edit rng)) }
+  stops = List.filled_by(count + 1, _ => random_stop(edit rng, style))
+  Question { stops, legs: List.filled_by(count, _ => random_leg(edit rng, style)) }
 }
 
 // ## The same cases, as a client would send them
 
+fn Datum.spelling(self) -> Text {
+  match self {
+    :number(number) => "{number}"
+    :word(word) => "\"{word}\""
+    :flag(flag) => "{flag}"
+  }
+}
+
+fn spell_labels(labels: [Text]) -> Text { labels.map(label => ":{label}").join("") }
+
 fn Element.spelling(self) -> Text {
-  if @x is some(x) { ":{@label} \{x: {x}}" } else { ":{@label}" }
+  properties = @properties.map(((name, datum)) => "{name}: {datum.spelling()}").join(", ")
+  "{spell_labels(@labels)} \{{properties}}"
 }
 
 fn World.commands(self) -> Text {
@@ -132,9 +199,8 @@ fn World.commands(self) -> Text {
 }
 
 fn Filter.spelling(self, lengths: Str = "") -> Text {
-  label: Text = if @label is some(name) { ":{name}" } else { "" }
-  tests = @tests.map(((sign, number)) => "x {sign} {number}").join(", ")
-  "{label}{lengths} \{{tests}}"
+  checks = @checks.map(check => "{check.name} {check.sign} {check.datum.spelling()}").join(", ")
+  "{spell_labels(@labels)}{lengths} \{{checks}}"
 }
 
 fn Stop.spelling(self) -> Text {
@@ -156,12 +222,12 @@ fn Question.spelling(self) -> Text {
 // ## The comparison
 
 // Fetches every match, with a new page size and allowance each time, while the graph grows.
-fn search(take world: World, pattern: Text, edit rng: Rng) -> List<Route> {
+fn search(take world: World, pattern: Text, edit rng: Rng, style: Style) -> List<Route> {
   var graph = graph_of(world.commands()), routes = List<Route>()
   var traversal = Traversal(graph, pattern_of(pattern))
   while not traversal.is_finished() {
     if world.nodes.size < 10 and rng.below(4) == 0 {
-      world.grow(edit rng)
+      world.grow(edit rng, style)
       graph = graph_of(world.commands())
     }
 
@@ -177,13 +243,14 @@ fn search(take world: World, pattern: Text, edit rng: Rng) -> List<Route> {
 }
 
 test "every path that matched at the start is returned exactly once, and no other" (seed: u64) {
+  style = each(Style.all)
   var rng = random.new(seed)
   for _ in 0..40 {
     var world = World {}
-    world.grow(edit rng)
-    question = random_question(edit rng)
+    world.grow(edit rng, style)
+    question = random_question(edit rng, style)
     pattern = question.spelling()
-    expect (pattern, search(world, pattern, edit rng).sorted())
+    expect (pattern, search(world, pattern, edit rng, style).sorted())
       == (pattern, world.answer(question).sorted())
   }
 }
