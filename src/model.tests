@@ -2,6 +2,7 @@
 // path and keeps those that fit. It has its own types, and calls none of the server's code.
 import random { Rng }
 import ./fixtures { graph_of, pattern_of }
+import ./plans
 import ./traversals { Traversal }
 
 type Datum = number(Int) | word(Text) | flag(Bool)
@@ -252,5 +253,57 @@ test "every path that matched at the start is returned exactly once, and no othe
     pattern = question.spelling()
     expect (pattern, search(world, pattern, edit rng, style).sorted())
       == (pattern, world.answer(question).sorted())
+  }
+}
+
+// ## The most selective part
+
+// How many elements have the rarest of the filter's labels, or pass its tests of one property.
+fn Filter.candidates(self, elements: [Element]) -> Int {
+  by_label = @labels.map(label => elements.count(element => element.labels.has(label)))
+  by_property = @checks.map(check => {
+    together = @checks.filter(other => other.name == check.name)
+    elements.count(element => together.all(other => other.passes(element)))
+  })
+
+  (by_label + by_property).min() else elements.size
+}
+
+// Each part that could be the start, as whether it's a leg, its position and its candidates.
+fn World.parts(self, question: Question) -> List<(Bool, Int, Int)> {
+  var parts = List<(Bool, Int, Int)>()
+  for i, stop in question.stops {
+    count = match stop.id {
+      some(id) => if id < @nodes.size { 1 } else { 0 }
+      none => stop.filter.candidates(@nodes)
+    }
+
+    parts.push((false, i, count))
+  }
+
+  for i, leg in question.legs {
+    if leg.fewest == 0 { continue }
+    parts.push((true, i, leg.filter.candidates(@links.map(link => link.element))))
+  }
+
+  parts
+}
+
+test "a search tries just the candidates of a part that has the fewest" (seed: u64) {
+  style = each(Style.all)
+  var rng = random.new(seed)
+  for _ in 0..40 {
+    var world = World {}
+    for _ in 0..=rng.below(4) { world.grow(edit rng, style) }
+    question = random_question(edit rng, style)
+    pattern = question.spelling()
+    graph = graph_of(world.commands())
+
+    var start = plans.best_start(graph, pattern_of(pattern)), tried = List<Size>()
+    while start.scan.next_id(graph) is some(id) { tried.push(id) }
+    parts = world.parts(question)
+    expect parts.has((start.scan.kind is :edge, start.anchor, tried.size))
+    expect (pattern, some(tried.size)) == (pattern, parts.map(part => part.2).min())
+    expect Set.of(tried).size == tried.size
   }
 }

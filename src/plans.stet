@@ -9,9 +9,27 @@ import ./trails { Trail }
 // candidates for that node, or candidates for the first edge after it.
 pub data Start { anchor: Size, scan: Scan }
 
+spec fn Start.scans_its_part(self, graph: Graph, pattern: Pattern) -> Bool {
+  match @scan.kind {
+    :node => @anchor <= pattern.hops.size and @scan == scans.for_node(graph, pattern.node(@anchor))
+    :edge =>
+      pattern.hops.get(@anchor) is some(hop) and hop.min > 0 and @scan == scans.for_hop(graph, hop)
+  }
+}
+
 // On a tie, a node is better than a hop, and then the earlier one is.
 pub fn best_start(graph: Graph, pattern: Pattern) -> Start {
-  // **The search starts from the most selective part.**
+  // **The search starts from the most selective part.** No node has fewer candidates, and nor does
+  // any hop that needs an edge. Counting one part's candidates is only tested.
+  claim every position in 0..=pattern.hops.size {
+    result.scan.size() <= scans.for_node(graph, pattern.node(position)).size()
+  }
+
+  claim every hop in pattern.hops {
+    if hop.min > 0 { result.scan.size() <= scans.for_hop(graph, hop).size() }
+  }
+
+  claim result.scans_its_part(graph, pattern)
   claim possible_starts(graph, pattern).has(result)
   claim every other in possible_starts(graph, pattern) { result.scan.size() <= other.scan.size() }
 
@@ -21,6 +39,17 @@ pub fn best_start(graph: Graph, pattern: Pattern) -> Start {
 
 fn possible_starts(graph: Graph, pattern: Pattern) -> List<Start> {
   claim every start in result { start.scan.snapshot == graph.snapshot() }
+  claim every start in result { start.scans_its_part(graph, pattern) }
+  claim every position in 0..=pattern.hops.size {
+    result.get(position) is some(start)
+      and start.scan == scans.for_node(graph, pattern.node(position))
+  }
+
+  claim every hop in pattern.hops {
+    if hop.min > 0 {
+      any start in result { start.scan == scans.for_hop(graph, hop) }
+    }
+  }
 
   var starts = List<Start>()
   for anchor in 0..=pattern.hops.size {

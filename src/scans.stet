@@ -51,7 +51,7 @@ pub fn for_hop(graph: Graph, hop: Hop) -> Scan {
 
 // Chooses among scanning everything, one label and one property.
 fn shortest(graph: Graph, kind: Kind, labels: [Text], tests: [PropertyTest]) -> Scan {
-  claim result.snapshot == graph.snapshot()
+  claim result.snapshot == graph.snapshot() and result.kind == kind
 
   choices: List<List<TermRange>> = labels.map(label => [terms.label_range(label)])
     + Set.of(tests.map(test => test.name)).map(name => terms.property_ranges(name, tests))
