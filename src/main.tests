@@ -1,9 +1,11 @@
 // These tests run the real main on a simulated network, disk and clock.
+import random
 import tasks
 import server/scenarios {
   checkpoint, power_loss, close, send_sigterm, set_disk_fault, start, wait, write_bytes,
   write_bytes_until,
 }
+import ./model
 
 with scenarios
 
@@ -203,6 +205,94 @@ test "a cursor doesn't see what's committed after MATCH, and a later cursor does
     expect commit("writer", ["EDGE (#hub)-[:R]->(#s1)", "EDGE (#s1)-[:R]->(#s0)"]) == "OK"
     expect fetch_all("early", "1") == [spoke(1)]
     expect fetch_all("late", "1") == [spoke(0), spoke(1), spoke(2)]
+  })
+}
+
+// Fetches one page, which has to keep to its limits and say what it holds. Returns whether it's the
+// last.
+fn fetch_page(cursor: Int, page_size: Int, allowance: Int, edit paths: List<Text>) -> Bool {
+  reply = send("reader", "FETCH {cursor} {page_size} {allowance}")
+  var lines = reply.lines()
+  [ending, count, units] = (lines.pop() else "").words().list() else panic("a fetch got {reply}")
+  work = units.to_int() else panic("a fetch got {reply}")
+  expect count == "{lines.size}" and lines.size <= page_size and work <= allowance
+  expect ending == "DONE" or (ending == "MORE" and (lines.size == page_size or work == allowance))
+  for line in lines { paths.push(line) }
+  ending == "DONE"
+}
+
+test "cursors that take turns with a writer each give the slow model's paths" (seed: u64) {
+  var rng = random.new(seed)
+  script = model.random_script(edit rng, each(model.Style.all))
+  with_server(() => {
+    expect commit("writer", script.transactions[0].lines()) == "OK"
+    for i, query in script.queries {
+      expect send("reader", "MATCH {query.pattern}") == "OK {i + 1}"
+    }
+
+    var found = script.queries.map(_ => List<Text>()), committed = 1
+    var unfinished = List.filled_by(found.size, i => i)
+    while rng.choice(unfinished) is some(i) {
+      if committed < script.transactions.size and rng.below(3) == 0 {
+        expect commit("writer", script.transactions[committed].lines()) == "OK"
+        committed += 1
+      }
+
+      // The larger limits take several slices.
+      most = [4, 40, 400][rng.below(3)]
+      is_done = fetch_page(i + 1, 1 + rng.below(most), 1 + rng.below(2 * most), edit found[i])
+      if is_done { unfinished.retain(other => other != i) }
+    }
+
+    for i, query in script.queries {
+      expect (query.pattern, found[i].sorted()) == (query.pattern, query.paths)
+    }
+  })
+}
+
+// Their keys make a page of them several times what a connection holds unread. Ranks repeat, so
+// later spokes fall all through an index of the earlier ones.
+fn add_long_spokes(first: Int, end: Int) {
+  var lines = List<Text>()
+  for i in first..end {
+    key = "{"x".repeat(120)}{i}"
+    rank = "\{rank: {i % 100}}"
+    lines += ["NODE (#{key} {rank})", "EDGE (#hub)-[:R {rank}]->(#{key})"]
+  }
+
+  if commit("writer", lines.map(line => line[..])) != "OK" { panic("the spokes weren't saved") }
+}
+
+test "a commit in the middle of one long fetch doesn't show in it" {
+  // These start from a key, every node, a range of nodes, every edge and a range of edges.
+  pattern = each(
+    "(#hub)-[]->()",
+    "()-[*0..1]->()",
+    `()-[]->({rank >= 0})`,
+    "()-[]->()",
+    `()-[{rank >= 0}]->()`,
+  )
+
+  with_server(() => {
+    expect commit("writer", ["NODE (#hub)", "EDGE (#hub)-[:R]->(#hub)"]) == "OK"
+    add_long_spokes(0, 2_000)
+    expect send("reader", "MATCH {pattern}\nMATCH {pattern}") == "OK 1\nOK 2"
+    undisturbed = send("reader", "FETCH 1 10000 100000")
+    expect undisturbed.size > 250_000 and undisturbed.contains("DONE")
+
+    // The reader's own slow commit starts its fetch once it has stopped reading. The full
+    // connection then holds that fetch between two slices, while the writer commits.
+    set_disk_fault(:slow(1s))
+    requests = "BEGIN\nNODE (#own)\nCOMMIT\nGET 2100\nFETCH 2 10000 100000\nGET 2100"
+    expect send("reader", requests) == "OK\nOK"
+    set_disk_fault(:ok)
+    wait(5s)
+    add_long_spokes(2_000, 2_100)
+
+    // The two GETs show that the commit came after the fetch began, and before it ended.
+    (rest, last_line) = write_bytes("reader", "", 10s).bytes().trim_end().cut_last('\n')
+    expect rest == "OK\nERR missing there is no edge 2100\n{undisturbed}"
+    expect last_line is some(line) and line.starts_with("OK \{")
   })
 }
 

@@ -90,7 +90,7 @@ fn Datum.rank(self) -> (Str, Int) {
 
 // Plain cases have one label and one integer, so that long patterns often match. Varied ones have
 // several labels, and two properties of any types.
-type Style = plain | varied
+pub type Style = plain | varied
 
 fn random_label(edit rng: Rng) -> Text {
   if rng.below(3) == 0 { "Rare" } else { "Common" }
@@ -189,10 +189,11 @@ fn Element.spelling(self) -> Text {
   "{spell_labels(@labels)} \{{properties}}"
 }
 
-fn World.commands(self) -> Text {
+// The commands that add what the earlier world lacks.
+fn World.commands(self, earlier: World = World {}) -> Text {
   var text = ""
-  for id, node in @nodes { text.add("NODE (#n{id}{node.spelling()})\n") }
-  for link in @links {
+  for id in earlier.nodes.size..@nodes.size { text.add("NODE (#n{id}{@nodes[id].spelling()})\n") }
+  for link in @links[earlier.links.size..] {
     text.add("EDGE (#n{link.from})-[{link.element.spelling()}]->(#n{link.to})\n")
   }
 
@@ -254,6 +255,39 @@ test "every path that matched at the start is returned exactly once, and no othe
     expect (pattern, search(world, pattern, edit rng, style).sorted())
       == (pattern, world.answer(question).sorted())
   }
+}
+
+// ## Cases for main.tests to send to the server
+
+// A pattern, and the PATH lines that it should give once just the first transaction is committed.
+pub data Query { pattern: Text, paths: List<Text> }
+pub data Script { transactions: List<Text>, queries: List<Query> }
+
+fn path_line(route: Route) -> Text {
+  var keys = List<Text>(), ids = List<Text>()
+  for i, id in route {
+    if i % 2 == 0 { keys.push("\"n{id}\"") } else { ids.push("{id}") }
+  }
+
+  "PATH \{\"nodes\":[{keys.join(",")}],\"edges\":[{ids.join(",")}]}"
+}
+
+pub fn random_script(edit rng: Rng, style: Style) -> Script {
+  var world = World {}
+  world.grow(edit rng, style)
+  queries = List.filled_by(8, _ => {
+    question = random_question(edit rng, style)
+    Query { pattern: question.spelling(), paths: world.answer(question).map(path_line).sorted() }
+  })
+
+  var transactions: List<Text> = [world.commands()]
+  for _ in 0..4 {
+    earlier = world
+    world.grow(edit rng, style)
+    transactions.push(world.commands(earlier))
+  }
+
+  Script { transactions, queries }
 }
 
 // ## The most selective part
