@@ -3,9 +3,10 @@ import json { Json }
 import tasks
 import server/listener
 import ./elements { EdgeId }
-import ./graphs { database }
+import ./graphs { Graph, database }
 import ./patterns { Pattern }
 import ./refusal { Refusal }
+import ./trails { Trail }
 import ./traversals { Traversal }
 
 const max_open_cursors = 32
@@ -49,31 +50,88 @@ data Reply { paths: Size = 0, work: Size = 0, unsent: Text = "" }
 
 // Sends all but the last part of the reply, which it returns.
 pub fn Cursors.fetch(edit self, fetch: Fetch, edit connection: listener.Connection) -> Text {
-  edit traversal = @traversals.get(fetch.cursor) else fail Refusal.missing_cursor(fetch.cursor)
-  connection.flush()  // Replies to earlier requests needn't wait for this one.
-  var reply = Reply {}
-  while reply.paths < fetch.page_size
-      and reply.work < fetch.allowance
-      and not traversal.is_finished() {
-    if not tasks.yield_now() { fail listener.EndReason.aborted }
-    if reply.unsent.size >= send_size { connection.send(replace(edit reply.unsent, "")) }
-    reply.add_slice(edit traversal, fetch)
+  // **A FETCH keeps to its page size and its allowance,** over all of its slices.
+  claim if succeeds { Reply.add_path.calls.size <= fetch.page_size }
+  claim if succeeds { Traversal.step.calls.size <= fetch.allowance }
+
+  // **It says DONE just when its search has finished,** and only then closes the cursor. It says
+  // MORE only at one of its limits. The numbers after either word are what it really did.
+  claim if succeeds {
+    any run_slices(traversal, _, _) returned reply {
+      reply.paths == Reply.add_path.calls.size
+        and reply.work == Traversal.step.calls.size
+        and if traversal.is_finished() {
+          result == "{reply.unsent}DONE {reply.paths} {reply.work}"
+            and not @traversals.has(fetch.cursor)
+        } else {
+          result == "{reply.unsent}MORE {reply.paths} {reply.work}"
+            and identical(@traversals.get(fetch.cursor), some(traversal))
+            and (reply.paths == fetch.page_size or reply.work == fetch.allowance)
+        }
+    }
   }
 
+  // An open cursor is never refused, and no other cursor moves.
+  claim (fails Refusal) == not (old @traversals).has(fetch.cursor)
+  claim every other: CursorId {
+    other == fetch.cursor or identical(@traversals.get(other), (old @traversals).get(other))
+  }
+
+  edit traversal = @traversals.get(fetch.cursor) else fail Refusal.missing_cursor(fetch.cursor)
+  connection.flush()  // Replies to earlier requests needn't wait for this one.
+  reply = run_slices(edit traversal, fetch, edit connection)
   if not traversal.is_finished() { return "{reply.unsent}MORE {reply.paths} {reply.work}" }
   @close(fetch.cursor)
   "{reply.unsent}DONE {reply.paths} {reply.work}"
 }
 
+fn run_slices(
+  edit traversal: Traversal,
+  fetch: Fetch,
+  edit connection: listener.Connection,
+) -> Reply {
+  claim if succeeds {
+    result.paths == Reply.add_path.calls.size and result.work == Traversal.step.calls.size
+  }
+
+  claim if succeeds {
+    result.paths <= fetch.page_size and result.work <= fetch.allowance
+  }
+
+  claim if succeeds {
+    result.paths == fetch.page_size or result.work == fetch.allowance or traversal.is_finished()
+  }
+
+  var reply = Reply {}
+  while reply.paths < fetch.page_size
+      and reply.work < fetch.allowance
+      and not traversal.is_finished() {
+    invariant reply.paths == Reply.add_path.calls.size and reply.work == Traversal.step.calls.size
+
+    if not tasks.yield_now() { fail listener.EndReason.aborted }
+    if reply.unsent.size >= send_size { connection.send(replace(edit reply.unsent, "")) }
+    reply.add_slice(edit traversal, fetch)
+  }
+
+  reply
+}
+
 fn Reply.add_slice(edit self, edit traversal: Traversal, fetch: Fetch) {
+  proved require @paths < fetch.page_size and @work < fetch.allowance
+  claim @paths <= fetch.page_size and @work <= fetch.allowance
+  claim @paths == old @paths + Reply.add_path.calls.size
+  claim @work == old @work + Traversal.step.calls.size
+  claim @work > old @work or traversal.is_finished()
+
   graph = database.state()
   page =
     traversal.fetch(graph, fetch.page_size - @paths, min(fetch.allowance - @work, work_per_slice))
-  for trail in page.trails {
-    path = KeyedPath { nodes: trail.nodes.map(id => graph.key_of(id)), edges: trail.edges }
-    @unsent.add("PATH {json.encode(path)}\n")
-  }
-
-  @paths += page.trails.size
+  for trail in page.trails { @add_path(graph, trail) }
   @work += page.work
+}
+
+fn Reply.add_path(edit self, graph: Graph, trail: Trail) {
+  path = KeyedPath { nodes: trail.nodes.map(id => graph.key_of(id)), edges: trail.edges }
+  @unsent.add("PATH {json.encode(path)}\n")
+  @paths += 1
 }

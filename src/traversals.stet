@@ -68,6 +68,7 @@ pub fn Traversal.fetch(edit self, graph: Graph, page_size: Size, allowance: Size
   // **A fetch keeps to its page size and its allowance,** and stops sooner only if it has finished.
   claim result.trails.size <= page_size and result.work <= allowance
   claim result.trails.size == page_size or result.work == allowance or @is_finished()
+  claim result.work == Traversal.step.calls.size
 
   // Its result depends only on how much work it did, and not on which limit stopped it.
   claim identical(self, after_work(old self, graph, result.work))
