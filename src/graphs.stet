@@ -24,8 +24,20 @@ data EdgeIndexes {
   terms: store.Index<Term>,
 }
 
+spec fn is_key_for(key: (NodeId, Text), end: NodeId, label: Text) -> Bool {
+  key.0 == end and (key.1 == label or key.1 == any_label)
+}
+
 EdgeIndexes is store.Indexes<EdgeId, Edge> {
   fn add_keys(edit self, id: EdgeId, edge: Edge) {
+    claim every key: (NodeId, Text) {
+      @outgoing.has(key) == ((old @outgoing).has(key) or is_key_for(key, edge.from, edge.label))
+    }
+
+    claim every key: (NodeId, Text) {
+      @incoming.has(key) == ((old @incoming).has(key) or is_key_for(key, edge.to, edge.label))
+    }
+
     @outgoing.add((edge.from, edge.label))
     @outgoing.add((edge.from, any_label))
     @incoming.add((edge.to, edge.label))
@@ -95,6 +107,46 @@ pub spec fn Graph.has_grown_from(self, earlier: Graph) -> Bool {
     and every id: EdgeId {
       if earlier.edge_row(id) is not none { identical(@edge_row(id), earlier.edge_row(id)) }
     }
+}
+
+// The store lists each edge under the four keys that `add_keys` is proved to give it. That has to
+// be supposed, since a proof can't rule out a row so large that `add_keys` runs out of room.
+pub spec fn Graph.is_indexed(self) -> Bool {
+  opaque
+  every id: EdgeId {
+    if @edge_row(id) is some(edge) {
+      @lists_outgoing((edge.from, edge.label), id)
+        and @lists_outgoing((edge.from, any_label), id)
+        and @lists_incoming((edge.to, edge.label), id)
+        and @lists_incoming((edge.to, any_label), id)
+    }
+  }
+}
+
+spec fn Graph.lists_outgoing(self, key: (NodeId, Text), id: EdgeId) -> Bool {
+  @edges.rows_with(it => it.outgoing, key).has(id)
+}
+
+spec fn Graph.lists_incoming(self, key: (NodeId, Text), id: EdgeId) -> Bool {
+  @edges.rows_with(it => it.incoming, key).has(id)
+}
+
+pub spec fn Graph.node_passes(self, id: NodeId, test: NodeTest) -> Bool {
+  @node_row(id) is some(node) and test.is_met_by(node)
+}
+
+// Whether the hop can follow this edge away from `near`.
+pub spec fn Graph.edge_passes(self, id: EdgeId, hop: Hop, near: NodeId) -> Bool {
+  @edge_row(id) is some(edge) and hop.is_met_by(edge) and hop.direction.leaves(edge, near)
+}
+
+pub spec fn Graph.touches(self, id: EdgeId, node: NodeId) -> Bool {
+  @edge_row(id) is some(edge) and (edge.from == node or edge.to == node)
+}
+
+pub spec fn Graph.joins(self, id: EdgeId, one: NodeId, other: NodeId) -> Bool {
+  @edge_row(id) is some(edge)
+    and ((edge.from == one and edge.to == other) or (edge.from == other and edge.to == one))
 }
 
 // ## Adding
@@ -169,39 +221,82 @@ pub fn Snapshot.count(self, kind: Kind) -> Size {
 // The ids from `start`, up to but not including `end`.
 pub data IdRange { start: Size, end: Size }
 
+pub spec fn IdRange.has(self, id: Size) -> Bool { @start <= id < @end }
+
 pub fn Snapshot.edge_ids(self) -> IdRange { IdRange { start: 0, end: @edges } }
 
 pub fn Graph.snapshot(self) -> Snapshot { Snapshot { nodes: @nodes.size(), edges: @edges.size() } }
 
 pub fn Graph.node_fits(self, id: NodeId, test: NodeTest) -> Bool {
+  claim result == @node_passes(id, test)
+
   @nodes.read(id, node => test.accepts(node)) else panic("nodes are never removed")
 }
 
 pub fn Graph.edge_fits(self, id: EdgeId, hop: Hop, near: NodeId) -> Bool {
+  claim if @touches(id, near) { result == @edge_passes(id, hop, near) }
+
   @edges.read(id, edge => hop.accepts(edge, near)) else panic("edges are never removed")
 }
 
 pub fn Graph.ends_of(self, id: EdgeId) -> (NodeId, NodeId) {
+  claim @edge_row(id) is some(edge) and result == (edge.from, edge.to)
+
   @edges.read(id, edge => (edge.from, edge.to)) else panic("edges are never removed")
 }
 
 // The first of a node's edges in `ids` that has the hop's label and direction.
 pub fn Graph.first_edge_at(self, node: NodeId, hop: Hop, ids: IdRange) -> EdgeId? {
-  claim if result is some(id) { ids.start <= id < ids.end }
+  claim if result is some(id) { ids.has(id) and @touches(id, node) }
+
+  // It passes over no edge that the hop could follow.
+  claim every id: EdgeId {
+    if @is_indexed() and ids.has(id) and @edge_passes(id, hop, node) {
+      result is some(first) and first <= id
+    }
+  }
 
   key: (NodeId, Text) = (node, hop.label else any_label)
   var first = ids.end
-  if hop.direction is not :incoming {
-    var rows = @edges.all_with_key(it => it.outgoing, key).from(ids.start)
-    if rows.next() is some(row) { first = min(first, row.key()) }
+  if hop.direction is not :incoming and @first_outgoing(key, ids.start) is some(id) {
+    first = min(first, id)
   }
 
-  if hop.direction is not :outgoing {
-    var rows = @edges.all_with_key(it => it.incoming, key).from(ids.start)
-    if rows.next() is some(row) { first = min(first, row.key()) }
+  if hop.direction is not :outgoing and @first_incoming(key, ids.start) is some(id) {
+    first = min(first, id)
   }
 
   if first < ids.end { first } else { none }
+}
+
+fn Graph.first_outgoing(self, key: (NodeId, Text), start: EdgeId) -> EdgeId? {
+  claim if result is some(id) { start <= id }
+  claim if result is some(id) { @touches(id, key.0) }
+  claim every id: EdgeId {
+    if start <= id and @lists_outgoing(key, id) { result is some(first) and first <= id }
+  }
+
+  var rows = @edges.all_with_key(it => it.outgoing, key).from(start)
+  prove every id: EdgeId {
+    if start <= id and @lists_outgoing(key, id) { rows.plan.rows.has(id) }
+  }
+
+  rows.next()?.key()
+}
+
+fn Graph.first_incoming(self, key: (NodeId, Text), start: EdgeId) -> EdgeId? {
+  claim if result is some(id) { start <= id }
+  claim if result is some(id) { @touches(id, key.0) }
+  claim every id: EdgeId {
+    if start <= id and @lists_incoming(key, id) { result is some(first) and first <= id }
+  }
+
+  var rows = @edges.all_with_key(it => it.incoming, key).from(start)
+  prove every id: EdgeId {
+    if start <= id and @lists_incoming(key, id) { rows.plan.rows.has(id) }
+  }
+
+  rows.next()?.key()
 }
 
 pub fn Graph.count_terms(self, kind: Kind, range: TermRange) -> Size {

@@ -46,6 +46,8 @@ table opposite(direction: Direction) -> Direction {
 
 // A missing property fails every test, and values of different types are never in order.
 pub fn PropertyTest.accepts(self, properties: Properties) -> Bool {
+  claim result == @is_met_by(properties)
+
   actual = properties.get(@name) else return false
   match @comparison {
     :equal => actual == @value
@@ -66,6 +68,8 @@ fn is_less(first: Value, second: Value) -> Bool {
 }
 
 pub fn NodeTest.accepts(self, node: Node) -> Bool {
+  claim result == @is_met_by(node)
+
   (@key is none or @key == node.key)
     and @labels.all(label => node.labels.has(label))
     and @tests.all(test => test.accepts(node.properties))
@@ -73,6 +77,10 @@ pub fn NodeTest.accepts(self, node: Node) -> Bool {
 
 // Whether the hop can follow this edge away from `near`, which is one of its ends.
 pub fn Hop.accepts(self, edge: Edge, near: NodeId) -> Bool {
+  claim if near == edge.from or near == edge.to {
+    result == (@is_met_by(edge) and @direction.leaves(edge, near))
+  }
+
   points_right_way = match @direction {
     :outgoing => edge.from == near
     :incoming => edge.to == near
@@ -82,4 +90,47 @@ pub fn Hop.accepts(self, edge: Edge, near: NodeId) -> Bool {
   points_right_way
     and (@label is none or @label == edge.label)
     and @tests.all(test => test.accepts(edge.properties))
+}
+
+// ## The same rules, for claims
+
+// -1, 0 or 1 as the first value is below, equal to or above the second, if they have one type.
+spec fn order_of(first: Value, second: Value) -> Int? {
+  match (first, second) {
+    (:integer(a), :integer(b)) => if a < b { -1 } else if a == b { 0 } else { 1 }
+    (:text(a), :text(b)) => if a < b { -1 } else if a == b { 0 } else { 1 }
+    (:flag(a), :flag(b)) => if a == b { 0 } else if a { 1 } else { -1 }
+    else => none
+  }
+}
+
+spec fn PropertyTest.is_met_by(self, properties: Properties) -> Bool {
+  opaque
+  actual = properties.get(@name) else return false
+  order = order_of(actual, @value) else return @comparison is :unequal
+  match @comparison {
+    :equal => order == 0
+    :unequal => order != 0
+    :less => order < 0
+    :at_most => order <= 0
+    :greater => order > 0
+    :at_least => order >= 0
+  }
+}
+
+pub spec fn NodeTest.is_met_by(self, node: Node) -> Bool {
+  opaque
+  (@key is none or @key == node.key)
+    and (every label in @labels { node.labels.has(label) })
+    and every test in @tests { test.is_met_by(node.properties) }
+}
+
+pub spec fn Hop.is_met_by(self, edge: Edge) -> Bool {
+  (@label is none or @label == edge.label)
+    and every test in @tests { test.is_met_by(edge.properties) }
+}
+
+// Whether the edge leads away from `near` in this direction.
+pub spec fn Direction.leaves(self, edge: Edge, near: NodeId) -> Bool {
+  (self is not :incoming and edge.from == near) or (self is not :outgoing and edge.to == near)
 }
