@@ -25,6 +25,8 @@ pub data Pattern { start: NodeTest, hops: List<Hop> }
 
 // The node before the hop at this position, or the last node if that's the number of hops.
 pub fn Pattern.node(self, position: Size) -> NodeTest {
+  claim identical(result, @test_at(position))
+
   if position == 0 { @start } else { @hops[position - 1].end }
 }
 
@@ -93,6 +95,10 @@ pub fn Hop.accepts(self, edge: Edge, near: NodeId) -> Bool {
 }
 
 // ## The same rules, for claims
+
+pub spec fn Pattern.test_at(self, position: Int) -> NodeTest {
+  if 0 < position <= @hops.size { @hops[position - 1].end } else { @start }
+}
 
 // -1, 0 or 1 as the first value is below, equal to or above the second, if they have one type.
 spec fn order_of(first: Value, second: Value) -> Int? {

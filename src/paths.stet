@@ -1,0 +1,77 @@
+// What it means for a path to match a pattern. The search's claims are stated in these words, and
+// none of this is compiled.
+import ./elements { EdgeId, NodeId }
+import ./graphs { Graph }
+import ./patterns { Hop, NodeTest, Pattern }
+
+// A path in one version of the graph. Its places are numbered as its nodes are.
+pub spec data Path { graph: Graph, nodes: List<NodeId>, edges: List<EdgeId> }
+
+// Its nodes are in its graph, and each of its edges joins the nodes beside it.
+pub spec fn Path.exists(self) -> Bool {
+  @nodes.size == @edges.size + 1
+    and (every at in 0..@nodes.size { @graph.node_row(@nodes[at]) is not none })
+    and every at in 0..@edges.size { @graph.joins(@edges[at], @nodes[at], @nodes[at + 1]) }
+}
+
+pub spec fn Path.matches(self, pattern: Pattern) -> Bool {
+  @spans(pattern, 0, pattern.hops.size, 0, @edges.size)
+}
+
+// Whether the pattern, from its node `first` to its node `last`, fits the places `from` to `to`.
+pub spec fn Path.spans(self, pattern: Pattern, first: Int, last: Int, from: Int, to: Int) -> Bool {
+  opaque
+
+  decreases last - first
+  claim if result { 0 <= first <= last <= pattern.hops.size and 0 <= from <= to }
+  claim if result { @node_passes(from, pattern.test_at(first)) }
+
+  if not 0 <= first <= last <= pattern.hops.size { return false }
+  if not @node_passes(from, pattern.test_at(first)) { return false }
+  if first == last { return from == to }
+  any middle in from..=to {
+    @fits_hop(pattern.hops[first], from, middle) and @spans(pattern, first + 1, last, middle, to)
+  }
+}
+
+pub spec fn Path.fits_hop(self, hop: Hop, from: Int, to: Int) -> Bool {
+  hop.min <= to - from <= hop.max and @edges_pass(hop, from, to)
+}
+
+pub spec fn Path.edges_pass(self, hop: Hop, from: Int, to: Int) -> Bool {
+  opaque
+  every at in from..to { @edge_passes(at, hop) }
+}
+
+pub spec fn Path.node_passes(self, at: Int, test: NodeTest) -> Bool {
+  opaque
+
+  claim if result { 0 <= at < @nodes.size }
+
+  0 <= at < @nodes.size and @graph.node_passes(@nodes[at], test)
+}
+
+pub spec fn Path.edge_passes(self, at: Int, hop: Hop) -> Bool {
+  opaque
+  0 <= at < @edges.size and at < @nodes.size and @graph.edge_passes(@edges[at], hop, @nodes[at])
+}
+
+// Whether a search of that graph, which may be a later one, sees this path as its own graph has it.
+pub spec fn Path.is_seen_in(self, graph: Graph) -> Bool {
+  opaque
+
+  claim if result { @nodes.size == @edges.size + 1 }
+
+  @exists() and graph.has_grown_from(@graph) and graph.is_indexed()
+}
+
+pub proof fn sees_node(graph: Graph, path: Path, at: Int, test: NodeTest) {
+  require path.is_seen_in(graph), 0 <= at < path.nodes.size
+  claim path.node_passes(at, test) == graph.node_passes(path.nodes[at], test)
+}
+
+pub proof fn sees_edge(graph: Graph, path: Path, at: Int, hop: Hop) {
+  require path.is_seen_in(graph), 0 <= at < path.edges.size
+  claim graph.is_indexed() and graph.joins(path.edges[at], path.nodes[at], path.nodes[at + 1])
+  claim path.edge_passes(at, hop) == graph.edge_passes(path.edges[at], hop, path.nodes[at])
+}
