@@ -1,5 +1,7 @@
 // What it means for a path to match a pattern. The search's claims are stated in these words, and
 // none of this is compiled.
+part proofs/paths
+
 import ./elements { EdgeId, NodeId }
 import ./graphs { Graph }
 import ./patterns { Hop, NodeTest, Pattern }
@@ -55,6 +57,32 @@ pub spec fn Path.edge_passes(self, at: Int, hop: Hop) -> Bool {
   opaque
   0 <= at < @edges.size and at < @nodes.size and @graph.edge_passes(@edges[at], hop, @nodes[at])
 }
+
+// ## Halves
+
+// Whether it matches in some way that puts the pattern's node `anchor` at this place.
+pub spec fn Path.has_anchor_at(self, pattern: Pattern, anchor: Int, at: Int) -> Bool {
+  @spans(pattern, 0, anchor, 0, at) and @spans(pattern, anchor, pattern.hops.size, at, @edges.size)
+}
+
+pub spec fn Path.has_anchor_after(self, pattern: Pattern, anchor: Int, place: Int) -> Bool {
+  opaque
+  any at in place + 1..=@edges.size { @has_anchor_at(pattern, anchor, at) }
+}
+
+// The part from a place to the end.
+pub spec fn Path.onward(self, origin: Int) -> Path {
+  if not 0 <= origin <= @edges.size < @nodes.size { return self }
+  Path { graph: @graph, nodes: @nodes[origin..], edges: @edges[origin..] }
+}
+
+// The part from a place back to the start.
+pub spec fn Path.back(self, origin: Int) -> Path {
+  if not 0 <= origin <= @edges.size < @nodes.size { return self }
+  Path { graph: @graph, nodes: @nodes[..=origin].reversed(), edges: @edges[..origin].reversed() }
+}
+
+// ## Later graphs
 
 // Whether a search of that graph, which may be a later one, sees this path as its own graph has it.
 pub spec fn Path.is_seen_in(self, graph: Graph) -> Bool {

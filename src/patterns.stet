@@ -32,8 +32,16 @@ pub fn Pattern.node(self, position: Size) -> NodeTest {
 
 // The pattern that matches the same paths, read from their other end.
 pub fn Pattern.reversed(self) -> Pattern {
+  claim result.hops.size == @hops.size and result.is_mirror_of(self)
+
   var hops = List<Hop>()
   for position, hop in reverse @hops {
+    invariant hops.size == @hops.size - position
+    invariant every i in 0..hops.size {
+      hops[i].is_mirror_of(@hops[@hops.size - 1 - i])
+        and identical(hops[i].end, @test_at(@hops.size - 1 - i))
+    }
+
     hops.push(Hop { ..hop, direction: opposite(hop.direction), end: @node(position) })
   }
 
@@ -98,6 +106,32 @@ pub fn Hop.accepts(self, edge: Edge, near: NodeId) -> Bool {
 
 pub spec fn Pattern.test_at(self, position: Int) -> NodeTest {
   if 0 < position <= @hops.size { @hops[position - 1].end } else { @start }
+}
+
+// It's the part of the whole pattern from the node `anchor` on.
+pub spec fn Pattern.is_tail_of(self, whole: Pattern, anchor: Int) -> Bool {
+  0 <= anchor <= whole.hops.size
+    and identical(@start, whole.test_at(anchor))
+    and @hops == whole.hops[anchor..]
+}
+
+// It's the first hops of the whole pattern, read backward.
+pub spec fn Pattern.is_mirror_of(self, whole: Pattern) -> Bool {
+  @hops.size <= whole.hops.size
+    and identical(@start, whole.test_at(@hops.size))
+    and every i in 0..@hops.size {
+      @hops[i].is_mirror_of(whole.hops[@hops.size - 1 - i])
+        and identical(@hops[i].end, whole.test_at(@hops.size - 1 - i))
+    }
+}
+
+pub spec fn Hop.is_mirror_of(self, other: Hop) -> Bool {
+  @label == other.label
+    and @tests == other.tests
+    and @min == other.min
+    and @max == other.max
+    and (@direction is :incoming) == (other.direction is :outgoing)
+    and (@direction is :outgoing) == (other.direction is :incoming)
 }
 
 // -1, 0 or 1 as the first value is below, equal to or above the second, if they have one type.

@@ -1,6 +1,7 @@
 // Chooses where in a pattern its search starts.
 import ./graphs { Graph }
 import ./matching
+import ./paths { Path }
 import ./patterns { Pattern }
 import ./scans { Scan }
 import ./trails { Trail }
@@ -67,9 +68,28 @@ fn possible_starts(graph: Graph, pattern: Pattern) -> List<Start> {
 }
 
 // A pattern that's cut in two at its anchor. Both halves begin there, so `backward` is reversed.
-pub data Plan { whole: Pattern, forward: Pattern, backward: Pattern }
+pub type Plan {
+  pub readonly whole: Pattern,
+  pub readonly forward: Pattern,
+  pub readonly backward: Pattern,
+}
+  claim @forward.is_tail_of(@whole, @backward.hops.size) and @backward.is_mirror_of(@whole)
+
+pub spec fn Plan.anchor(self) -> Int { @backward.hops.size }
+
+// Both halves match, outward from a place, just if the whole does with its anchor there.
+pub proof fn halves_make_a_match(plan: Plan, path: Path, origin: Int) {
+  require path.exists(), 0 <= origin <= path.edges.size
+  claim path.has_anchor_at(plan.whole, plan.anchor(), origin)
+    == (path.onward(origin).matches(plan.forward) and path.back(origin).matches(plan.backward))
+
+  paths.onward_spans(path, origin, plan.whole, plan.anchor(), plan.forward, 0, 0)
+  paths.back_spans(path, origin, plan.whole, plan.backward, 0, 0)
+}
 
 pub fn Plan.new(whole: Pattern, anchor: Size) -> Plan {
+  claim identical(result.whole, whole) and result.anchor() == anchor
+
   start = whole.node(anchor)
   Plan {
     whole,
