@@ -19,6 +19,10 @@ pub type Progress { positions: List<Position> }
 // That the pattern, up to its node `last`, fits the path up to the place `to`.
 pub spec data Goal { path: Path, last: Int, to: Int }
 
+pub spec fn goal_of(path: Path, pattern: Pattern) -> Goal {
+  Goal { path, last: pattern.hops.size, to: path.edges.size }
+}
+
 pub spec fn Goal.is_met(self, pattern: Pattern) -> Bool { @path.spans(pattern, 0, @last, 0, @to) }
 
 // Whether the goal's path has this node at the place `at`, which isn't past the goal.
@@ -167,15 +171,41 @@ pub spec fn Progress.has_matched(self, pattern: Pattern) -> Bool {
 // Whether the trail matches in some way that puts the pattern's node `anchor` after its origin.
 pub fn fits_with_later_anchor(graph: Graph, pattern: Pattern, anchor: Size, trail: Trail) -> Bool {
   require trail.origin < trail.edges.size
+  proved require anchor <= pattern.hops.size
+  claim every path: Path {
+    if path.is_seen_as(graph, trail) {
+      result == path.has_anchor_after(pattern, anchor, trail.origin)
+    }
+  }
 
+  proof later_anchors_are_goals(graph, pattern, anchor, trail)
   var progress = start(graph, pattern, trail.nodes[0]) else return false
   for i, edge in trail.edges {
-    if i == trail.origin { progress.positions.retain(position => position.hop < anchor) }
+    invariant every path: Path {
+      if path.is_seen_as(graph, trail) {
+        if i <= trail.origin {
+          every to in trail.origin + 1..=trail.edges.size {
+            progress.can_reach(pattern, Goal { path, last: anchor, to }, i)
+              == path.spans(pattern, 0, anchor, 0, to)
+          }
+        } else {
+          progress.can_reach(pattern, goal_of(path, pattern), i)
+            == path.has_anchor_after(pattern, anchor, trail.origin)
+        }
+      }
+    }
+
+    spec earlier = progress
+    if i == trail.origin {
+      progress.positions.retain(position => position.hop < anchor)
+      proof keeps_later_anchors(graph, pattern, anchor, trail, earlier, progress)
+    }
 
     progress =
       progress.after(graph, pattern, trail.nodes[i], edge, trail.nodes[i + 1]) else return false
   }
 
+  proof reaching_the_end(pattern, progress)
   progress.is_match(pattern)
 }
 

@@ -5,6 +5,7 @@ part proofs/paths
 import ./elements { EdgeId, NodeId }
 import ./graphs { Graph }
 import ./patterns { Hop, NodeTest, Pattern }
+import ./trails { Trail }
 
 // A path in one version of the graph. Its places are numbered as its nodes are.
 pub spec data Path { graph: Graph, nodes: List<NodeId>, edges: List<EdgeId> }
@@ -91,6 +92,10 @@ pub spec fn Path.is_seen_in(self, graph: Graph) -> Bool {
   claim if result { @nodes.size == @edges.size + 1 }
 
   @exists() and graph.has_grown_from(@graph) and graph.is_indexed()
+}
+
+pub spec fn Path.is_seen_as(self, graph: Graph, trail: Trail) -> Bool {
+  @is_seen_in(graph) and @nodes == trail.nodes and @edges == trail.edges
 }
 
 pub proof fn sees_node(graph: Graph, path: Path, at: Int, test: NodeTest) {

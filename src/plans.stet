@@ -105,7 +105,36 @@ pub fn Plan.new(whole: Pattern, anchor: Size) -> Plan {
 // It's the last because short forward halves are tried first. If it were the first, a traversal
 // could begin with a vast run of repeats.
 pub fn Plan.is_repeat(self, graph: Graph, trail: Trail) -> Bool {
+  claim every path: Path {
+    if path.is_seen_as(graph, trail) {
+      result == path.has_anchor_after(@whole, @anchor(), trail.origin)
+    }
+  }
+
+  proof later_anchor_needs_room(self, graph, trail)
   could_shift = trail.origin < @backward.hops.sum(hop => hop.max)
     and trail.edges.size - trail.origin > @forward.hops.sum(hop => hop.min)
   could_shift and matching.fits_with_later_anchor(graph, @whole, @backward.hops.size, trail)
+}
+
+proof fn later_anchor_needs_room(plan: Plan, graph: Graph, trail: Trail) {
+  spec has_room = trail.origin < plan.backward.hops.sum(hop => hop.max)
+    and trail.edges.size - trail.origin > plan.forward.hops.sum(hop => hop.min)
+
+  claim every path: Path {
+    if path.is_seen_as(graph, trail)
+        and path.has_anchor_after(plan.whole, plan.anchor(), trail.origin) {
+      has_room
+    }
+  } by {
+    unfold path.is_seen_in(graph)
+    unfold path.has_anchor_after(plan.whole, plan.anchor(), trail.origin)
+    prove every at in trail.origin + 1..=path.edges.size {
+      if path.has_anchor_at(plan.whole, plan.anchor(), at) { has_room }
+    } by {
+      halves_make_a_match(plan, path, at)
+      paths.length_is_bounded(path.back(at), plan.backward, 0, 0, at)
+      paths.length_is_bounded(path.onward(at), plan.forward, 0, 0, path.edges.size - at)
+    }
+  }
 }

@@ -1,5 +1,7 @@
 // A trail is a path that uses no edge twice. It's the only kind of path that a search can build.
 import ./elements { EdgeId, NodeId }
+import ./graphs { Graph }
+import ./paths { Path }
 
 // `edges[i]` joins `nodes[i]` to `nodes[i + 1]`.
 pub type Trail {
@@ -14,6 +16,10 @@ pub type Trail {
   }
 
 pub type End = first | last
+
+pub spec fn Trail.path_in(self, graph: Graph) -> Path {
+  Path { graph, nodes: @nodes, edges: @edges }
+}
 
 pub fn Trail.new(node: NodeId) -> Trail { Trail { nodes: [node], edges: [], origin: 0 } }
 

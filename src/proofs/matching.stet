@@ -16,10 +16,15 @@ spec fn completes(pattern: Pattern, goal: Goal, at: Int, hop: Int, taken: Int) -
 
   any end in at..=goal.to {
     goal.path.spans(pattern, hop + 1, goal.last, end, goal.to)
-      and goal.path.edges_pass(pattern.hops[hop], at, end)
-      and pattern.hops[hop].min <= taken + end - at
-      and (end == at or taken + end - at <= pattern.hops[hop].max)
+      and can_end_at(goal.path, pattern.hops[hop], at, taken, end)
   }
+}
+
+// Whether a hop that has taken this many edges by the place `at` can take the rest up to `end`.
+spec fn can_end_at(path: Path, hop: Hop, at: Int, taken: Int, end: Int) -> Bool {
+  path.edges_pass(hop, at, end)
+    and hop.min <= taken + end - at
+    and (end == at or taken + end - at <= hop.max)
 }
 
 spec fn any_completes(positions: [Position], pattern: Pattern, goal: Goal, at: Int) -> Bool {
@@ -320,6 +325,172 @@ proof fn adds_no_goal(
         is some(other) {
       hop_goes_on_or_ends(pattern, goal, at, other)
       adds_no_goal(graph, pattern, given, all, node, goal, at, other)
+    }
+  }
+}
+
+// ## Ending
+
+pub proof fn reaching_the_end(pattern: Pattern, progress: Progress) {
+  claim every path: Path {
+    progress.can_reach(pattern, goal_of(path, pattern), path.edges.size)
+      == progress.has_matched(pattern)
+  } by {
+    unfold progress.can_reach(pattern, goal_of(path, pattern), path.edges.size)
+    prove every position in progress.positions {
+      position.leads_to(pattern, goal_of(path, pattern), path.edges.size)
+        == (position.hop == pattern.hops.size)
+    }
+  }
+}
+
+// ## Later anchors
+
+proof fn later_anchors_are_goals(graph: Graph, pattern: Pattern, anchor: Size, trail: Trail) {
+  claim every path: Path {
+    if path.is_seen_as(graph, trail) and path.has_anchor_after(pattern, anchor, trail.origin) {
+      any to in trail.origin + 1..=trail.edges.size {
+        Goal { path, last: anchor, to }.is_met(pattern)
+      }
+    }
+  } by {
+    unfold path.has_anchor_after(pattern, anchor, trail.origin)
+  }
+}
+
+// The positions before the anchor are just those that go on to place it later.
+proof fn keeps_later_anchors(
+  graph: Graph,
+  pattern: Pattern,
+  anchor: Size,
+  trail: Trail,
+  all: Progress,
+  kept: Progress,
+) {
+  spec origin = trail.origin
+
+  require anchor <= pattern.hops.size, origin < trail.edges.size
+  require kept.positions == all.positions.filter(position => position.hop < anchor)
+
+  claim every path: Path {
+    if path.is_seen_as(graph, trail)
+        and (every to in origin + 1..=trail.edges.size {
+          all.can_reach(pattern, Goal { path, last: anchor, to }, origin)
+            == path.spans(pattern, 0, anchor, 0, to)
+        }) {
+      kept.can_reach(pattern, goal_of(path, pattern), origin)
+        == path.has_anchor_after(pattern, anchor, origin)
+    }
+  } by {
+    spec whole = goal_of(path, pattern)
+    unfold kept.can_reach(pattern, whole, origin)
+    unfold path.has_anchor_after(pattern, anchor, origin)
+    prove every position in kept.positions {
+      if position.leads_to(pattern, whole, origin) {
+        path.has_anchor_after(pattern, anchor, origin)
+      }
+    } by {
+      leads_past_anchor(pattern, anchor, path, origin, position)
+      prove all.positions.has(position)
+      prove every to in origin + 1..=whole.to {
+        if position.leads_to(pattern, Goal { path, last: anchor, to }, origin) {
+          all.can_reach(pattern, Goal { path, last: anchor, to }, origin)
+        }
+      }
+    }
+
+    prove every to in origin + 1..=whole.to {
+      if path.has_anchor_at(pattern, anchor, to) { kept.can_reach(pattern, whole, origin) }
+    } by {
+      spec goal = Goal { path, last: anchor, to }
+      unfold all.can_reach(pattern, goal, origin)
+      if all.positions.first_where(position => position.leads_to(pattern, goal, origin))
+          is some(position) {
+        unfold position.leads_to(pattern, goal, origin)
+        leads_past_anchor(pattern, anchor, path, origin, position)
+        prove kept.positions.has(position)
+      }
+    }
+  }
+}
+
+proof fn leads_past_anchor(pattern: Pattern, anchor: Int, path: Path, at: Int, position: Position) {
+  spec size = path.edges.size
+
+  require position.hop < anchor <= pattern.hops.size, at < size
+
+  claim position.leads_to(pattern, goal_of(path, pattern), at) == any to in at + 1..=size {
+    position.leads_to(pattern, Goal { path, last: anchor, to }, at)
+      and path.spans(pattern, anchor, pattern.hops.size, to, size)
+  }
+
+  unfold position.leads_to(pattern, goal_of(path, pattern), at)
+  completes_past_anchor(pattern, anchor, path, at + 1, position.hop, position.taken + 1)
+  prove every to in at + 1..=size {
+    position.leads_to(pattern, Goal { path, last: anchor, to }, at)
+      == (position.taken < pattern.hops[position.hop].max
+        and path.edge_passes(at, pattern.hops[position.hop])
+        and completes(
+          pattern,
+          Goal { path, last: anchor, to },
+          at + 1,
+          position.hop,
+          position.taken + 1,
+        ))
+  }
+}
+
+proof fn completes_past_anchor(
+  pattern: Pattern,
+  anchor: Int,
+  path: Path,
+  at: Int,
+  hop: Int,
+  taken: Int,
+) {
+  spec size = path.edges.size
+  spec last = pattern.hops.size
+
+  require 0 <= hop < anchor <= last
+
+  claim completes(pattern, goal_of(path, pattern), at, hop, taken) == any to in at..=size {
+    completes(pattern, Goal { path, last: anchor, to }, at, hop, taken)
+      and path.spans(pattern, anchor, last, to, size)
+  }
+
+  unfold completes(pattern, goal_of(path, pattern), at, hop, taken)
+  prove every to in at..=size {
+    if completes(pattern, Goal { path, last: anchor, to }, at, hop, taken)
+        and path.spans(pattern, anchor, last, to, size) {
+      completes(pattern, goal_of(path, pattern), at, hop, taken)
+    }
+  } by {
+    unfold completes(pattern, Goal { path, last: anchor, to }, at, hop, taken)
+    prove every end in at..=to {
+      if path.spans(pattern, hop + 1, anchor, end, to) {
+        path.spans(pattern, hop + 1, last, end, size)
+      }
+    } by {
+      paths.spans_join(path, pattern, hop + 1, anchor, last, end, to, size)
+    }
+  }
+
+  prove every end in at..=size {
+    if path.spans(pattern, hop + 1, last, end, size)
+        and can_end_at(path, pattern.hops[hop], at, taken, end) {
+      any to in at..=size {
+        completes(pattern, Goal { path, last: anchor, to }, at, hop, taken)
+          and path.spans(pattern, anchor, last, to, size)
+      }
+    }
+  } by {
+    paths.spans_split(path, pattern, hop + 1, anchor, last, end, size)
+    prove every to in end..=size {
+      if path.spans(pattern, hop + 1, anchor, end, to) {
+        completes(pattern, Goal { path, last: anchor, to }, at, hop, taken)
+      }
+    } by {
+      unfold completes(pattern, Goal { path, last: anchor, to }, at, hop, taken)
     }
   }
 }
