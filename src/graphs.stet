@@ -225,7 +225,21 @@ pub spec fn IdRange.has(self, id: Size) -> Bool { @start <= id < @end }
 
 pub fn Snapshot.edge_ids(self) -> IdRange { IdRange { start: 0, end: @edges } }
 
-pub fn Graph.snapshot(self) -> Snapshot { Snapshot { nodes: @nodes.size(), edges: @edges.size() } }
+pub fn Graph.snapshot(self) -> Snapshot {
+  claim if @is_valid() { result.counts(self) }
+
+  Snapshot { nodes: @nodes.size(), edges: @edges.size() }
+}
+
+// The ids below its counts are just those of this graph, whose edges all have their ends.
+pub spec fn Snapshot.counts(self, graph: Graph) -> Bool {
+  opaque
+  (every id: NodeId { (graph.node_row(id) is not none) == (id < @nodes) })
+    and (every id: EdgeId { (graph.edge_row(id) is not none) == (id < @edges) })
+    and every id: EdgeId {
+      if graph.edge_row(id) is some(edge) { edge.from < @nodes and edge.to < @nodes }
+    }
+}
 
 pub fn Graph.node_fits(self, id: NodeId, test: NodeTest) -> Bool {
   claim result == @node_passes(id, test)

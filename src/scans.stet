@@ -23,6 +23,11 @@ spec fn Run.ends_by(self, end: Int) -> Bool {
   if @next is :id(id) { id + @left <= end } else { true }
 }
 
+// A scan of nodes needs this too, and has it if its graph's numbers have no gaps.
+pub spec fn Scan.stays_in_snapshot(self) -> Bool {
+  every run in @runs { run.ends_by(@snapshot.count(@kind)) }
+}
+
 fn Scan.new(graph: Graph, kind: Kind, runs: [Run]) -> Scan {
   proved require if kind is :edge {
     every run in runs { run.ends_by(graph.snapshot().edges) }
@@ -38,6 +43,8 @@ pub fn Scan.is_empty(self) -> Bool { @runs.is_empty() }
 
 // The shortest scan that has every node which passes the test.
 pub fn for_node(graph: Graph, test: NodeTest) -> Scan {
+  claim if graph.is_valid() { result.stays_in_snapshot() }
+
   key = test.key else return shortest(graph, :node, test.labels, test.tests)
   id = graph.find_node(key) else return Scan(graph, :node, [])
   Scan(graph, :node, [Run { next: :id(id), left: 1 }])
@@ -52,6 +59,7 @@ pub fn for_hop(graph: Graph, hop: Hop) -> Scan {
 // Chooses among scanning everything, one label and one property.
 fn shortest(graph: Graph, kind: Kind, labels: [Text], tests: [PropertyTest]) -> Scan {
   claim result.snapshot == graph.snapshot() and result.kind == kind
+  claim result.stays_in_snapshot()
 
   choices: List<List<TermRange>> = labels.map(label => [terms.label_range(label)])
     + Set.of(tests.map(test => test.name)).map(name => terms.property_ranges(name, tests))
@@ -70,6 +78,10 @@ fn run_through(graph: Graph, kind: Kind, range: TermRange) -> Run {
 
 pub fn Scan.next_id(edit self, graph: Graph) -> Size? {
   claim if @kind is :edge and result is some(found) { found < @snapshot.edges }
+  claim if (old self).stays_in_snapshot() { @stays_in_snapshot() }
+  claim if (old self).stays_in_snapshot() and result is some(found) {
+    found < @snapshot.count(@kind)
+  }
 
   run = try @runs.pop()
   (id, next) = match run.next {

@@ -34,9 +34,29 @@ pub type Search {
   starts: Scan,
   frames: List<Frame> = [],
   probed_start: NodeId? = none,  // the latest starting point whose probe succeeded
+  pub readonly began: ProofOnly<Graph>,  // the graph that it began on
+  later: ProofOnly<List<Graph>> = proof_only([]),  // the one that each step has been given
 }
   claim @starts.snapshot == @snapshot
   claim every frame in @frames { frame.is_in(@snapshot) }
+  claim if @has_only_grown() { @snapshot.counts(@began) and @starts.stays_in_snapshot() }
+  claim if @has_only_grown() {
+    every frame in @frames { frame.is_sound(@began) }
+  }
+
+spec fn Frame.is_sound(self, began: Graph) -> Bool { @trail.exists_in(began) }
+
+// Whether the graph that it began on was valid, and each one since then had grown from that.
+pub spec fn Search.has_only_grown(self) -> Bool { all_grew_from(@began, @later) }
+
+spec fn all_grew_from(began: Graph, later: [Graph]) -> Bool {
+  opaque
+  began.is_valid() and every graph in later { graph.has_grown_from(began) and graph.is_indexed() }
+}
+
+pub spec fn Search.can_use(self, graph: Graph) -> Bool {
+  graph.has_grown_from(@began) and graph.is_indexed()
+}
 
 spec fn Frame.is_in(self, snapshot: Snapshot) -> Bool {
   has_only_edges_of(@trail, snapshot) and @untried.end <= snapshot.edges
@@ -48,9 +68,16 @@ pub spec fn has_only_edges_of(trail: Trail, snapshot: Snapshot) -> Bool {
 
 pub fn Search.new(graph: Graph, pattern: Pattern) -> Search {
   claim result.snapshot == graph.snapshot()
+  claim identical(result.began, graph) and identical(result.plan.whole, pattern)
+  claim result.has_only_grown() == graph.is_valid()
 
   start = plans.best_start(graph, pattern)
-  Search { snapshot: graph.snapshot(), plan: Plan(pattern, start.anchor), starts: start.scan }
+  Search {
+    snapshot: graph.snapshot(),
+    plan: Plan(pattern, start.anchor),
+    starts: start.scan,
+    began: proof_only(graph),
+  }
 }
 
 pub fn Search.is_finished(self) -> Bool { @frames.is_empty() and @starts.is_empty() }
@@ -59,7 +86,10 @@ pub fn Search.is_finished(self) -> Bool { @frames.is_empty() and @starts.is_empt
 pub fn Search.try_next(edit self, graph: Graph) -> Trail? {
   claim @snapshot == old @snapshot
   claim if result is some(found) { has_only_edges_of(found, @snapshot) }
+  claim @has_only_grown() == ((old self).has_only_grown() and @can_use(graph))
+  claim if @has_only_grown() and result is some(found) { found.exists_in(@began) }
 
+  @later = proof_only(@later + [graph])
   while @frames.last() is some(frame) {
     node = frame.trail.node_at(frame.phase.end)
     candidate = frame.progress.first_candidate(graph, half(@plan, frame.phase), node, frame.untried)
@@ -77,7 +107,9 @@ fn Search.backtrack(edit self) {
 }
 
 fn Search.try_next_start(edit self, graph: Graph) -> Trail? {
+  proved require if @has_only_grown() { @can_use(graph) }
   claim if result is some(found) { has_only_edges_of(found, @snapshot) }
+  claim if @has_only_grown() and result is some(found) { found.exists_in(@began) }
 
   id = try @starts.next_id(graph)
   if @starts.kind is :node { return @start_at(graph, id, @snapshot.edge_ids()) }
@@ -91,32 +123,58 @@ fn Search.try_next_start(edit self, graph: Graph) -> Trail? {
 
 fn Search.start_at(edit self, graph: Graph, node: NodeId, untried: IdRange) -> Trail? {
   proved require untried.end <= @snapshot.edges
+  proved require if @has_only_grown() { @can_use(graph) and @began.node_row(node) is not none }
+  claim if @has_only_grown() and result is some(found) { found.exists_in(@began) }
 
   progress = try matching.start(graph, @plan.forward, node)
   @enter(graph, Frame { phase: :forward, trail: Trail(node), progress, untried })
 }
 
 fn Search.try_edge(edit self, graph: Graph, edge: EdgeId) -> Trail? {
-  proved require edge < @snapshot.edges
+  proved require @frames.last() is some(frame)
+    and edge < @snapshot.edges
+    and graph.touches(edge, frame.trail.node_at(frame.phase.end))
+  proved require if @has_only_grown() { @can_use(graph) }
   claim if result is some(found) { has_only_edges_of(found, @snapshot) }
+  claim if @has_only_grown() and result is some(found) { found.exists_in(@began) }
 
   top = @frames.size - 1
+  next = @follow(graph, @frames[top], edge)
   @frames[top].untried.start = edge + 1
-  Frame { phase, trail, progress, .. } = @frames[top]
+  @enter(graph, try next)
+}
+
+// The frame after following an edge from this one, or none if that can't lead to a match.
+fn Search.follow(self, graph: Graph, frame: Frame, edge: EdgeId) -> Frame? {
+  proved require frame.is_in(@snapshot) and edge < @snapshot.edges
+  proved require graph.touches(edge, frame.trail.node_at(frame.phase.end))
+  proved require if @has_only_grown() { @can_use(graph) and frame.is_sound(@began) }
+  claim if result is some(next) { next.is_in(@snapshot) }
+  claim if @has_only_grown() and result is some(next) { next.is_sound(@began) }
+
+  Frame { phase, trail, progress, .. } = frame
   near = trail.node_at(phase.end)
   (from, to) = graph.ends_of(edge)
   far = if from == near { to } else { from }
-  @enter(graph, Frame {
+  longer = try trail.extended(phase.end, edge, far)
+  proof if @has_only_grown() {
+    unfold @snapshot.counts(@began)
+    trails.still_exists(@began, trail, longer, phase.end, edge, far)
+  }
+
+  Frame {
     phase,
-    trail: try trail.extended(phase.end, edge, far),
+    trail: longer,
     progress: try progress.after(graph, half(@plan, phase), near, edge, far),
     untried: @snapshot.edge_ids(),
-  })
+  }
 }
 
 // Puts a frame on the stack, and returns its trail if that matches the whole pattern.
 fn Search.enter(edit self, graph: Graph, take frame: Frame) -> Trail? {
   proved require frame.is_in(@snapshot)
+  proved require if @has_only_grown() { @can_use(graph) and frame.is_sound(@began) }
+  claim if @has_only_grown() and result is some(found) { found.exists_in(@began) }
 
   phase = frame.phase
   matched: Trail? = if frame.progress.is_match(half(@plan, phase)) { frame.trail } else { none }
@@ -136,6 +194,8 @@ fn Search.enter(edit self, graph: Graph, take frame: Frame) -> Trail? {
 // Begins the backward half, for a trail that matches the forward half.
 fn Search.turn_back(edit self, graph: Graph, trail: Trail) -> Trail? {
   proved require has_only_edges_of(trail, @snapshot)
+  proved require if @has_only_grown() { @can_use(graph) and trail.exists_in(@began) }
+  claim if @has_only_grown() and result is some(found) { found.exists_in(@began) }
 
   start = trail.node_at(:first)
   progress =

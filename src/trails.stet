@@ -21,6 +21,11 @@ pub spec fn Trail.path_in(self, graph: Graph) -> Path {
   Path { graph, nodes: @nodes, edges: @edges }
 }
 
+pub spec fn Trail.exists_in(self, graph: Graph) -> Bool {
+  opaque
+  @path_in(graph).exists()
+}
+
 pub fn Trail.new(node: NodeId) -> Trail { Trail { nodes: [node], edges: [], origin: 0 } }
 
 pub fn Trail.node_at(self, end: End) -> NodeId {
@@ -33,10 +38,38 @@ pub fn Trail.node_at(self, end: End) -> NodeId {
 pub fn Trail.extended(self, end: End, edge: EdgeId, node: NodeId) -> Trail? {
   // An edge is turned down only if the trail already has it.
   claim (result is none) == @edges.has(edge)
+  claim if result is some(longer) { longer.extends(self, end, edge, node) }
 
   if @edges.has(edge) { return none }
   match end {
     :first => Trail { nodes: [node] + @nodes, edges: [edge] + @edges, origin: @origin + 1 }
     :last => Trail { nodes: @nodes + [node], edges: @edges + [edge], origin: @origin }
   }
+}
+
+pub spec fn Trail.extends(self, shorter: Trail, end: End, edge: EdgeId, node: NodeId) -> Bool {
+  match end {
+    :first => @nodes == [node] + shorter.nodes
+      and @edges == [edge] + shorter.edges
+      and @origin == shorter.origin + 1
+    :last => @nodes == shorter.nodes + [node]
+      and @edges == shorter.edges + [edge]
+      and @origin == shorter.origin
+  }
+}
+
+pub proof fn still_exists(
+  graph: Graph,
+  trail: Trail,
+  longer: Trail,
+  end: End,
+  edge: EdgeId,
+  node: NodeId,
+) {
+  require trail.exists_in(graph), longer.extends(trail, end, edge, node)
+  require graph.joins(edge, trail.node_at(end), node), graph.node_row(node) is not none
+  claim longer.exists_in(graph)
+
+  unfold trail.exists_in(graph)
+  unfold longer.exists_in(graph)
 }

@@ -12,6 +12,8 @@ pub data Page { trails: List<Trail>, work: Size }
 
 pub fn Traversal.new(graph: Graph, pattern: Pattern) -> Traversal {
   claim result.search.snapshot == graph.snapshot()
+  claim identical(result.search.began, graph) and identical(result.search.plan.whole, pattern)
+  claim result.search.has_only_grown() == graph.is_valid()
 
   Traversal { search: Search(graph, pattern) }
 }
@@ -23,6 +25,13 @@ pub fn Traversal.fetch(edit self, graph: Graph, page_size: Size, allowance: Size
   // **A traversal never sees later edges.**
   claim @search.snapshot == old @search.snapshot
   claim every trail in result.trails { has_only_edges_of(trail, @search.snapshot) }
+
+  // Nor later nodes: each path was in the graph when it began, with its edges between its nodes.
+  claim identical(@search.began, old @search.began)
+  claim if (old @search).has_only_grown() and @search.can_use(graph) { @search.has_only_grown() }
+  claim if @search.has_only_grown() {
+    every trail in result.trails { trail.exists_in(@search.began) }
+  }
 
   // **A fetch keeps to its page size and its allowance,** and stops sooner only if it has finished.
   claim result.trails.size <= page_size and result.work <= allowance
@@ -49,6 +58,8 @@ pub fn Traversal.fetch(edit self, graph: Graph, page_size: Size, allowance: Size
 // this completes, if any.
 fn Traversal.step(edit self, graph: Graph) -> Trail? {
   claim if result is some(found) { has_only_edges_of(found, @search.snapshot) }
+  claim @search.has_only_grown() == ((old @search).has_only_grown() and @search.can_use(graph))
+  claim if @search.has_only_grown() and result is some(found) { found.exists_in(@search.began) }
 
   trail = try @search.try_next(graph)
   if @search.plan.is_repeat(graph, trail) { none } else { trail }
