@@ -47,6 +47,10 @@ pub fn start(graph: Graph, pattern: Pattern, node: NodeId) -> Progress? {
     }
   }
 
+  claim if result is some(progress) and pattern.needs_an_edge() {
+    not progress.has_matched(pattern)
+  }
+
   proof start_is_right(graph, pattern, node)
   if not graph.node_fits(node, pattern.start) { return none }
   arrive(graph, pattern, [Position { hop: 0, taken: 0 }], node)

@@ -108,6 +108,8 @@ pub spec fn Pattern.test_at(self, position: Int) -> NodeTest {
   if 0 < position <= @hops.size { @hops[position - 1].end } else { @start }
 }
 
+pub spec fn Pattern.needs_an_edge(self) -> Bool { @hops.size > 0 and @hops[0].min > 0 }
+
 // It's the part of the whole pattern from the node `anchor` on.
 pub spec fn Pattern.is_tail_of(self, whole: Pattern, anchor: Int) -> Bool {
   0 <= anchor <= whole.hops.size

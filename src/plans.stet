@@ -18,6 +18,11 @@ spec fn Start.scans_its_part(self, graph: Graph, pattern: Pattern) -> Bool {
   }
 }
 
+pub spec fn Start.is_fresh(self, pattern: Pattern) -> Bool {
+  @scan.given.is_empty()
+    and (@scan.kind is :node or (pattern.hops.get(@anchor) is some(hop) and hop.min > 0))
+}
+
 // On a tie, a node is better than a hop, and then the earlier one is.
 pub fn best_start(graph: Graph, pattern: Pattern) -> Start {
   // **The search starts from the most selective part.** No node has fewer candidates, and nor does
@@ -30,7 +35,7 @@ pub fn best_start(graph: Graph, pattern: Pattern) -> Start {
     if hop.min > 0 { result.scan.size() <= scans.for_hop(graph, hop).size() }
   }
 
-  claim result.scans_its_part(graph, pattern)
+  claim result.scans_its_part(graph, pattern) and result.is_fresh(pattern)
   claim if graph.is_valid() { result.scan.stays_in_snapshot() }
   claim possible_starts(graph, pattern).has(result)
   claim every other in possible_starts(graph, pattern) { result.scan.size() <= other.scan.size() }
@@ -41,7 +46,10 @@ pub fn best_start(graph: Graph, pattern: Pattern) -> Start {
 
 fn possible_starts(graph: Graph, pattern: Pattern) -> List<Start> {
   claim every start in result { start.scan.snapshot == graph.snapshot() }
-  claim every start in result { start.scans_its_part(graph, pattern) }
+  claim every start in result {
+    start.scans_its_part(graph, pattern) and start.is_fresh(pattern)
+  }
+
   claim if graph.is_valid() {
     every start in result { start.scan.stays_in_snapshot() }
   }

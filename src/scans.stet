@@ -13,6 +13,7 @@ pub type Scan {
   pub readonly kind: Kind,
   pub readonly snapshot: Snapshot,  // what the graph held when the scan was made
   runs: List<Run>,
+  pub readonly given: ProofOnly<List<Size>> = proof_only([]),  // the candidates that it has given
 }
   claim every run in @runs { run.left > 0 }
   claim if @kind is :edge {
@@ -58,7 +59,7 @@ pub fn for_hop(graph: Graph, hop: Hop) -> Scan {
 
 // Chooses among scanning everything, one label and one property.
 fn shortest(graph: Graph, kind: Kind, labels: [Text], tests: [PropertyTest]) -> Scan {
-  claim result.snapshot == graph.snapshot() and result.kind == kind
+  claim result.snapshot == graph.snapshot() and result.kind == kind and result.given.is_empty()
   claim result.stays_in_snapshot()
 
   choices: List<List<TermRange>> = labels.map(label => [terms.label_range(label)])
@@ -78,6 +79,7 @@ fn run_through(graph: Graph, kind: Kind, range: TermRange) -> Run {
 
 pub fn Scan.next_id(edit self, graph: Graph) -> Size? {
   claim if @kind is :edge and result is some(found) { found < @snapshot.edges }
+  claim @given == if result is some(found) { old @given + [found] } else { old @given }
   claim if (old self).stays_in_snapshot() { @stays_in_snapshot() }
   claim if (old self).stays_in_snapshot() and result is some(found) {
     found < @snapshot.count(@kind)
@@ -94,5 +96,6 @@ pub fn Scan.next_id(edit self, graph: Graph) -> Size? {
   }
 
   if run.left > 1 { @runs.push(Run { next, left: run.left - 1 }) }
+  @given = proof_only(@given + [id])
   id
 }

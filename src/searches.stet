@@ -3,9 +3,11 @@
 //
 // From each starting point it matches the plan's forward half, and for each of those matches it
 // goes back to the starting point and matches the backward half.
+part proofs/searches
+
 import ./elements { EdgeId, NodeId }
 import ./graphs { Graph, IdRange, Snapshot }
-import ./matching { Progress }
+import ./matching { Goal, Progress }
 import ./patterns { Pattern }
 import ./plans { Plan }
 import ./scans { Scan }
@@ -31,7 +33,7 @@ data Frame { phase: Phase, trail: Trail, progress: Progress, untried: IdRange }
 pub type Search {
   pub readonly snapshot: Snapshot,
   pub readonly plan: Plan,
-  starts: Scan,
+  pub readonly starts: Scan,
   frames: List<Frame> = [],
   probed_start: NodeId? = none,  // the latest starting point whose probe succeeded
   pub readonly began: ProofOnly<Graph>,  // the graph that it began on
@@ -39,12 +41,12 @@ pub type Search {
 }
   claim @starts.snapshot == @snapshot
   claim every frame in @frames { frame.is_in(@snapshot) }
+  claim probes_are_on_top(@frames)
+  claim @starts.kind is :node or @plan.forward.needs_an_edge()
   claim if @has_only_grown() { @snapshot.counts(@began) and @starts.stays_in_snapshot() }
   claim if @has_only_grown() {
-    every frame in @frames { frame.is_sound(@began) }
+    every frame in @frames { frame.is_sound(@plan, @began) }
   }
-
-spec fn Frame.is_sound(self, began: Graph) -> Bool { @trail.exists_in(began) }
 
 // Whether the graph that it began on was valid, and each one since then had grown from that.
 pub spec fn Search.has_only_grown(self) -> Bool { all_grew_from(@began, @later) }
@@ -66,10 +68,29 @@ pub spec fn has_only_edges_of(trail: Trail, snapshot: Snapshot) -> Bool {
   every edge in trail.edges { edge < snapshot.edges }
 }
 
+// How many times the search has found this trail, with this origin. A claim on `try_next` shows
+// that.
+pub spec fn Search.times_found(self, target: Trail) -> Int { @times_due(target) - @pending(target) }
+
+// It's due once for each time that the scan has given its start, if it matches from there.
+pub spec fn Search.times_due(self, target: Trail) -> Int {
+  if is_anchored(@plan, @began, target) { @starts.given.count_of(@start_of(target)) } else { 0 }
+}
+
+// The node or the edge that the scan has to give for this trail to be found.
+pub spec fn Search.start_of(self, target: Trail) -> Size {
+  if @starts.kind is :node { target.origin_node() } else { target.edges.get(target.origin) else 0 }
+}
+
+pub spec fn Search.is_between_steps(self) -> Bool {
+  if @has_only_grown() { probes_hold(@frames, @plan, @began) } else { true }
+}
+
 pub fn Search.new(graph: Graph, pattern: Pattern) -> Search {
   claim result.snapshot == graph.snapshot()
   claim identical(result.began, graph) and identical(result.plan.whole, pattern)
   claim result.has_only_grown() == graph.is_valid()
+  claim result.is_between_steps() and every target: Trail { result.times_found(target) == 0 }
 
   start = plans.best_start(graph, pattern)
   Search {
@@ -84,15 +105,27 @@ pub fn Search.is_finished(self) -> Bool { @frames.is_empty() and @starts.is_empt
 
 // Tries one edge or one starting point. Returns the match that this completes, if any.
 pub fn Search.try_next(edit self, graph: Graph) -> Trail? {
-  claim @snapshot == old @snapshot
+  proved require @is_between_steps()
+  claim @is_between_steps() and @snapshot == old @snapshot
   claim if result is some(found) { has_only_edges_of(found, @snapshot) }
   claim @has_only_grown() == ((old self).has_only_grown() and @can_use(graph))
   claim if @has_only_grown() and result is some(found) { found.exists_in(@began) }
+  claim if @has_only_grown() {
+    every target: Trail {
+      @times_found(target) == (old self).times_found(target) + one_if(result == target)
+    }
+  }
 
   @later = proof_only(@later + [graph])
   while @frames.last() is some(frame) {
+    invariant @is_between_steps()
+    invariant if @has_only_grown() {
+      every target: Trail { @pending(target) == (old self).pending(target) }
+    }
+
     node = frame.trail.node_at(frame.phase.end)
     candidate = frame.progress.first_candidate(graph, half(@plan, frame.phase), node, frame.untried)
+    proof candidate_comes_first(self, graph, frame, candidate)
     if candidate is some(edge) { return @try_edge(graph, edge) }
     @backtrack()
   }
@@ -101,17 +134,30 @@ pub fn Search.try_next(edit self, graph: Graph) -> Trail? {
 }
 
 fn Search.backtrack(edit self) {
+  proved require @is_between_steps() and @frames.last() is some(frame) and @comes_first(frame, none)
+  claim @is_between_steps()
+  claim if @has_only_grown() {
+    every target: Trail { @pending(target) == (old self).pending(target) }
+  }
+
+  proof backtracking_loses_nothing(self)
   if @frames.pop() is some(frame) and frame.phase is :probe and frame.trail.edges.is_empty() {
-    @frames.retain(other => other.trail.node_at(:first) != frame.trail.node_at(:first))
+    @frames.retain(other => other.trail.origin_node() != frame.trail.origin_node())
   }
 }
 
 fn Search.try_next_start(edit self, graph: Graph) -> Trail? {
-  proved require if @has_only_grown() { @can_use(graph) }
-  claim if result is some(found) { has_only_edges_of(found, @snapshot) }
-  claim if @has_only_grown() and result is some(found) { found.exists_in(@began) }
+  proved require @frames.is_empty() and @is_given(graph)
+  claim @is_between_steps() and @has_reported(result)
+  claim if @has_only_grown() {
+    every target: Trail {
+      @times_found(target) == (old self).times_found(target) + one_if(result == target)
+    }
+  }
 
+  proof no_probe_to_hold(@frames, @plan, @began)
   id = try @starts.next_id(graph)
+  proof start_is_in_snapshot(self, graph, id)
   if @starts.kind is :node { return @start_at(graph, id, @snapshot.edge_ids()) }
 
   // The anchor may be at either end of an edge. Nothing can match until that edge is followed.
@@ -122,60 +168,80 @@ fn Search.try_next_start(edit self, graph: Graph) -> Trail? {
 }
 
 fn Search.start_at(edit self, graph: Graph, node: NodeId, untried: IdRange) -> Trail? {
-  proved require untried.end <= @snapshot.edges
-  proved require if @has_only_grown() { @can_use(graph) and @began.node_row(node) is not none }
-  claim if @has_only_grown() and result is some(found) { found.exists_in(@began) }
+  proved require untried.end <= @snapshot.edges and has_no_probe(@frames) and @is_given(graph)
+  proved require if @has_only_grown() { @began.node_row(node) is not none }
+  claim @is_between_steps() and @has_reported(result)
+  claim if @plan.forward.needs_an_edge() { result is none and has_no_probe(@frames) }
+  claim if @has_only_grown() {
+    every target: Trail {
+      @gain(old self, result, target) == one_if(@starts_from(node, untried, target))
+    }
+  }
 
-  progress = try matching.start(graph, @plan.forward, node)
-  @enter(graph, Frame { phase: :forward, trail: Trail(node), progress, untried })
+  begun = matching.start(graph, @plan.forward, node)
+  trail = Trail(node)
+  proof starting_gains_its_matches(self, graph, trail, untried, begun)
+  @enter(graph, Frame { phase: :forward, trail, progress: try begun, untried })
 }
 
 fn Search.try_edge(edit self, graph: Graph, edge: EdgeId) -> Trail? {
+  proved require @is_between_steps() and @is_given(graph)
   proved require @frames.last() is some(frame)
-    and edge < @snapshot.edges
+    and frame.untried.has(edge)
     and graph.touches(edge, frame.trail.node_at(frame.phase.end))
-  proved require if @has_only_grown() { @can_use(graph) }
-  claim if result is some(found) { has_only_edges_of(found, @snapshot) }
-  claim if @has_only_grown() and result is some(found) { found.exists_in(@began) }
+    and @comes_first(frame, edge)
+  claim @is_between_steps() and @has_reported(result)
+  claim if @has_only_grown() {
+    every target: Trail { @gain(old self, result, target) == 0 }
+  }
 
   top = @frames.size - 1
   next = @follow(graph, @frames[top], edge)
+  proof trying_an_edge_keeps_count(self, edge, next)
   @frames[top].untried.start = edge + 1
   @enter(graph, try next)
 }
 
 // The frame after following an edge from this one, or none if that can't lead to a match.
 fn Search.follow(self, graph: Graph, frame: Frame, edge: EdgeId) -> Frame? {
-  proved require frame.is_in(@snapshot) and edge < @snapshot.edges
+  proved require frame.is_in(@snapshot) and edge < @snapshot.edges and @is_given(graph)
   proved require graph.touches(edge, frame.trail.node_at(frame.phase.end))
-  proved require if @has_only_grown() { @can_use(graph) and frame.is_sound(@began) }
-  claim if result is some(next) { next.is_in(@snapshot) }
-  claim if @has_only_grown() and result is some(next) { next.is_sound(@began) }
+  proved require if @has_only_grown() { frame.is_sound(@plan, @began) }
+  claim if result is some(next) { next.is_in(@snapshot) and next.is_child_of(frame) }
+  claim if @has_only_grown() { @takes_over(frame, edge, result) }
 
   Frame { phase, trail, progress, .. } = frame
   near = trail.node_at(phase.end)
   (from, to) = graph.ends_of(edge)
   far = if from == near { to } else { from }
+  proof used_edge_leads_nowhere(self, frame, edge)
   longer = try trail.extended(phase.end, edge, far)
-  proof if @has_only_grown() {
-    unfold @snapshot.counts(@began)
-    trails.still_exists(@began, trail, longer, phase.end, edge, far)
-  }
-
-  Frame {
-    phase,
-    trail: longer,
-    progress: try progress.after(graph, half(@plan, phase), near, edge, far),
-    untried: @snapshot.edge_ids(),
-  }
+  after = progress.after(graph, half(@plan, phase), near, edge, far)
+  proof child_takes_over(self, graph, frame, edge, far, longer, after)
+  Frame { phase, trail: longer, progress: try after, untried: @snapshot.edge_ids() }
 }
 
 // Puts a frame on the stack, and returns its trail if that matches the whole pattern.
 fn Search.enter(edit self, graph: Graph, take frame: Frame) -> Trail? {
-  proved require frame.is_in(@snapshot)
-  proved require if @has_only_grown() { @can_use(graph) and frame.is_sound(@began) }
-  claim if @has_only_grown() and result is some(found) { found.exists_in(@began) }
+  proved require frame.is_in(@snapshot) and @is_given(graph)
+  proved require frame.is_deeper_probe() or (has_no_probe(@frames) and frame.phase is not :probe)
+  proved require if @has_only_grown() {
+    frame.is_sound(@plan, @began) and probes_hold_with(@frames, frame, @plan, @began)
+  }
 
+  claim @is_between_steps() and @has_reported(result)
+  claim if frame.phase is :forward and not frame.progress.has_matched(@plan.forward) {
+    result is none and has_no_probe(@frames)
+  }
+
+  claim if @has_only_grown() {
+    every target: Trail {
+      @gain(old self, result, target)
+        == one_if(frame.covers(@plan, @began, target) and frame.suits(@plan, @began, target))
+    }
+  }
+
+  proof entering_keeps_count(self, graph, frame)
   phase = frame.phase
   matched: Trail? = if frame.progress.is_match(half(@plan, phase)) { frame.trail } else { none }
   @frames.push(frame)
@@ -185,6 +251,7 @@ fn Search.enter(edit self, graph: Graph, take frame: Frame) -> Trail? {
     :probe => {
       @probed_start = trail.node_at(:last)
       @frames.retain(other => other.phase is not :probe)
+      proof no_probe_to_hold(@frames, @plan, @began)
       none
     }
     :backward => trail
@@ -193,18 +260,28 @@ fn Search.enter(edit self, graph: Graph, take frame: Frame) -> Trail? {
 
 // Begins the backward half, for a trail that matches the forward half.
 fn Search.turn_back(edit self, graph: Graph, trail: Trail) -> Trail? {
-  proved require has_only_edges_of(trail, @snapshot)
-  proved require if @has_only_grown() { @can_use(graph) and trail.exists_in(@began) }
-  claim if @has_only_grown() and result is some(found) { found.exists_in(@began) }
+  proved require has_only_edges_of(trail, @snapshot) and has_no_probe(@frames) and @is_given(graph)
+  proved require if @has_only_grown() { trail.exists_in(@began) and trail.origin == 0 }
+  claim @is_between_steps() and @has_reported(result)
+  claim if @has_only_grown() {
+    every target: Trail {
+      @gain(old self, result, target) == one_if(@turns_into(trail, target))
+    }
+  }
 
   start = trail.node_at(:first)
   progress =
     matching.start(graph, @plan.backward, start) else panic("both halves begin with the same test")
   untried = @snapshot.edge_ids()
-  @frames.push(Frame { phase: :backward, trail, progress, untried })
+  backward = Frame { phase: :backward, trail, progress, untried }
+  proof turning_back_gains_its_matches(self, graph, backward)
+  @frames.push(backward)
+  proof no_probe_to_hold(@frames, @plan, @began)
   if progress.is_match(@plan.backward) { return trail }
   if @probed_start != start {
-    @frames.push(Frame { phase: :probe, trail: Trail(start), progress, untried })
+    probe = Frame { phase: :probe, trail: Trail(start), progress, untried }
+    proof new_probe_holds(self, graph, probe)
+    @frames.push(probe)
   }
 
   none

@@ -1,4 +1,6 @@
 // A trail is a path that uses no edge twice. It's the only kind of path that a search can build.
+part proofs/trails
+
 import ./elements { EdgeId, NodeId }
 import ./graphs { Graph }
 import ./paths { Path }
@@ -27,6 +29,8 @@ pub spec fn Trail.exists_in(self, graph: Graph) -> Bool {
 }
 
 pub fn Trail.new(node: NodeId) -> Trail { Trail { nodes: [node], edges: [], origin: 0 } }
+
+pub fn Trail.origin_node(self) -> NodeId { @nodes[@origin] }
 
 pub fn Trail.node_at(self, end: End) -> NodeId {
   match end {

@@ -7,6 +7,7 @@ import ./searches { Search, has_only_edges_of }
 import ./trails { Trail }
 
 pub type Traversal { search: Search }
+  claim @search.is_between_steps()
 
 pub data Page { trails: List<Trail>, work: Size }
 
