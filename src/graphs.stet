@@ -109,6 +109,11 @@ pub spec fn Graph.has_grown_from(self, earlier: Graph) -> Bool {
     }
 }
 
+pub proof fn growth_adds_up(first: Graph, second: Graph, third: Graph) {
+  require second.has_grown_from(first), third.has_grown_from(second)
+  claim third.has_grown_from(first)
+}
+
 // The store lists each edge under the four keys that `add_keys` is proved to give it. That has to
 // be supposed, since a proof can't rule out a row so large that `add_keys` runs out of room.
 pub spec fn Graph.is_indexed(self) -> Bool {

@@ -82,6 +82,25 @@ pub spec fn Search.start_of(self, target: Trail) -> Size {
   if @starts.kind is :node { target.origin_node() } else { target.edges.get(target.origin) else 0 }
 }
 
+// These two are what's supposed of the scan, which is only tested.
+pub spec fn Search.has_tried_no_start_twice(self) -> Bool {
+  every id: Size { @starts.given.count_of(id) <= 1 }
+}
+
+pub spec fn Search.has_tried_every_start(self) -> Bool {
+  every id: Size {
+    if @is_candidate(id) { @starts.given.has(id) }
+  }
+}
+
+// It's a node that passes the anchor's test, or else an edge that passes that of the hop after it.
+spec fn Search.is_candidate(self, id: Size) -> Bool {
+  if @starts.kind is :node { return @began.node_passes(id, @plan.forward.start) }
+  @began.edge_row(id) is some(edge)
+    and @plan.forward.hops.first() is some(hop)
+    and hop.is_met_by(edge)
+}
+
 pub spec fn Search.is_between_steps(self) -> Bool {
   if @has_only_grown() { probes_hold(@frames, @plan, @began) } else { true }
 }

@@ -28,6 +28,11 @@ pub spec fn Trail.exists_in(self, graph: Graph) -> Bool {
   @path_in(graph).exists()
 }
 
+// The two read the same to a client, wherever they grew from.
+pub spec fn Trail.is_same_path(self, other: Trail) -> Bool {
+  @nodes == other.nodes and @edges == other.edges
+}
+
 pub fn Trail.new(node: NodeId) -> Trail { Trail { nodes: [node], edges: [], origin: 0 } }
 
 pub fn Trail.origin_node(self) -> NodeId { @nodes[@origin] }

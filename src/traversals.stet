@@ -1,20 +1,70 @@
 // A search that gives its matches a page at a time, and leaves out those that it finds again.
-part paging
+part paging, proofs/traversals
 
 import ./graphs { Graph }
 import ./patterns { Pattern }
 import ./searches { Search, has_only_edges_of }
 import ./trails { Trail }
 
-pub type Traversal { search: Search }
+pub type Traversal {
+  pub readonly search: Search,
+  pub readonly returned: ProofOnly<List<Trail>> = proof_only([]),  // by all of its fetches so far
+}
   claim @search.is_between_steps()
+  claim if @search.has_only_grown() {
+    every trail: Trail { @has_counted(trail) }
+  }
+
+// **Every matching path is returned exactly once,** whatever the page sizes and allowances, and
+// whatever is committed between or during the fetches. This is true of every Traversal.
+// - The matches are those in the graph that it began on.
+// - That the scan gives each starting point once is only tested. So is that a traversal finishes.
+pub proof fn every_match_is_returned_once(traversal: Traversal) {
+  spec search = traversal.search
+  spec returned = traversal.returned
+
+  require search.has_only_grown()
+
+  // Each path is in that graph, and fits the pattern.
+  claim every trail in returned {
+    trail.path_in(search.began).exists() and trail.path_in(search.began).matches(search.plan.whole)
+  } by {
+    returns_only_matches(traversal, trail)
+  }
+
+  // None comes twice.
+  claim every j in 0..returned.size {
+    every i in 0..j {
+      if search.has_tried_no_start_twice() { not returned[i].is_same_path(returned[j]) }
+    }
+  } by {
+    returns_no_path_twice(traversal, i, j)
+  }
+
+  // None is missed.
+  claim every trail: Trail {
+    spec path = trail.path_in(search.began)
+    if traversal.is_finished()
+        and search.has_tried_every_start()
+        and path.exists()
+        and path.matches(search.plan.whole) {
+      traversal.has_returned(trail)
+    }
+  } by {
+    misses_no_match(traversal, trail)
+  }
+}
+
+spec fn Traversal.has_returned(self, path: Trail) -> Bool {
+  any trail in @returned { trail.is_same_path(path) }
+}
 
 pub data Page { trails: List<Trail>, work: Size }
 
 pub fn Traversal.new(graph: Graph, pattern: Pattern) -> Traversal {
   claim result.search.snapshot == graph.snapshot()
   claim identical(result.search.began, graph) and identical(result.search.plan.whole, pattern)
-  claim result.search.has_only_grown() == graph.is_valid()
+  claim result.search.has_only_grown() == graph.is_valid() and result.returned.is_empty()
 
   Traversal { search: Search(graph, pattern) }
 }
@@ -23,6 +73,9 @@ pub fn Traversal.is_finished(self) -> Bool { @search.is_finished() }
 
 // `graph` is the one that the traversal began on, with whatever has been added since.
 pub fn Traversal.fetch(edit self, graph: Graph, page_size: Size, allowance: Size) -> Page {
+  claim @returned == old @returned + result.trails
+  claim identical(@search.plan, old @search.plan)
+
   // **A traversal never sees later edges.**
   claim @search.snapshot == old @search.snapshot
   claim every trail in result.trails { has_only_edges_of(trail, @search.snapshot) }
@@ -58,10 +111,14 @@ pub fn Traversal.fetch(edit self, graph: Graph, page_size: Size, allowance: Size
 // Does one unit of work, which is to try one edge or one starting point. Returns the match that
 // this completes, if any.
 fn Traversal.step(edit self, graph: Graph) -> Trail? {
+  claim @returned == if result is some(found) { old @returned + [found] } else { old @returned }
   claim if result is some(found) { has_only_edges_of(found, @search.snapshot) }
   claim @search.has_only_grown() == ((old @search).has_only_grown() and @search.can_use(graph))
   claim if @search.has_only_grown() and result is some(found) { found.exists_in(@search.began) }
 
   trail = try @search.try_next(graph)
-  if @search.plan.is_repeat(graph, trail) { none } else { trail }
+  prove if @search.has_only_grown() { trail.path_in(@search.began).is_seen_in(graph) }
+  if @search.plan.is_repeat(graph, trail) { return none }
+  @returned = proof_only(@returned + [trail])
+  trail
 }

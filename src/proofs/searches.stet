@@ -838,3 +838,51 @@ proof fn new_probe_holds(search: Search, graph: Graph, probe: Frame) {
     probe_goes_on(search, graph, probe)
   }
 }
+
+// ## What has been found
+
+proof fn anchored_is_a_match(plan: Plan, began: Graph, target: Trail) {
+  claim is_anchored(plan, began, target)
+    == (target.exists_in(began)
+      and target.path_in(began).has_anchor_at(plan.whole, plan.anchor(), target.origin))
+
+  unfold target.exists_in(began)
+  unfold target.half_in(began, :first)
+  unfold target.half_in(began, :last)
+  if target.exists_in(began) {
+    plans.halves_make_a_match(plan, target.path_in(began), target.origin)
+  }
+}
+
+pub proof fn found_only_when_due(search: Search, target: Trail) {
+  require search.times_found(target) > 0
+  claim target.exists_in(search.began)
+  claim target.path_in(search.began)
+    .has_anchor_at(search.plan.whole, search.plan.anchor(), target.origin)
+  claim search.times_found(target) <= search.starts.given.count_of(search.start_of(target))
+
+  anchored_is_a_match(search.plan, search.began, target)
+}
+
+pub proof fn found_when_finished(search: Search, target: Trail) {
+  spec began = search.began
+  spec forward = search.plan.forward
+
+  require search.is_finished(), search.has_tried_every_start(), target.exists_in(began)
+  require target.path_in(began)
+    .has_anchor_at(search.plan.whole, search.plan.anchor(), target.origin)
+
+  claim search.times_found(target) > 0
+
+  spec half = target.half_in(began, :last)
+  anchored_is_a_match(search.plan, began, target)
+  unfold target.half_in(began, :last)
+  unfold half.spans(forward, 0, forward.hops.size, 0, half.edges.size)
+  unfold half.node_passes(0, forward.start)
+  if search.starts.kind is :edge {
+    prove half.edge_passes(0, forward.hops[0])
+    unfold half.edge_passes(0, forward.hops[0])
+  }
+
+  prove search.is_candidate(search.start_of(target))
+}

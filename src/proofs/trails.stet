@@ -1,6 +1,10 @@
 // How a trail grows, an edge at a time, into a longer one with the same origin.
 part of trails
 
+pub spec fn Trail.with_origin(self, origin: Int) -> Trail {
+  if 0 <= origin < @nodes.size { Trail { ..self, origin } } else { self }
+}
+
 // How many edges lie between its origin and this end.
 pub spec fn Trail.reach(self, end: End) -> Int {
   if end is :first { @origin } else { @edges.size - @origin }
