@@ -24,11 +24,19 @@ pub data Fetch { cursor: CursorId, page_size: Size, allowance: Size }
 
 // Ids are never reused, so a late FETCH can't take paths from a newer traversal.
 pub type Cursors { traversals: Map<CursorId, Traversal> = Map(), last_id: CursorId = 0 }
+  claim every id, _ in @traversals { id <= @last_id }
 
 pub fn Cursors.new() -> Cursors { Cursors {} }
 
 // This fixes the snapshot, and explores nothing.
 pub fn Cursors.open(edit self, pattern: Pattern) -> CursorId {
+  claim if succeeds {
+    not (old @traversals).has(result)
+      and @traversals.get(result) is some(traversal)
+      and identical(traversal.search.plan.whole, pattern)
+      and traversal.returned.is_empty()
+  }
+
   if @traversals.size >= max_open_cursors {
     fail Refusal.limit("a session has at most {max_open_cursors} open cursors")
   }
@@ -46,7 +54,12 @@ pub fn Cursors.close(edit self, id: CursorId) {
 data KeyedPath is Json { nodes: List<Text>, edges: List<EdgeId> }
 
 // What a fetch has done so far.
-data Reply { paths: Size = 0, work: Size = 0, unsent: Text = "" }
+data Reply {
+  paths: Size = 0,
+  work: Size = 0,
+  unsent: Text = "",
+  written: ProofOnly<List<Trail>> = proof_only([]),
+}
 
 // Sends all but the last part of the reply, which it returns.
 pub fn Cursors.fetch(edit self, fetch: Fetch, edit connection: listener.Connection) -> Text {
@@ -68,6 +81,13 @@ pub fn Cursors.fetch(edit self, fetch: Fetch, edit connection: listener.Connecti
             and identical(@traversals.get(fetch.cursor), some(traversal))
             and (reply.paths == fetch.page_size or reply.work == fetch.allowance)
         }
+    }
+  }
+
+  // It writes out just the paths that this cursor's traversal went on to return, in order.
+  claim if succeeds and (old @traversals).get(fetch.cursor) is some(paused) {
+    any run_slices(traversal, _, _) returned reply {
+      traversal.has_gone_on_from(paused, reply.written)
     }
   }
 
@@ -102,11 +122,14 @@ fn run_slices(
     result.paths == fetch.page_size or result.work == fetch.allowance or traversal.is_finished()
   }
 
+  claim if succeeds { traversal.has_gone_on_from(old traversal, result.written) }
+
   var reply = Reply {}
   while reply.paths < fetch.page_size
       and reply.work < fetch.allowance
       and not traversal.is_finished() {
     invariant reply.paths == Reply.add_path.calls.size and reply.work == Traversal.step.calls.size
+    invariant traversal.has_gone_on_from(old traversal, reply.written)
 
     if not tasks.yield_now() { fail listener.EndReason.aborted }
     if reply.unsent.size >= send_size { connection.send(replace(edit reply.unsent, "")) }
@@ -121,7 +144,9 @@ fn Reply.add_slice(edit self, edit traversal: Traversal, fetch: Fetch) {
   claim @paths <= fetch.page_size and @work <= fetch.allowance
   claim @paths == old @paths + Reply.add_path.calls.size
   claim @work == old @work + Traversal.step.calls.size
-  claim @work > old @work or traversal.is_finished()
+  claim (@work > old @work or traversal.is_finished()) and @work <= old @work + work_per_slice
+  claim (old @written).is_prefix_of(@written)
+    and traversal.has_gone_on_from(old traversal, @written[(old @written).size..])
 
   graph = database.state()
   page =
@@ -134,4 +159,5 @@ fn Reply.add_path(edit self, graph: Graph, trail: Trail) {
   path = KeyedPath { nodes: trail.nodes.map(id => graph.key_of(id)), edges: trail.edges }
   @unsent.add("PATH {json.encode(path)}\n")
   @paths += 1
+  @written = proof_only(@written + [trail])
 }

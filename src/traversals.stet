@@ -59,6 +59,13 @@ spec fn Traversal.has_returned(self, path: Trail) -> Bool {
   any trail in @returned { trail.is_same_path(path) }
 }
 
+// It's the same traversal, and has returned just these since.
+pub spec fn Traversal.has_gone_on_from(self, earlier: Traversal, trails: [Trail]) -> Bool {
+  identical(@search.began, earlier.search.began)
+    and identical(@search.plan, earlier.search.plan)
+    and @returned == earlier.returned + trails
+}
+
 pub data Page { trails: List<Trail>, work: Size }
 
 pub fn Traversal.new(graph: Graph, pattern: Pattern) -> Traversal {
@@ -73,15 +80,13 @@ pub fn Traversal.is_finished(self) -> Bool { @search.is_finished() }
 
 // `graph` is the one that the traversal began on, with whatever has been added since.
 pub fn Traversal.fetch(edit self, graph: Graph, page_size: Size, allowance: Size) -> Page {
-  claim @returned == old @returned + result.trails
-  claim identical(@search.plan, old @search.plan)
+  claim @has_gone_on_from(old self, result.trails)
 
   // **A traversal never sees later edges.**
   claim @search.snapshot == old @search.snapshot
   claim every trail in result.trails { has_only_edges_of(trail, @search.snapshot) }
 
   // Nor later nodes: each path was in the graph when it began, with its edges between its nodes.
-  claim identical(@search.began, old @search.began)
   claim if (old @search).has_only_grown() and @search.can_use(graph) { @search.has_only_grown() }
   claim if @search.has_only_grown() {
     every trail in result.trails { trail.exists_in(@search.began) }
