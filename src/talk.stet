@@ -11,6 +11,7 @@ pub const options: listener.Options = listener.Options {
   request_read_timeout: 30s,
   shutdown_timeout: 4s,
   memory_per_connection: 4 << 20,  // a large transaction, or several deep cursors
+  queues_new_callers: false,  // or one client's long fetch would keep new ones waiting for seconds
 }
 
 pub fn handle_connection(edit connection: listener.Connection) {

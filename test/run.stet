@@ -22,6 +22,22 @@ fn main() {
     expect_paths(edit reader, "10000 100000", ring_size)
   })
 
+  // This fetch takes seconds and finds nothing, so only its pauses between slices can let a commit
+  // in. The two GETs show that one came after it began, and before it ended.
+  with_client(reader => {
+    hops = `()-[*0..1 {absent: 1}]-`.repeat(99)
+    expect_reply(
+      edit reader,
+      "MATCH (\{rank < 5000})-[*0..1 \{absent: 1}]-{hops}(\{rank >= 5000})",
+      "OK 1",
+    )
+    requests = "GET #late\nFETCH 1 1 20000\nGET #late"
+    expect_reply(edit reader, requests, "ERR missing there is no node #late")
+    with_client(writer => commit(edit writer, ["NODE (#late)"]))
+    if read_line(edit reader) != "MORE 0 20000" { panic("the fetch didn't use its allowance") }
+    if not read_line(edit reader).starts_with("OK ") { panic("the fetch held up a commit") }
+  })
+
   _ = exec.stop(first_server, :kill, 10s)
   second_server = start_server()
 
