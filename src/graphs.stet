@@ -10,6 +10,8 @@ data NodeIndexes { key: store.Index<Text>, terms: store.Index<Term> }
 
 NodeIndexes is store.Indexes<NodeId, Node> {
   fn add_keys(edit self, id: NodeId, node: Node) {
+    claim every key: Text { @key.has(key) == ((old @key).has(key) or key == node.key) }
+
     @key.add_unique(node.key)
     for term in terms_of(id, node.labels.keys(), node.properties) { @terms.add(term) }
   }
@@ -136,6 +138,10 @@ spec fn Graph.lists_incoming(self, key: (NodeId, Text), id: EdgeId) -> Bool {
   @edges.rows_with(it => it.incoming, key).has(id)
 }
 
+spec fn Graph.has_key(self, id: NodeId, key: Str) -> Bool {
+  @node_row(id) is some(node) and node.key == key
+}
+
 pub spec fn Graph.node_passes(self, id: NodeId, test: NodeTest) -> Bool {
   @node_row(id) is some(node) and test.is_met_by(node)
 }
@@ -171,6 +177,19 @@ pub fn Graph.add(edit self, addition: Addition) {
     if id != old @nodes.size() { identical(@nodes.row(id), (old @nodes).row(id)) }
   }
 
+  // What's stored is what was given.
+  claim if succeeds and addition is :node(node) {
+    identical(@node_row(old @nodes.size()), some(node))
+  }
+
+  claim if succeeds and addition is :edge(given) {
+    @edge_row(old @edges.size()) is some(edge)
+      and edge.label == given.label
+      and identical(edge.properties, given.properties)
+      and @has_key(edge.from, given.from)
+      and @has_key(edge.to, given.to)
+  }
+
   claim @has_grown_from(old self)
   claim if (old self).is_valid() { @is_valid() }
 
@@ -189,7 +208,7 @@ pub fn Graph.add(edit self, addition: Addition) {
 // ## Reading
 
 pub fn Graph.find_node(self, key: Str) -> NodeId? {
-  claim if result is some(id) { @node_row(id) is not none }
+  claim if result is some(id) { @has_key(id, key) }
 
   var rows = @nodes.all_with_key(it => it.key, key)
   rows.next()?.key()

@@ -9,6 +9,10 @@ import server/listener
 import server/saved_state
 import ./graphs { database }
 import ./talk
+import ./transactions { Transaction }
+
+// Nothing but a COMMIT changes the graph.
+claim never uses saved_state.Database.change except [Transaction.commit]
 
 data Options is cli.Cli {
   port: net.Port,   // where to listen, on this machine

@@ -1,6 +1,7 @@
 // A transaction collects additions in its session, so the graph sees nothing of them until COMMIT.
 import error
 import server/rules
+import server/saved_state
 import ./graphs { Addition, database }
 import ./refusal { Refusal }
 
@@ -31,6 +32,11 @@ pub fn Transaction.spoil(edit self) { @is_spoiled = true }
 
 // Saves all of the additions or none, and returns once they're on disk.
 pub fn Transaction.commit(self) {
+  // **A transaction is one change to the store,** and is confirmed only if that change was.
+  claim saved_state.Database.change.calls.size <= 1
+  claim if succeeds { saved_state.Database.change returned _ }
+  claim if @is_spoiled { saved_state.Database.change never called }
+
   if @is_spoiled { fail Refusal.spoiled }
   database.change(rules.no_caller(), (graph, _) => {
     for addition in @additions { graph.add(addition) }
