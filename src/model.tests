@@ -341,3 +341,38 @@ test "a search tries just the candidates of a part that has the fewest" (seed: u
     expect Set.of(tried).size == tried.size
   }
 }
+
+// The proof that every match is returned once supposes this of the scan.
+test "a scan gives each start that passes once, and nothing later, while the graph grows" (
+  seed: u64,
+) {
+  style = each(Style.all)
+  var rng = random.new(seed)
+  for _ in 0..40 {
+    var world = World {}
+    world.grow(edit rng, style)
+    question = random_question(edit rng, style)
+    pattern = question.spelling()
+    var graph = graph_of(world.commands()), tried = List<Int>()
+    var start = plans.best_start(graph, pattern_of(pattern))
+    is_leg = start.scan.kind is :edge
+    count = if is_leg { world.links.size } else { world.nodes.size }
+    needed = List.filled_by(count, id => id).filter(id => {
+      if is_leg {
+        return question.legs[start.anchor].filter.passes(world.links[id].element)
+      }
+
+      stop = question.stops[start.anchor]
+      (stop.id is none or stop.id == id) and stop.filter.passes(world.nodes[id])
+    })
+
+    while not start.scan.is_empty() {
+      world.grow(edit rng, style)
+      graph = graph_of(world.commands())
+      tried.push(start.scan.next_id(graph) else panic("the scan wasn't empty"))
+    }
+
+    expect (pattern, tried.filter(id => needed.has(id)).sorted()) == (pattern, needed)
+    expect tried.all(id => id < count) and Set.of(tried).size == tried.size
+  }
+}
