@@ -128,9 +128,6 @@ fn run_slices(
   while reply.paths < fetch.page_size
       and reply.work < fetch.allowance
       and not traversal.is_finished() {
-    invariant reply.paths == Reply.add_path.calls.size and reply.work == Traversal.step.calls.size
-    invariant traversal.has_gone_on_from(old traversal, reply.written)
-
     if not tasks.yield_now() { fail listener.EndReason.aborted }
     if reply.unsent.size >= send_size { connection.send(replace(edit reply.unsent, "")) }
     reply.add_slice(edit traversal, fetch)

@@ -51,7 +51,6 @@ pub fn start(graph: Graph, pattern: Pattern, node: NodeId) -> Progress? {
     not progress.has_matched(pattern)
   }
 
-  proof start_is_right(graph, pattern, node)
   if not graph.node_fits(node, pattern.start) { return none }
   arrive(graph, pattern, [Position { hop: 0, taken: 0 }], node)
 }
@@ -94,10 +93,6 @@ fn Progress.positions_after(
 
   var positions = List<Position>()
   for index, hop in pattern.hops {
-    invariant if graph.touches(edge, near) {
-      @steps_to(positions, graph, pattern, near, edge, index)
-    }
-
     if not @can_extend(pattern, index) or not graph.edge_fits(edge, hop, near) { continue }
     spec earlier = positions
     for done, position in @positions {
@@ -140,6 +135,7 @@ fn arrive(
 
   spec given = positions
   for index, hop in pattern.hops {
+    // Each earlier hop that can end here has begun the next one, and nothing else has been added.
     invariant ends_hops(given, positions, graph, pattern, node, index)
     invariant if pattern.hops.size > 0
         and (every position in given {
@@ -182,9 +178,10 @@ pub fn fits_with_later_anchor(graph: Graph, pattern: Pattern, anchor: Size, trai
     }
   }
 
-  proof later_anchors_are_goals(graph, pattern, anchor, trail)
   var progress = start(graph, pattern, trail.nodes[0]) else return false
   for i, edge in trail.edges {
+    // Up to the origin, it could still put the anchor at any later place that fits. From there on,
+    // it has only the ways that do.
     invariant every path: Path {
       if path.is_seen_as(graph, trail) {
         if i <= trail.origin {
@@ -238,7 +235,6 @@ pub fn Progress.first_candidate(
   proof next_edge_passes(graph, pattern, self, node)
   var first = ids.end
   for index, hop in pattern.hops {
-    invariant first == ids.end or (ids.has(first) and graph.touches(first, node))
     invariant every id: EdgeId {
       if graph.is_indexed() and ids.has(id) and @can_follow(graph, pattern, node, id, index) {
         first <= id

@@ -140,8 +140,6 @@ proof fn later_anchor_needs_room(plan: Plan, graph: Graph, trail: Trail) {
       has_room
     }
   } by {
-    unfold path.is_seen_in(graph)
-    unfold path.has_anchor_after(plan.whole, plan.anchor(), trail.origin)
     prove every at in trail.origin + 1..=path.edges.size {
       if path.has_anchor_at(plan.whole, plan.anchor(), at) { has_room }
     } by {

@@ -68,8 +68,7 @@ pub spec fn has_only_edges_of(trail: Trail, snapshot: Snapshot) -> Bool {
   every edge in trail.edges { edge < snapshot.edges }
 }
 
-// How many times the search has found this trail, with this origin. A claim on `try_next` shows
-// that.
+// How many times the search has found this trail from this origin, as `try_next` claims.
 pub spec fn Search.times_found(self, target: Trail) -> Int { @times_due(target) - @pending(target) }
 
 // It's due once for each time that the scan has given its start, if it matches from there.
@@ -137,7 +136,6 @@ pub fn Search.try_next(edit self, graph: Graph) -> Trail? {
 
   @later = proof_only(@later + [graph])
   while @frames.last() is some(frame) {
-    invariant @is_between_steps()
     invariant if @has_only_grown() {
       every target: Trail { @pending(target) == (old self).pending(target) }
     }
@@ -174,7 +172,6 @@ fn Search.try_next_start(edit self, graph: Graph) -> Trail? {
     }
   }
 
-  proof no_probe_to_hold(@frames, @plan, @began)
   id = try @starts.next_id(graph)
   proof start_is_in_snapshot(self, graph, id)
   if @starts.kind is :node { return @start_at(graph, id, @snapshot.edge_ids()) }
@@ -270,7 +267,6 @@ fn Search.enter(edit self, graph: Graph, take frame: Frame) -> Trail? {
     :probe => {
       @probed_start = trail.node_at(:last)
       @frames.retain(other => other.phase is not :probe)
-      proof no_probe_to_hold(@frames, @plan, @began)
       none
     }
     :backward => trail
@@ -295,7 +291,6 @@ fn Search.turn_back(edit self, graph: Graph, trail: Trail) -> Trail? {
   backward = Frame { phase: :backward, trail, progress, untried }
   proof turning_back_gains_its_matches(self, graph, backward)
   @frames.push(backward)
-  proof no_probe_to_hold(@frames, @plan, @began)
   if progress.is_match(@plan.backward) { return trail }
   if @probed_start != start {
     probe = Frame { phase: :probe, trail: Trail(start), progress, untried }

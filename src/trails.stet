@@ -78,7 +78,4 @@ pub proof fn still_exists(
   require trail.exists_in(graph), longer.extends(trail, end, edge, node)
   require graph.joins(edge, trail.node_at(end), node), graph.node_row(node) is not none
   claim longer.exists_in(graph)
-
-  unfold trail.exists_in(graph)
-  unfold longer.exists_in(graph)
 }

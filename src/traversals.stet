@@ -11,6 +11,7 @@ pub type Traversal {
   pub readonly returned: ProofOnly<List<Trail>> = proof_only([]),  // by all of its fetches so far
 }
   claim @search.is_between_steps()
+  // It has returned each trail as often as the search has found it, unless that's a repeat.
   claim if @search.has_only_grown() {
     every trail: Trail { @has_counted(trail) }
   }
@@ -103,8 +104,9 @@ pub fn Traversal.fetch(edit self, graph: Graph, page_size: Size, allowance: Size
 
   var trails = List<Trail>(), work: Size = 0
   while trails.size < page_size and work < allowance and not @is_finished() {
+    // So far it has done just what this many single steps would, which paging.stet builds on.
     invariant identical(self, after_work(old self, graph, work))
-    invariant trails == found_by_work(old self, graph, work)
+      and trails == found_by_work(old self, graph, work)
 
     if @step(graph) is some(trail) { trails.push(trail) }
     work += 1

@@ -52,44 +52,15 @@ proof fn hop_begins(pattern: Pattern, goal: Goal, at: Int, hop: Int) {
   require 0 <= hop, 0 <= goal.last <= pattern.hops.size
   claim goal.path.spans(pattern, hop, goal.last, at, goal.to)
     == (goal.path.node_passes(at, pattern.test_at(hop)) and completes(pattern, goal, at, hop, 0))
-
-  unfold goal.path.spans(pattern, hop, goal.last, at, goal.to)
-  unfold completes(pattern, goal, at, hop, 0)
 }
 
 proof fn hop_goes_on_or_ends(pattern: Pattern, goal: Goal, at: Int, position: Position) {
   require at <= goal.to, 0 <= goal.last <= pattern.hops.size
   claim completes(pattern, goal, at, position.hop, position.taken)
     == (position.leads_to(pattern, goal, at) or position.ends_hop(pattern, goal, at))
-
-  unfold completes(pattern, goal, at, position.hop, position.taken)
-  unfold position.leads_to(pattern, goal, at)
-  if position.hop < goal.last {
-    spec hop = pattern.hops[position.hop]
-    unfold completes(pattern, goal, at + 1, position.hop, position.taken + 1)
-    prove goal.path.edges_pass(hop, at, at)
-    prove every end in at + 1..=goal.to {
-      goal.path.edges_pass(hop, at, end)
-        == (goal.path.edge_passes(at, hop) and goal.path.edges_pass(hop, at + 1, end))
-    }
-  }
 }
 
 // ## Starting
-
-proof fn start_is_right(graph: Graph, pattern: Pattern, node: NodeId) {
-  claim every goal: Goal {
-    if goal.visits(graph, pattern, 0, node) {
-      goal.is_met(pattern)
-        == (graph.node_passes(node, pattern.start)
-          and any_completes([Position { hop: 0, taken: 0 }], pattern, goal, 0))
-    }
-  } by {
-    paths.sees_node(graph, goal.path, 0, pattern.start)
-    hop_begins(pattern, goal, 0, 0)
-    unfold any_completes([Position { hop: 0, taken: 0 }], pattern, goal, 0)
-  }
-}
 
 // ## Following an edge
 
@@ -131,7 +102,6 @@ proof fn step_is_right(
       }
     }
   } by {
-    paths.sees_edge(graph, goal.path, at, Hop { direction: :either })
     step_keeps_goal(graph, pattern, progress, next, goal, at)
   }
 }
@@ -157,26 +127,11 @@ proof fn step_keeps_goal(
   )
   claim progress.can_reach(pattern, goal, at) == any_completes(next, pattern, goal, at + 1)
 
-  unfold progress.can_reach(pattern, goal, at)
   unfold any_completes(next, pattern, goal, at + 1)
   prove every position in progress.positions {
     if position.leads_to(pattern, goal, at) { any_completes(next, pattern, goal, at + 1) }
   } by {
-    unfold position.leads_to(pattern, goal, at)
-    paths.sees_edge(graph, goal.path, at, pattern.hops[position.hop])
     prove next.has(Position { hop: position.hop, taken: position.taken + 1 })
-  }
-
-  prove every position in next {
-    if completes(pattern, goal, at + 1, position.hop, position.taken) {
-      progress.can_reach(pattern, goal, at)
-    }
-  } by {
-    prove next.has(position)
-    paths.sees_edge(graph, goal.path, at, pattern.hops[position.hop])
-    unfold completes(pattern, goal, at + 1, position.hop, position.taken)
-    spec earlier = Position { hop: position.hop, taken: position.taken - 1 }
-    prove progress.positions.has(earlier) and earlier.leads_to(pattern, goal, at)
   }
 }
 
@@ -206,11 +161,6 @@ proof fn next_edge_passes(graph: Graph, pattern: Pattern, progress: Progress, no
     }
   } by {
     unfold progress.can_reach(pattern, goal, at)
-    if progress.positions.first_where(position => position.leads_to(pattern, goal, at))
-        is some(position) {
-      unfold position.leads_to(pattern, goal, at)
-      paths.sees_edge(graph, goal.path, at, pattern.hops[position.hop])
-    }
   }
 }
 
@@ -253,14 +203,11 @@ proof fn arrival_is_right(
       }
     }
   } by {
-    unfold Progress { positions: all }.can_reach(pattern, goal, at)
-    unfold any_completes(given, pattern, goal, at)
     prove every position in given {
       if completes(pattern, goal, at, position.hop, position.taken) {
         any other in all { other.leads_to(pattern, goal, at) }
       }
     } by {
-      prove given.has(position)
       loses_no_goal(graph, pattern, given, all, node, goal, at, position)
     }
 
@@ -289,10 +236,7 @@ proof fn loses_no_goal(
   decreases pattern.hops.size - position.hop
   claim any other in all { other.leads_to(pattern, goal, at) }
 
-  hop_goes_on_or_ends(pattern, goal, at, position)
   if position.ends_hop(pattern, goal, at) {
-    hop_begins(pattern, goal, at, position.hop + 1)
-    paths.sees_node(graph, goal.path, at, pattern.hops[position.hop].end)
     loses_no_goal(graph, pattern, given, all, node, goal, at, Position {
       hop: position.hop + 1,
       taken: 0,
@@ -316,14 +260,11 @@ proof fn adds_no_goal(
   decreases position.hop
   claim any_completes(given, pattern, goal, at)
 
-  unfold any_completes(given, pattern, goal, at)
   if not given.has(position) {
     spec hop = pattern.hops[position.hop - 1]
     hop_begins(pattern, goal, at, position.hop)
-    paths.sees_node(graph, goal.path, at, hop.end)
     if all.first_where(other => other.hop == position.hop - 1 and other.taken >= hop.min)
         is some(other) {
-      hop_goes_on_or_ends(pattern, goal, at, other)
       adds_no_goal(graph, pattern, given, all, node, goal, at, other)
     }
   }
@@ -335,28 +276,10 @@ pub proof fn reaching_the_end(pattern: Pattern, progress: Progress) {
   claim every path: Path {
     progress.can_reach(pattern, goal_of(path, pattern), path.edges.size)
       == progress.has_matched(pattern)
-  } by {
-    unfold progress.can_reach(pattern, goal_of(path, pattern), path.edges.size)
-    prove every position in progress.positions {
-      position.leads_to(pattern, goal_of(path, pattern), path.edges.size)
-        == (position.hop == pattern.hops.size)
-    }
   }
 }
 
 // ## Later anchors
-
-proof fn later_anchors_are_goals(graph: Graph, pattern: Pattern, anchor: Size, trail: Trail) {
-  claim every path: Path {
-    if path.is_seen_as(graph, trail) and path.has_anchor_after(pattern, anchor, trail.origin) {
-      any to in trail.origin + 1..=trail.edges.size {
-        Goal { path, last: anchor, to }.is_met(pattern)
-      }
-    }
-  } by {
-    unfold path.has_anchor_after(pattern, anchor, trail.origin)
-  }
-}
 
 // The positions before the anchor are just those that go on to place it later.
 proof fn keeps_later_anchors(
@@ -383,32 +306,21 @@ proof fn keeps_later_anchors(
     }
   } by {
     spec whole = goal_of(path, pattern)
-    unfold kept.can_reach(pattern, whole, origin)
-    unfold path.has_anchor_after(pattern, anchor, origin)
     prove every position in kept.positions {
       if position.leads_to(pattern, whole, origin) {
         path.has_anchor_after(pattern, anchor, origin)
       }
     } by {
       leads_past_anchor(pattern, anchor, path, origin, position)
-      prove all.positions.has(position)
-      prove every to in origin + 1..=whole.to {
-        if position.leads_to(pattern, Goal { path, last: anchor, to }, origin) {
-          all.can_reach(pattern, Goal { path, last: anchor, to }, origin)
-        }
-      }
     }
 
     prove every to in origin + 1..=whole.to {
       if path.has_anchor_at(pattern, anchor, to) { kept.can_reach(pattern, whole, origin) }
     } by {
       spec goal = Goal { path, last: anchor, to }
-      unfold all.can_reach(pattern, goal, origin)
       if all.positions.first_where(position => position.leads_to(pattern, goal, origin))
           is some(position) {
-        unfold position.leads_to(pattern, goal, origin)
         leads_past_anchor(pattern, anchor, path, origin, position)
-        prove kept.positions.has(position)
       }
     }
   }
@@ -424,20 +336,7 @@ proof fn leads_past_anchor(pattern: Pattern, anchor: Int, path: Path, at: Int, p
       and path.spans(pattern, anchor, pattern.hops.size, to, size)
   }
 
-  unfold position.leads_to(pattern, goal_of(path, pattern), at)
   completes_past_anchor(pattern, anchor, path, at + 1, position.hop, position.taken + 1)
-  prove every to in at + 1..=size {
-    position.leads_to(pattern, Goal { path, last: anchor, to }, at)
-      == (position.taken < pattern.hops[position.hop].max
-        and path.edge_passes(at, pattern.hops[position.hop])
-        and completes(
-          pattern,
-          Goal { path, last: anchor, to },
-          at + 1,
-          position.hop,
-          position.taken + 1,
-        ))
-  }
 }
 
 proof fn completes_past_anchor(
@@ -458,14 +357,12 @@ proof fn completes_past_anchor(
       and path.spans(pattern, anchor, last, to, size)
   }
 
-  unfold completes(pattern, goal_of(path, pattern), at, hop, taken)
   prove every to in at..=size {
     if completes(pattern, Goal { path, last: anchor, to }, at, hop, taken)
         and path.spans(pattern, anchor, last, to, size) {
       completes(pattern, goal_of(path, pattern), at, hop, taken)
     }
   } by {
-    unfold completes(pattern, Goal { path, last: anchor, to }, at, hop, taken)
     prove every end in at..=to {
       if path.spans(pattern, hop + 1, anchor, end, to) {
         path.spans(pattern, hop + 1, last, end, size)
@@ -485,12 +382,5 @@ proof fn completes_past_anchor(
     }
   } by {
     paths.spans_split(path, pattern, hop + 1, anchor, last, end, size)
-    prove every to in end..=size {
-      if path.spans(pattern, hop + 1, anchor, end, to) {
-        completes(pattern, Goal { path, last: anchor, to }, at, hop, taken)
-      }
-    } by {
-      unfold completes(pattern, Goal { path, last: anchor, to }, at, hop, taken)
-    }
   }
 }

@@ -15,9 +15,7 @@ pub proof fn spans_join(
   decreases anchor - first
   claim path.spans(pattern, first, last, from, to)
 
-  unfold path.spans(pattern, first, anchor, from, at)
   if first < anchor {
-    unfold path.spans(pattern, first, last, from, to)
     prove every middle in from..=at {
       if path.spans(pattern, first + 1, anchor, middle, at) {
         path.spans(pattern, first + 1, last, middle, to)
@@ -43,10 +41,7 @@ pub proof fn spans_split(
     path.spans(pattern, first, anchor, from, at) and path.spans(pattern, anchor, last, at, to)
   }
 
-  if first == anchor {
-    prove path.spans(pattern, first, anchor, from, from)
-  } else {
-    unfold path.spans(pattern, first, last, from, to)
+  if first < anchor {
     prove every middle in from..=to {
       if path.fits_hop(pattern.hops[first], from, middle)
           and path.spans(pattern, first + 1, last, middle, to) {
@@ -56,13 +51,6 @@ pub proof fn spans_split(
       }
     } by {
       spans_split(path, pattern, first + 1, anchor, last, middle, to)
-      prove every at in middle..=to {
-        if path.spans(pattern, first + 1, anchor, middle, at) {
-          path.spans(pattern, first, anchor, from, at)
-        }
-      } by {
-        unfold path.spans(pattern, first, anchor, from, at)
-      }
     }
   }
 }
@@ -73,7 +61,6 @@ pub proof fn matches_at_some_place(path: Path, pattern: Pattern, anchor: Int) {
   claim path.matches(pattern) == path.has_anchor_after(pattern, anchor, -1)
 
   spec size = path.edges.size
-  unfold path.has_anchor_after(pattern, anchor, -1)
   if path.matches(pattern) {
     spans_split(path, pattern, 0, anchor, pattern.hops.size, 0, size)
   }
@@ -92,7 +79,6 @@ pub proof fn length_is_bounded(path: Path, pattern: Pattern, first: Int, from: I
     <= to - from
     <= pattern.hops[first..].sum(hop => hop.max)
 
-  unfold path.spans(pattern, first, pattern.hops.size, from, to)
   if first < pattern.hops.size {
     prove every middle in from..=to {
       if path.spans(pattern, first + 1, pattern.hops.size, middle, to) {
@@ -109,10 +95,6 @@ pub proof fn length_is_bounded(path: Path, pattern: Pattern, first: Int, from: I
 pub proof fn halves_are_seen(path: Path, graph: Graph, origin: Int) {
   require path.is_seen_in(graph), 0 <= origin <= path.edges.size
   claim path.onward(origin).is_seen_in(graph) and path.back(origin).is_seen_in(graph)
-
-  unfold path.is_seen_in(graph)
-  prove path.onward(origin).exists()
-  prove path.back(origin).exists()
 }
 
 pub proof fn onward_spans(
@@ -135,9 +117,6 @@ pub proof fn onward_spans(
   spec rest = path.onward(origin)
   spec size = path.edges.size
   unfold rest.spans(half, first, half.hops.size, from, size - origin)
-  unfold path.spans(whole, anchor + first, whole.hops.size, origin + from, size)
-  prove rest.node_passes(from, half.test_at(first))
-    == path.node_passes(origin + from, whole.test_at(anchor + first))
   if first < half.hops.size {
     spec hop = whole.hops[anchor + first]
     prove every middle in from..=size - origin {
@@ -147,7 +126,6 @@ pub proof fn onward_spans(
           and path.spans(whole, anchor + first + 1, whole.hops.size, origin + middle, size)
       }
     } by {
-      onward_edges_pass(path, origin, hop, from, middle)
       onward_spans(path, origin, whole, anchor, half, first + 1, middle)
     }
 
@@ -158,24 +136,8 @@ pub proof fn onward_spans(
           and rest.spans(half, first + 1, half.hops.size, middle - origin, size - origin)
       }
     } by {
-      onward_edges_pass(path, origin, hop, from, middle - origin)
       onward_spans(path, origin, whole, anchor, half, first + 1, middle - origin)
     }
-  }
-}
-
-proof fn onward_edges_pass(path: Path, origin: Int, hop: Hop, from: Int, to: Int) {
-  require path.nodes.size == path.edges.size + 1, 0 <= origin <= path.edges.size, 0 <= from
-  claim path.onward(origin).edges_pass(hop, from, to)
-    == path.edges_pass(hop, origin + from, origin + to)
-
-  spec rest = path.onward(origin)
-  prove every at in from..to {
-    rest.edge_passes(at, hop) == path.edge_passes(origin + at, hop)
-  }
-
-  prove every at in origin + from..origin + to {
-    rest.edge_passes(at - origin, hop) == path.edge_passes(at, hop)
   }
 }
 
@@ -199,11 +161,7 @@ pub proof fn back_spans(
   spec rest = path.back(origin)
   spec last = anchor - first
   spec to = origin - from
-  unfold rest.spans(half, first, anchor, from, origin)
-  prove rest.node_passes(from, half.test_at(first)) == path.node_passes(to, whole.test_at(last))
-  if first == anchor {
-    unfold path.spans(whole, 0, 0, 0, to)
-  } else {
+  if first < anchor {
     spec hop = whole.hops[last - 1]
     ends_with_hop(path, whole, last, to)
     prove every middle in from..=origin {
@@ -239,15 +197,6 @@ proof fn ends_with_hop(path: Path, pattern: Pattern, last: Int, to: Int) {
     })
 
   if path.spans(pattern, 0, last, 0, to) { spans_split(path, pattern, 0, last - 1, last, 0, to) }
-  prove every middle in 0..=to {
-    path.spans(pattern, last - 1, last, middle, to)
-      == (path.node_passes(middle, pattern.test_at(last - 1))
-        and path.fits_hop(pattern.hops[last - 1], middle, to)
-        and path.node_passes(to, pattern.test_at(last)))
-  } by {
-    unfold path.spans(pattern, last - 1, last, middle, to) 2
-    unfold path.spans(pattern, last, last, to, to)
-  }
 
   prove every middle in 0..=to {
     if path.spans(pattern, 0, last - 1, 0, middle)
@@ -257,7 +206,6 @@ proof fn ends_with_hop(path: Path, pattern: Pattern, last: Int, to: Int) {
     }
   } by {
     spans_split(path, pattern, 0, last - 1, last - 1, 0, middle)
-    prove path.node_passes(middle, pattern.test_at(last - 1))
     spans_join(path, pattern, 0, last - 1, last, 0, middle, to)
   }
 }
@@ -270,9 +218,5 @@ proof fn back_edges_pass(path: Path, origin: Int, hop: Hop, mirror: Hop, from: I
   spec rest = path.back(origin)
   prove every at in from..to {
     rest.edge_passes(at, mirror) == path.edge_passes(origin - 1 - at, hop)
-  }
-
-  prove every at in origin - to..origin - from {
-    rest.edge_passes(origin - 1 - at, mirror) == path.edge_passes(at, hop)
   }
 }

@@ -156,13 +156,10 @@ spec fn probes_hold_with(frames: [Frame], next: Frame, plan: Plan, began: Graph)
 
 proof fn no_probe_to_hold(frames: [Frame], plan: Plan, began: Graph) {
   claim if has_no_probe(frames) { probes_hold(frames, plan, began) }
-
-  unfold probes_hold(frames, plan, began)
 }
 
 // ## One frame
 
-// The frame can be reasoned about with this graph.
 spec fn Search.is_ready(self, graph: Graph) -> Bool { @has_only_grown() and @can_use(graph) }
 
 proof fn frame_is_at_goal(search: Search, graph: Graph, frame: Frame, target: Trail) {
@@ -186,8 +183,6 @@ proof fn frame_is_at_goal(search: Search, graph: Graph, frame: Frame, target: Tr
   }
 
   trails.place_in_half(search.began, graph, frame.trail, target, end)
-  matching.reaching_the_end(pattern, frame.progress)
-  unfold search.snapshot.counts(search.began)
 }
 
 // A frame that begins a half covers just the targets whose half matches.
@@ -226,11 +221,6 @@ proof fn fresh_frame(search: Search, graph: Graph, frame: Frame, target: Trail) 
     frame.untried.end == search.snapshot.edges
   claim frame.covers(search.plan, search.began, target)
     == frame.can_become(search.plan, search.began, target)
-
-  unfold frame.heads_for(search.plan, search.began, target)
-  if frame.can_become(search.plan, search.began, target) {
-    frame_is_at_goal(search, graph, frame, target)
-  }
 }
 
 // A frame is at the end of a target's half just if it has matched, and has all of that half's
@@ -249,11 +239,6 @@ proof fn frame_ends_half(search: Search, graph: Graph, frame: Frame, target: Tra
   claim frame.leads_to(search.plan, search.began, target)
     == (frame.heads_for(search.plan, search.began, target)
       and frame.suits(search.plan, search.began, target))
-
-  unfold frame.heads_for(search.plan, search.began, target)
-  if target.exists_in(search.began) and frame.trail.is_part_of(target) {
-    frame_is_at_goal(search, graph, frame, target)
-  }
 }
 
 // ## Choosing an edge
@@ -284,13 +269,11 @@ proof fn candidate_comes_first(search: Search, graph: Graph, frame: Frame, candi
 
   claim search.comes_first(frame, candidate)
 
-  unfold search.comes_first(frame, candidate)
   prove every target: Trail {
     if search.has_only_grown() and frame.heads_for(search.plan, search.began, target) {
       candidate is some(first) and frame.next_edge_of(target) is some(edge) and first <= edge
     }
   } by {
-    unfold frame.heads_for(search.plan, search.began, target)
     frame_is_at_goal(search, graph, frame, target)
   }
 }
@@ -320,19 +303,9 @@ proof fn backtracking_loses_nothing(search: Search) {
   }
 
   if search.has_only_grown() and search.frames.last() is some(top) {
-    unfold search.comes_first(top, none)
     unfold probes_hold(search.frames, plan, began)
-    unfold probes_hold(rest, plan, began)
     prove search.frames == rest + [top]
-    prove every target: Trail { not top.leads_to(plan, began, target) }
-    prove every target: Trail { pending(rest, plan, began, target) == search.pending(target) }
-    prove every target: Trail {
-      if is_probed_for(search.frames, plan, began, target) {
-        is_headed_for(rest, plan, began, target)
-      }
-    }
 
-    prove probes_hold(rest, plan, began)
     if top.phase is :probe and top.trail.edges.is_empty() {
       spec kept = rest.filter(other => other.trail.origin_node() != top.trail.origin_node())
       prove has_no_probe(rest)
@@ -340,29 +313,14 @@ proof fn backtracking_loses_nothing(search: Search) {
       prove every target: Trail {
         pending(kept, plan, began, target) == pending(rest, plan, began, target)
       } by {
-        prove not top.probes_for(plan, began, target)
-        unfold top.probes_for(plan, began, target)
         prove every other in rest {
           if other.leads_to(plan, began, target) {
             other.trail.origin_node() != top.trail.origin_node()
           }
-        } by {
-          leads_only_to_backward_matches(other, plan, began, target)
         }
       }
     }
   }
-}
-
-proof fn leads_only_to_backward_matches(frame: Frame, plan: Plan, began: Graph, target: Trail) {
-  require frame.is_sound(plan, began), frame.leads_to(plan, began, target)
-  claim target.exists_in(began)
-    and half_matches(plan, began, target, :backward)
-    and frame.trail.origin_node() == target.origin_node()
-
-  unfold frame.is_sound(plan, began)
-  unfold frame.leads_to(plan, began, target)
-  unfold frame.heads_for(plan, began, target)
 }
 
 // ## Starting
@@ -402,26 +360,7 @@ proof fn start_is_in_snapshot(search: Search, graph: Graph, id: Size) {
         }
       }
     }
-  } by {
-    prove every target: Trail {
-      if is_anchored(plan, began, target) {
-        if target.origin == target.edges.size {
-          search.starts.kind is :node
-        } else {
-          target.edges[target.origin] < search.snapshot.edges
-            and graph.touches(target.edges[target.origin], target.origin_node())
-        }
-      }
-    } by {
-      spec half = target.half_in(began, :last)
-      unfold search.snapshot.counts(began)
-      unfold target.exists_in(began)
-      unfold target.half_in(began, :last)
-      unfold half.spans(plan.forward, 0, plan.forward.hops.size, 0, half.edges.size)
-    }
   }
-
-  unfold search.snapshot.counts(began)
 }
 
 proof fn starting_gains_its_matches(
@@ -454,28 +393,10 @@ proof fn starting_gains_its_matches(
     every target: Trail { not search.starts_from(node, untried, target) }
   }
 
-  no_probe_to_hold(search.frames, plan, began)
   if search.has_only_grown() {
-    if begun is some(progress) {
-      spec frame = Frame { phase: :forward, trail, progress, untried }
-      unfold frame.is_sound(plan, began)
-      unfold trail.exists_in(began)
-      unfold probes_hold_with(search.frames, frame, plan, began)
-      prove every target: Trail {
-        search.starts_from(node, untried, target)
-          == (frame.covers(plan, began, target) and frame.suits(plan, began, target))
-      } by {
-        first_frame_of_half(search, graph, frame, target)
-        trails.smallest_part(trail, target)
-        unfold frame.heads_for(plan, began, target)
-        unfold target.step_at(:last, 0)
-      }
-    } else {
+    if begun is none {
       prove every target: Trail { not search.starts_from(node, untried, target) } by {
-        trails.smallest_part(trail, target)
         trails.place_in_half(began, graph, trail, target, :last)
-        prove matching.goal_of(target.half_in(began, :last), plan.forward)
-          .visits(graph, plan.forward, 0, node)
       }
     }
   }
@@ -503,14 +424,7 @@ spec fn Search.takes_over(self, frame: Frame, edge: EdgeId, child: Frame?) -> Bo
 }
 
 proof fn used_edge_leads_nowhere(search: Search, frame: Frame, edge: EdgeId) {
-  claim if frame.trail.edges.has(edge) { search.takes_over(frame, edge, none) } by {
-    unfold search.takes_over(frame, edge, none)
-    prove every target: Trail {
-      if frame.trail.is_part_of(target) { frame.next_edge_of(target) != edge }
-    } by {
-      trails.next_edge_is_new(frame.trail, target, frame.phase.end)
-    }
-  }
+  claim if frame.trail.edges.has(edge) { search.takes_over(frame, edge, none) }
 }
 
 spec fn Search.child(self, phase: Phase, trail: Trail, after: Progress?) -> Frame? {
@@ -551,7 +465,6 @@ proof fn child_takes_over(
   claim if search.has_only_grown() { search.takes_over(frame, edge, child) }
 
   if search.has_only_grown() {
-    unfold search.takes_over(frame, edge, child)
     prove every target: Trail {
       (child is some(next) and next.can_become(plan, began, target))
         == (frame.can_become(plan, began, target) and frame.next_edge_of(target) == edge)
@@ -567,13 +480,6 @@ proof fn child_takes_over(
         next.covers(plan, began, target) == next.can_become(plan, began, target)
       } by {
         fresh_frame(search, graph, next, target)
-      }
-
-      prove next.is_sound(plan, began) by {
-        unfold search.snapshot.counts(began)
-        trails.still_exists(began, frame.trail, longer, frame.phase.end, edge, far)
-        unfold frame.is_sound(plan, began)
-        unfold next.is_sound(plan, began)
       }
     }
   }
@@ -616,19 +522,13 @@ proof fn trying_an_edge_keeps_count(search: Search, edge: EdgeId, child: Frame?)
     spec frame = search.frames[top]
     spec rest = frame.past(edge)
     spec frames = search.frames.with_item_at(top, rest)
-    prove rest.is_sound(plan, began) by {
-      unfold frame.is_sound(plan, began)
-      unfold rest.is_sound(plan, began)
-    }
+    prove rest.is_sound(plan, began)
 
     prove every target: Trail {
       one_if(frame.heads_for(plan, began, target))
         == one_if(rest.heads_for(plan, began, target))
           + one_if(child is some(next) and next.covers(plan, began, target))
     } by {
-      unfold search.comes_first(frame, edge)
-      unfold search.takes_over(frame, edge, child)
-      unfold frame.heads_for(plan, began, target)
       unfold rest.heads_for(plan, began, target)
     }
 
@@ -691,9 +591,6 @@ proof fn frame_leads_or_ends(search: Search, graph: Graph, frame: Frame) {
   claim every target: Trail {
     one_if(frame.covers(plan, began, target) and frame.suits(plan, began, target))
       == one_if(frame.leads_to(plan, began, target)) + one_if(search.ends_at(frame, target))
-  } by {
-    frame_ends_half(search, graph, frame, target)
-    trails.whole_part(frame.trail, target)
   }
 }
 
@@ -720,10 +617,6 @@ proof fn entering_keeps_count(search: Search, graph: Graph, frame: Frame) {
   claim every target: Trail {
     pending(frames.filter(other => other.phase is not :probe), plan, began, target)
       == pending(frames, plan, began, target)
-  } by {
-    prove every other in frames {
-      if other.leads_to(plan, began, target) { other.phase is not :probe }
-    }
   }
 
   claim if search.has_only_grown()
@@ -752,14 +645,10 @@ proof fn probe_goes_on(search: Search, graph: Graph, probe: Frame) {
 
   claim probes_hold(frames, plan, began)
 
-  unfold probes_hold(frames, plan, began)
-  unfold probes_hold_with(search.frames, probe, plan, began)
   prove every target: Trail {
     if is_probed_for(frames, plan, began, target) { is_headed_for(frames, plan, began, target) }
   } by {
     frame_ends_half(search, graph, probe, target)
-    prove every i in 0..search.frames.size { identical(frames[i], search.frames[i]) }
-    prove identical(frames[search.frames.size], probe)
   }
 }
 
@@ -799,7 +688,6 @@ proof fn turning_back_gains_its_matches(search: Search, graph: Graph, frame: Fra
       fresh_frame(search, graph, frame, target)
     }
 
-    unfold frame.is_sound(plan, began)
     frame_leads_or_ends(search, graph, frame)
   }
 }
@@ -823,14 +711,9 @@ proof fn new_probe_holds(search: Search, graph: Graph, probe: Frame) {
   }
 
   if search.has_only_grown() {
-    unfold probe.is_sound(plan, began)
-    unfold probe.trail.exists_in(began)
-    unfold probes_hold_with(search.frames, probe, plan, began)
     prove every target: Trail {
       if probe.probes_for(plan, began, target) { probe.covers(plan, began, target) }
     } by {
-      unfold probe.probes_for(plan, began, target)
-      trails.smallest_part(probe.trail, target)
       first_frame_of_half(search, graph, probe, target)
       fresh_frame(search, graph, probe, target)
     }
@@ -846,9 +729,6 @@ proof fn anchored_is_a_match(plan: Plan, began: Graph, target: Trail) {
     == (target.exists_in(began)
       and target.path_in(began).has_anchor_at(plan.whole, plan.anchor(), target.origin))
 
-  unfold target.exists_in(began)
-  unfold target.half_in(began, :first)
-  unfold target.half_in(began, :last)
   if target.exists_in(began) {
     plans.halves_make_a_match(plan, target.path_in(began), target.origin)
   }
@@ -876,13 +756,5 @@ pub proof fn found_when_finished(search: Search, target: Trail) {
 
   spec half = target.half_in(began, :last)
   anchored_is_a_match(search.plan, began, target)
-  unfold target.half_in(began, :last)
-  unfold half.spans(forward, 0, forward.hops.size, 0, half.edges.size)
-  unfold half.node_passes(0, forward.start)
-  if search.starts.kind is :edge {
-    prove half.edge_passes(0, forward.hops[0])
-    unfold half.edge_passes(0, forward.hops[0])
-  }
-
-  prove search.is_candidate(search.start_of(target))
+  if search.starts.kind is :edge { prove half.edge_passes(0, forward.hops[0]) }
 }

@@ -49,15 +49,11 @@ pub proof fn whole_part(part: Trail, whole: Trail) {
     == (part.is_part_of(whole)
       and part.reach(:first) == whole.reach(:first)
       and part.reach(:last) == whole.reach(:last))
-
-  unfold part.is_part_of(whole)
 }
 
 pub proof fn smallest_part(part: Trail, whole: Trail) {
   require part.edges.is_empty()
   claim part.is_part_of(whole) == (part.origin_node() == whole.origin_node())
-
-  unfold part.is_part_of(whole)
 }
 
 pub proof fn longer_part(
@@ -71,27 +67,11 @@ pub proof fn longer_part(
   require longer.extends(part, end, edge, node)
   claim longer.is_part_of(whole)
     == (part.is_part_of(whole) and whole.step_at(end, part.reach(end)) == some((edge, node)))
-
-  unfold part.is_part_of(whole)
-  unfold longer.is_part_of(whole)
-  unfold whole.step_at(end, part.reach(end))
-  if end is :first {
-    prove every at in 0..part.nodes.size { part.nodes[at] == longer.nodes[at + 1] }
-    prove every at in 0..part.edges.size { part.edges[at] == longer.edges[at + 1] }
-    prove longer.nodes[0] == node and longer.edges[0] == edge
-  } else {
-    prove every at in 0..part.nodes.size { part.nodes[at] == longer.nodes[at] }
-    prove every at in 0..part.edges.size { part.edges[at] == longer.edges[at] }
-    prove longer.nodes[part.nodes.size] == node and longer.edges[part.edges.size] == edge
-  }
 }
 
 pub proof fn next_edge_is_new(part: Trail, whole: Trail, end: End) {
   require part.is_part_of(whole)
   claim if whole.step_at(end, part.reach(end)) is some((edge, _)) { not part.edges.has(edge) }
-
-  unfold part.is_part_of(whole)
-  unfold whole.step_at(end, part.reach(end))
 }
 
 // Where a part of a trail has got to along one of that trail's halves.
@@ -112,11 +92,4 @@ pub proof fn place_in_half(began: Graph, graph: Graph, part: Trail, whole: Trail
       and half.nodes[at + 1] == node
       and began.joins(edge, part.node_at(end), node)
   }
-
-  unfold part.is_part_of(whole)
-  unfold whole.step_at(end, at)
-  unfold whole.half_in(began, end)
-  unfold whole.exists_in(began)
-  prove whole.path_in(began).is_seen_in(graph)
-  paths.halves_are_seen(whole.path_in(began), graph, whole.origin)
 }

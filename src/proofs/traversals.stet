@@ -28,7 +28,6 @@ proof fn returned_at_last_anchor(traversal: Traversal, trail: Trail) {
   claim traversal.has_anchor_at_origin(trail) and not traversal.has_later_anchor(trail)
   claim traversal.returned.count_of(trail) <= search.starts.given.count_of(search.start_of(trail))
 
-  prove traversal.has_counted(trail)
   searches.found_only_when_due(search, trail)
 }
 
@@ -41,7 +40,6 @@ proof fn returns_only_matches(traversal: Traversal, trail: Trail) {
   claim path.exists() and path.matches(plan.whole)
 
   returned_at_last_anchor(traversal, trail)
-  unfold trail.exists_in(traversal.search.began)
   paths.spans_join(
     path,
     plan.whole,
@@ -62,15 +60,8 @@ proof fn returns_no_path_twice(traversal: Traversal, i: Int, j: Int) {
 
   claim not returned[i].is_same_path(returned[j])
 
-  spec path = returned[i].path_in(search.began)
   returned_at_last_anchor(traversal, returned[i])
   returned_at_last_anchor(traversal, returned[j])
-  unfold path.has_anchor_after(search.plan.whole, search.plan.anchor(), returned[i].origin)
-  unfold path.has_anchor_after(search.plan.whole, search.plan.anchor(), returned[j].origin)
-  if returned[i].is_same_path(returned[j]) {
-    prove returned[i] == returned[j]
-    prove returned.count_of(returned[i]) >= 2
-  }
 }
 
 proof fn misses_no_match(traversal: Traversal, trail: Trail) {
@@ -97,7 +88,6 @@ proof fn misses_no_later_anchor(traversal: Traversal, trail: Trail, place: Int) 
 
   claim traversal.has_returned(trail)
 
-  unfold path.has_anchor_after(whole, anchor, place)
   prove every at in place + 1..=trail.edges.size {
     if path.has_anchor_at(whole, anchor, at) { traversal.has_returned(trail) }
   } by {
@@ -105,10 +95,7 @@ proof fn misses_no_later_anchor(traversal: Traversal, trail: Trail, place: Int) 
       misses_no_later_anchor(traversal, trail, at)
     } else {
       spec moved = trail.with_origin(at)
-      unfold moved.exists_in(search.began)
       searches.found_when_finished(search, moved)
-      prove traversal.has_counted(moved)
-      prove traversal.returned.has(moved)
     }
   }
 }
