@@ -28,5 +28,6 @@
 - `MORE` doesn't promise another path, and may follow an empty page. Finding that nothing is left can take a last unit of work.
 - A part's candidates are counted by its key, or else by its rarest label or property. Strings that share their first 256 characters count as equal for this. A hop that may have no edges is never the start.
 - Passing over what was committed after a cursor began isn't charged as work, though it takes time if the search starts from a range of values.
+- New clients aren't made to wait while the server is busy. Long fetches share its one core, and all slow down together.
 - Verbs can be in either case, and everything else is case-sensitive.
 - The server closes a connection after a line that's too long or doesn't begin with a verb (an empty one too), after ten idle minutes, or if the session needs memory when none is left. Its transaction and its cursors go with it.
