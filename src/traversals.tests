@@ -118,3 +118,25 @@ test "a starting point is soon dropped if either half has no match from it" {
   var traversal = Traversal(graph, pattern_of(pattern))
   expect traversal.fetch(graph, 1, 5).trails.is_empty() and traversal.is_finished()
 }
+
+// Thirty layers of two packages, where each uses both in the layer below. One in each of the last
+// two layers is a Library, and one of the three Bugs is in the last of those.
+fn layers() -> Graph {
+  var commands = "NODE (#bug:Bug)\nNODE (#bug2:Bug)\nNODE (#bug3:Bug)\n"
+  for i in 0..30 {
+    commands.add("NODE (#a{i}{if i >= 28 { ":Library" } else { "" }})\nNODE (#b{i})\n")
+    if i == 0 { continue }
+    for (from, to) in [("a", "a"), ("a", "b"), ("b", "a"), ("b", "b")] {
+      commands.add("EDGE (#{from}{i - 1})-[:USES]->(#{to}{i})\n")
+    }
+  }
+
+  graph_of(commands + "EDGE (#a29)-[:HAS]->(#bug)")
+}
+
+test "a page is soon filled when its paths pass several nodes that the search could start from" {
+  graph = layers()
+  var traversal = Traversal(graph, pattern_of("()-[*0..40]->(:Library)-[*0..40]->(:Bug)"))
+  page = traversal.fetch(graph, 5, 1_000)
+  expect page.trails.size == 5 and page.work <= 15
+}
