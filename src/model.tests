@@ -3,6 +3,8 @@
 import random { Rng }
 import ./fixtures { graph_of, pattern_of }
 import ./plans
+import ./searches { Search }
+import ./trails { Trail }
 import ./traversals { Traversal }
 
 type Datum = number(Int) | word(Text) | flag(Bool)
@@ -223,6 +225,12 @@ fn Question.spelling(self) -> Text {
 
 // ## The comparison
 
+fn route_of(trail: Trail) -> Route {
+  var route: Route = [trail.nodes[0]]
+  for i, edge in trail.edges { route += [edge, trail.nodes[i + 1]] }
+  route
+}
+
 // Fetches every match, with a new page size and allowance each time, while the graph grows.
 fn search(take world: World, pattern: Text, edit rng: Rng, style: Style) -> List<Route> {
   var graph = graph_of(world.commands()), routes = List<Route>()
@@ -234,11 +242,7 @@ fn search(take world: World, pattern: Text, edit rng: Rng, style: Style) -> List
     }
 
     page_size = 1 + rng.below(4)
-    for trail in traversal.fetch(graph, page_size, 1 + rng.below(8)).trails {
-      var route: Route = [trail.nodes[0]]
-      for i, edge in trail.edges { route += [edge, trail.nodes[i + 1]] }
-      routes.push(route)
-    }
+    routes += traversal.fetch(graph, page_size, 1 + rng.below(8)).trails.map(route_of)
   }
 
   routes
@@ -254,6 +258,36 @@ test "every path that matched at the start is returned exactly once, and no othe
     pattern = question.spelling()
     expect (pattern, search(world, pattern, edit rng, style).sorted())
       == (pattern, world.answer(question).sorted())
+  }
+}
+
+// A path can fit this with its middle stop in several places, and so be found several times.
+fn loose_question(edit rng: Rng, style: Style) -> Question {
+  any_stop = Stop { id: none, filter: Filter { labels: [], checks: [] } }
+  middle = Stop { id: none, filter: random_filter(edit rng, style, is_node: true) }
+  legs = List.filled_by(2, _ => Leg { ..random_leg(edit rng, style), most: 3 })
+  Question { stops: [any_stop, middle, any_stop], legs }
+}
+
+// A match that's held back leaves a page waiting for work that it didn't need.
+test "a path is returned by the first unit of work that finds it" (seed: u64) {
+  style = each(Style.all)
+  var rng = random.new(seed)
+  for _ in 0..40 {
+    var world = World {}
+    world.grow(edit rng, style)
+    text = loose_question(edit rng, style).spelling()
+    graph = graph_of(world.commands())
+    pattern = pattern_of(text)
+    var traversal = Traversal(graph, pattern), finder = Search(graph, pattern), found = Set<Route>()
+    while not traversal.is_finished() {
+      var new_routes = List<Route>()
+      if finder.try_next(graph) is some(trail) and found.add(route_of(trail)) {
+        new_routes.push(route_of(trail))
+      }
+
+      expect (text, traversal.fetch(graph, 1, 1).trails.map(route_of)) == (text, new_routes)
+    }
   }
 }
 
