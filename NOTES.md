@@ -25,6 +25,7 @@
 - A variable-length hop needs a greatest length. `*` and `*2..` are refused.
 - A missing property fails every test, even `!=`. Values of different types are unequal, and never in order. Strings are ordered by their bytes, and `false` is below `true`. There are no fractions.
 - Paths come in no promised order, and each reads from the pattern's left to its right.
+- A path is returned as soon as it's first found. If it fits with the search's start in several places, finding it again from the others is charged as work.
 - `MORE` doesn't promise another path, and may follow an empty page. Finding that nothing is left can take a last unit of work.
 - A part's candidates are counted by its key, or else by its rarest label or property. Strings that share their first 256 characters count as equal for this. A hop that may have no edges is never the start.
 - Passing over what was committed after a cursor began isn't charged as work, though it takes time if the search starts from a range of values.

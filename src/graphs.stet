@@ -4,7 +4,7 @@ import server/store
 import ./elements { Edge, EdgeId, KeyedEdge, Node, NodeId }
 import ./patterns { Hop, NodeTest }
 import ./refusal { Refusal }
-import ./terms { Term, TermRange, terms_of }
+import ./terms { Term, TermRange, property_key, terms_of }
 
 data NodeIndexes { key: store.Index<Text>, terms: store.Index<Term> }
 
@@ -144,6 +144,13 @@ spec fn Graph.has_key(self, id: NodeId, key: Str) -> Bool {
 
 pub spec fn Graph.node_passes(self, id: NodeId, test: NodeTest) -> Bool {
   @node_row(id) is some(node) and test.is_met_by(node)
+}
+
+pub spec fn Graph.sort_key_in(self, kind: Kind, id: Size, name: Str) -> Text {
+  match kind {
+    :node => if @node_row(id) is some(node) { property_key(node.properties, name) } else { "" }
+    :edge => if @edge_row(id) is some(edge) { property_key(edge.properties, name) } else { "" }
+  }
 }
 
 // Whether the hop can follow this edge away from `near`.
@@ -335,6 +342,17 @@ fn Graph.first_incoming(self, key: (NodeId, Text), start: EdgeId) -> EdgeId? {
   }
 
   rows.next()?.key()
+}
+
+pub fn Graph.sort_key(self, kind: Kind, id: Size, name: Str) -> Text {
+  claim result == @sort_key_in(kind, id, name)
+
+  key = match kind {
+    :node => @nodes.read(id, node => property_key(node.properties, name))
+    :edge => @edges.read(id, edge => property_key(edge.properties, name))
+  }
+
+  key else panic("nothing is ever removed")
 }
 
 pub fn Graph.count_terms(self, kind: Kind, range: TermRange) -> Size {

@@ -158,6 +158,12 @@ fn Progress.can_extend(self, pattern: Pattern, hop: Size) -> Bool {
   @positions.any(position => position.hop == hop and position.taken < pattern.hops[hop].max)
 }
 
+fn Progress.is_at_node(self, pattern: Pattern, node: Size) -> Bool {
+  @positions.any(
+    position => position.hop == node and (position.taken == 0 or node == pattern.hops.size)
+  )
+}
+
 pub fn Progress.is_match(self, pattern: Pattern) -> Bool {
   claim result == @has_matched(pattern)
 
@@ -168,46 +174,82 @@ pub spec fn Progress.has_matched(self, pattern: Pattern) -> Bool {
   any position in @positions { position.hop == pattern.hops.size }
 }
 
-// Whether the trail matches in some way that puts the pattern's node `anchor` after its origin.
-pub fn fits_with_later_anchor(graph: Graph, pattern: Pattern, anchor: Size, trail: Trail) -> Bool {
-  require trail.origin < trail.edges.size
-  proved require anchor <= pattern.hops.size
+// The places along the trail where the pattern's node `last` can be, if its node `first` is at one
+// of the places `starts`.
+pub fn places_reached(
+  graph: Graph,
+  trail: Trail,
+  pattern: Pattern,
+  first: Size,
+  last: Size,
+  starts: [Size],
+) -> List<Size> {
+  proved require first <= last <= pattern.hops.size
   claim every path: Path {
     if path.is_seen_as(graph, trail) {
-      result == path.has_anchor_after(pattern, anchor, trail.origin)
+      every to: Size {
+        result.has(to)
+          == (to < trail.nodes.size
+            and any from in starts { path.spans(pattern, first, last, from, to) })
+      }
     }
   }
 
-  var progress = start(graph, pattern, trail.nodes[0]) else return false
-  for i, edge in trail.edges {
-    // Up to the origin, it could still put the anchor at any later place that fits. From there on,
-    // it has only the ways that do.
+  var reached = List<Size>(), progress = Progress { positions: [] }
+  for at, node in trail.nodes {
     invariant every path: Path {
       if path.is_seen_as(graph, trail) {
-        if i <= trail.origin {
-          every to in trail.origin + 1..=trail.edges.size {
-            progress.can_reach(pattern, Goal { path, last: anchor, to }, i)
-              == path.spans(pattern, 0, anchor, 0, to)
-          }
-        } else {
-          progress.can_reach(pattern, goal_of(path, pattern), i)
-            == path.has_anchor_after(pattern, anchor, trail.origin)
+        every to: Size {
+          reached.has(to)
+            == (to < at and is_reached(Goal { path, last, to }, pattern, first, starts, to + 1))
         }
       }
     }
 
-    spec earlier = progress
-    if i == trail.origin {
-      progress.positions.retain(position => position.hop < anchor)
-      proof keeps_later_anchors(graph, pattern, anchor, trail, earlier, progress)
+    // It can go on to any place that the starts so far lead to.
+    invariant every path: Path {
+      if path.is_seen_as(graph, trail) and at > 0 {
+        every to in at..trail.nodes.size {
+          progress.can_reach(pattern, Goal { path, last, to }, at - 1)
+            == is_reached(Goal { path, last, to }, pattern, first, starts, at)
+        }
+      }
     }
 
-    progress =
-      progress.after(graph, pattern, trail.nodes[i], edge, trail.nodes[i + 1]) else return false
+    var positions = List<Position>()
+    if at > 0 {
+      positions = progress.positions_after(graph, pattern, trail.nodes[at - 1], trail.edges[at - 1])
+      proof step_is_right(
+        graph,
+        pattern,
+        progress,
+        positions,
+        trail.nodes[at - 1],
+        trail.edges[at - 1],
+      )
+    }
+
+    spec carried = positions
+    if starts.has(at) and graph.node_fits(node, pattern.node(first)) {
+      positions.push(Position { hop: first, taken: 0 })
+    }
+
+    proof start_adds_its_goals(graph, pattern, first, starts, carried, positions, at, node)
+    progress = arrive(graph, pattern, positions, node)
+    prove every path: Path {
+      if path.is_seen_as(graph, trail) {
+        every to in at..trail.nodes.size {
+          progress.can_reach(pattern, Goal { path, last, to }, at)
+            == is_reached(Goal { path, last, to }, pattern, first, starts, at + 1)
+        }
+      }
+    }
+
+    proof reaching_a_node(pattern, progress, last, at)
+    if progress.is_at_node(pattern, last) { reached.push(at) }
   }
 
-  proof reaching_the_end(pattern, progress)
-  progress.is_match(pattern)
+  reached
 }
 
 // The first of a node's edges in `ids` that has a label and a direction that could come next. Its

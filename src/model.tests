@@ -261,12 +261,25 @@ test "every path that matched at the start is returned exactly once, and no othe
   }
 }
 
-// A path can fit this with its middle stop in several places, and so be found several times.
+// A path can fit this with its middle stop in several places, and so be found several times. The
+// search mostly starts from there, or from the leg after it.
 fn loose_question(edit rng: Rng, style: Style) -> Question {
   any_stop = Stop { id: none, filter: Filter { labels: [], checks: [] } }
-  middle = Stop { id: none, filter: random_filter(edit rng, style, is_node: true) }
-  legs = List.filled_by(2, _ => Leg { ..random_leg(edit rng, style), most: 3 })
-  Question { stops: [any_stop, middle, any_stop], legs }
+  middle = Stop { id: none, filter: loose_filter(edit rng, style) }
+  before = Leg { ..random_leg(edit rng, style), most: 3, filter: any_stop.filter }
+  after = Leg { ..random_leg(edit rng, style), most: 3, filter: loose_filter(edit rng, style) }
+  Question { stops: [any_stop, middle, any_stop], legs: [before, after] }
+}
+
+// Most elements pass this. Those that pass a check have several values, so that the index doesn't
+// list them by their ids.
+fn loose_filter(edit rng: Rng, style: Style) -> Filter {
+  check = Check { name: "x", sign: "!=", datum: random_datum(edit rng, style) }
+  match rng.below(3) {
+    0 => Filter { labels: [], checks: [] }
+    1 => Filter { labels: ["Common"], checks: [] }
+    else => Filter { labels: [], checks: [check] }
+  }
 }
 
 // A match that's held back leaves a page waiting for work that it didn't need.

@@ -66,11 +66,6 @@ pub spec fn Path.has_anchor_at(self, pattern: Pattern, anchor: Int, at: Int) -> 
   @spans(pattern, 0, anchor, 0, at) and @spans(pattern, anchor, pattern.hops.size, at, @edges.size)
 }
 
-pub spec fn Path.has_anchor_after(self, pattern: Pattern, anchor: Int, place: Int) -> Bool {
-  opaque
-  any at in place + 1..=@edges.size { @has_anchor_at(pattern, anchor, at) }
-}
-
 // The part from a place to the end.
 pub spec fn Path.onward(self, origin: Int) -> Path {
   if not 0 <= origin <= @edges.size < @nodes.size { return self }

@@ -1,10 +1,13 @@
 // Chooses where in a pattern its search starts.
+part proofs/plans
+
 import ./graphs { Graph }
 import ./matching
 import ./paths { Path }
 import ./patterns { Pattern }
 import ./scans { Scan }
 import ./trails { Trail }
+import ./turns { Order }
 
 // A search grows outward from one of the pattern's nodes, its anchor. The scan gives either
 // candidates for that node, or candidates for the first edge after it.
@@ -85,6 +88,7 @@ pub type Plan {
   pub readonly whole: Pattern,
   pub readonly forward: Pattern,
   pub readonly backward: Pattern,
+  pub readonly order: Order,
 }
   claim @forward.is_tail_of(@whole, @backward.hops.size) and @backward.is_mirror_of(@whole)
 
@@ -100,7 +104,7 @@ pub proof fn halves_make_a_match(plan: Plan, path: Path, origin: Int) {
   paths.back_spans(path, origin, plan.whole, plan.backward, 0, 0)
 }
 
-pub fn Plan.new(whole: Pattern, anchor: Size) -> Plan {
+pub fn Plan.new(whole: Pattern, anchor: Size, order: Order) -> Plan {
   claim identical(result.whole, whole) and result.anchor() == anchor
 
   start = whole.node(anchor)
@@ -108,44 +112,82 @@ pub fn Plan.new(whole: Pattern, anchor: Size) -> Plan {
     whole,
     forward: Pattern { start, hops: copy whole.hops[anchor..] },
     backward: Pattern { start: whole.start, hops: copy whole.hops[..anchor] }.reversed(),
+    order,
   }
 }
 
 // If both halves vary in length, a matching path may have several nodes that could be the anchor,
-// and the search finds it once from each. Only the find from the last of them counts. That can be
-// told from the path alone, so a traversal needn't remember what it has returned.
-//
-// It's the last because short forward halves are tried first. If it were the first, a traversal
-// could begin with a vast run of repeats.
+// and the search finds it once from each. Only the first find counts, so that no page waits for a
+// path that has been found. That can be told from the path alone, so a traversal needn't remember
+// what it has returned.
 pub fn Plan.is_repeat(self, graph: Graph, trail: Trail) -> Bool {
   claim every path: Path {
-    if path.is_seen_as(graph, trail) {
-      result == path.has_anchor_after(@whole, @anchor(), trail.origin)
-    }
+    if path.is_seen_as(graph, trail) { result == @has_earlier_find(path.graph, trail) }
   }
 
-  proof later_anchor_needs_room(self, graph, trail)
-  could_shift = trail.origin < @backward.hops.sum(hop => hop.max)
-    and trail.edges.size - trail.origin > @forward.hops.sum(hop => hop.min)
-  could_shift and matching.fits_with_later_anchor(graph, @whole, @backward.hops.size, trail)
+  proof other_anchor_needs_room(self, graph, trail)
+  if not @could_shift(trail) { return false }
+  earlier = @earlier_origins(graph, trail)
+  proof earlier_finds_are_among(self, graph, trail, earlier)
+  not earlier.is_empty() and @has_anchor_among(graph, trail, earlier)
 }
 
-proof fn later_anchor_needs_room(plan: Plan, graph: Graph, trail: Trail) {
-  spec has_room = trail.origin < plan.backward.hops.sum(hop => hop.max)
-    and trail.edges.size - trail.origin > plan.forward.hops.sum(hop => hop.min)
-
+fn Plan.has_anchor_among(self, graph: Graph, trail: Trail, places: [Size]) -> Bool {
   claim every path: Path {
-    if path.is_seen_as(graph, trail)
-        and path.has_anchor_after(plan.whole, plan.anchor(), trail.origin) {
-      has_room
-    }
-  } by {
-    prove every at in trail.origin + 1..=path.edges.size {
-      if path.has_anchor_at(plan.whole, plan.anchor(), at) { has_room }
-    } by {
-      halves_make_a_match(plan, path, at)
-      paths.length_is_bounded(path.back(at), plan.backward, 0, 0, at)
-      paths.length_is_bounded(path.onward(at), plan.forward, 0, 0, path.edges.size - at)
+    if path.is_seen_as(graph, trail) {
+      result == any at in places { path.has_anchor_at(@whole, @anchor(), at) }
     }
   }
+
+  anchor = @backward.hops.size
+  reached = matching.places_reached(graph, trail, @whole, 0, anchor, [0])
+  anchors = places.filter(at => reached.has(at))
+  ends = matching.places_reached(graph, trail, @whole, anchor, @whole.hops.size, anchors)
+  ends.has(trail.edges.size)
+}
+
+// Whether the trail matches with the anchor at this place.
+pub spec fn Plan.is_found_at(self, graph: Graph, trail: Trail, at: Int) -> Bool {
+  trail.path_in(graph).has_anchor_at(@whole, @anchor(), at)
+}
+
+// The path also matches with its anchor at a place whose turn comes before that of its origin.
+pub spec fn Plan.has_earlier_find(self, graph: Graph, trail: Trail) -> Bool {
+  opaque
+  any at in 0..trail.nodes.size {
+    @is_found_at(graph, trail, at)
+      and @order.turn_in(graph, trail, at) < @order.turn_in(graph, trail, trail.origin)
+  }
+}
+
+// The trail's places that pass the anchor's test, and whose turns come before that of its origin.
+fn Plan.earlier_origins(self, graph: Graph, trail: Trail) -> List<Size> {
+  claim every at: Size { result.has(at) == @is_earlier_origin(graph, trail, at) }
+
+  own_turn = @order.turn_of(graph, trail, trail.origin)
+  var places = List<Size>()
+  for at, node in trail.nodes {
+    invariant every place: Size {
+      places.has(place) == (place < at and @is_earlier_origin(graph, trail, place))
+    }
+
+    if graph.node_fits(node, @forward.start) and @order.turn_of(graph, trail, at) < own_turn {
+      places.push(at)
+    }
+  }
+
+  places
+}
+
+spec fn Plan.is_earlier_origin(self, graph: Graph, trail: Trail, at: Size) -> Bool {
+  at < trail.nodes.size
+    and graph.node_passes(trail.nodes[at], @forward.start)
+    and @order.turn_in(graph, trail, at) < @order.turn_in(graph, trail, trail.origin)
+}
+
+// Whether one half has an edge to spare, and the other has room for it.
+fn Plan.could_shift(self, trail: Trail) -> Bool {
+  (behind, ahead) = (trail.origin, trail.edges.size - trail.origin)
+  (behind < @backward.hops.sum(hop => hop.max) and ahead > @forward.hops.sum(hop => hop.min))
+    or (behind > @backward.hops.sum(hop => hop.min) and ahead < @forward.hops.sum(hop => hop.max))
 }

@@ -12,6 +12,7 @@ data Run { next: Place, left: Size }
 pub type Scan {
   pub readonly kind: Kind,
   pub readonly snapshot: Snapshot,  // what the graph held when the scan was made
+  pub readonly sorted_by: Text?,    // It goes by this property's sort keys, if any, and then by id.
   runs: List<Run>,
   pub readonly given: ProofOnly<List<Size>> = proof_only([]),  // the candidates that it has given
 }
@@ -29,12 +30,17 @@ pub spec fn Scan.stays_in_snapshot(self) -> Bool {
   every run in @runs { run.ends_by(@snapshot.count(@kind)) }
 }
 
-fn Scan.new(graph: Graph, kind: Kind, runs: [Run]) -> Scan {
+fn Scan.new(graph: Graph, kind: Kind, runs: [Run], sorted_by: Text? = none) -> Scan {
   proved require if kind is :edge {
     every run in runs { run.ends_by(graph.snapshot().edges) }
   }
 
-  Scan { kind, snapshot: graph.snapshot(), runs: runs.filter(run => run.left > 0).reversed() }
+  Scan {
+    kind,
+    snapshot: graph.snapshot(),
+    sorted_by,
+    runs: runs.filter(run => run.left > 0).reversed(),
+  }
 }
 
 // How many candidates are still to come.
@@ -62,11 +68,12 @@ fn shortest(graph: Graph, kind: Kind, labels: [Text], tests: [PropertyTest]) -> 
   claim result.snapshot == graph.snapshot() and result.kind == kind and result.given.is_empty()
   claim result.stays_in_snapshot()
 
-  choices: List<List<TermRange>> = labels.map(label => [terms.label_range(label)])
-    + Set.of(tests.map(test => test.name)).map(name => terms.property_ranges(name, tests))
+  choices: List<(Text?, List<TermRange>)> = labels.map(label => (none, [terms.label_range(label)]))
+    + Set.of(tests.map(test => test.name))
+      .map(name => (some(name), terms.property_ranges(name, tests)))
   var best = Scan(graph, kind, [Run { next: :id(0), left: graph.snapshot().count(kind) }])
-  for ranges in choices {
-    scan = Scan(graph, kind, ranges.map(range => run_through(graph, kind, range)))
+  for (sorted_by, ranges) in choices {
+    scan = Scan(graph, kind, ranges.map(range => run_through(graph, kind, range)), sorted_by)
     if scan.size() < best.size() { best = scan }
   }
 

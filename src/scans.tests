@@ -77,6 +77,18 @@ test "tests of one property narrow a scan together" (
 
 fn is_long_text(value: Value) -> Bool { value is :text(text) and text.char_count() >= 256 }
 
+test "a scan of a property goes in the order of its keys, and then of ids" {
+  ends = ["b", "ab", "aa", "", "\u{10000}"]
+  values = awkward_values.reversed() + ends.map(end => Value.text("\u{10000}".repeat(255) + end))
+  var graph = Graph(), given = List<(Text, Size)>()
+  add_nodes(edit graph, values)
+  test = PropertyTest { name: "x", comparison: :unequal, value: :integer(0) }
+  var scan = for_node(graph, NodeTest { tests: [test] })
+  expect scan.sorted_by == "x"
+  while scan.next_id(graph) is some(id) { given.push((graph.sort_key(:node, id, "x"), id)) }
+  expect given.size == values.size - 1 and given.is_sorted()
+}
+
 test "a scan misses no long text and repeats none, though it can't tell them all apart" {
   comparison = each(Comparison.all)
   values = ["", "a", "aa", "ab", "é", "éa"].map(end => Value.text("é".repeat(255) + end))

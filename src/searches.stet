@@ -12,6 +12,7 @@ import ./patterns { Pattern }
 import ./plans { Plan }
 import ./scans { Scan }
 import ./trails { End, Trail }
+import ./turns { Order }
 
 // Which half of the plan is being matched, and the end of the trail that grows meanwhile.
 //
@@ -113,7 +114,10 @@ pub fn Search.new(graph: Graph, pattern: Pattern) -> Search {
   start = plans.best_start(graph, pattern)
   Search {
     snapshot: graph.snapshot(),
-    plan: Plan(pattern, start.anchor),
+    plan: Plan(pattern, start.anchor, Order {
+      kind: start.scan.kind,
+      sorted_by: start.scan.sorted_by,
+    }),
     starts: start.scan,
     began: proof_only(graph),
   }

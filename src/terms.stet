@@ -22,6 +22,15 @@ pub fn terms_of(id: Size, labels: [Text], properties: Properties) -> List<Term> 
   terms
 }
 
+// The sort key of this property's term, or "" if it's missing. It doesn't read all of a long text.
+pub fn property_key(properties: Properties, name: Str) -> Text {
+  match properties.get(name) {
+    some(:text(text)) => sort_key(:text(text.first_bytes(4 * indexed_chars)))
+    some(value) => sort_key(value)
+    none => ""
+  }
+}
+
 // A text that sorts as the value does among those of its type, except that long texts may tie.
 fn sort_key(value: Value) -> Text {
   (prefix, _) = type_bounds(value)

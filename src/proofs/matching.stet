@@ -279,108 +279,49 @@ pub proof fn reaching_the_end(pattern: Pattern, progress: Progress) {
   }
 }
 
-// ## Later anchors
+proof fn reaching_a_node(pattern: Pattern, progress: Progress, last: Size, at: Int) {
+  claim every path: Path {
+    progress.can_reach(pattern, Goal { path, last, to: at }, at)
+      == progress.is_at_node(pattern, last)
+  }
+}
 
-// The positions before the anchor are just those that go on to place it later.
-proof fn keeps_later_anchors(
+// ## Several starts
+
+// Whether the goal is met with the pattern's node `first` at one of the starts before `end`.
+spec fn is_reached(goal: Goal, pattern: Pattern, first: Int, starts: [Size], end: Int) -> Bool {
+  any from in starts {
+    from < end and goal.path.spans(pattern, first, goal.last, from, goal.to)
+  }
+}
+
+proof fn start_adds_its_goals(
   graph: Graph,
   pattern: Pattern,
-  anchor: Size,
-  trail: Trail,
-  all: Progress,
-  kept: Progress,
+  first: Size,
+  starts: [Size],
+  carried: [Position],
+  all: [Position],
+  at: Size,
+  node: NodeId,
 ) {
-  spec origin = trail.origin
+  require all
+    == if starts.has(at) and graph.node_passes(node, pattern.test_at(first)) {
+      carried + [Position { hop: first, taken: 0 }]
+    } else {
+      carried
+    }
 
-  require anchor <= pattern.hops.size, origin < trail.edges.size
-  require kept.positions == all.positions.filter(position => position.hop < anchor)
-
-  claim every path: Path {
-    if path.is_seen_as(graph, trail)
-        and (every to in origin + 1..=trail.edges.size {
-          all.can_reach(pattern, Goal { path, last: anchor, to }, origin)
-            == path.spans(pattern, 0, anchor, 0, to)
-        }) {
-      kept.can_reach(pattern, goal_of(path, pattern), origin)
-        == path.has_anchor_after(pattern, anchor, origin)
+  claim every goal: Goal {
+    if goal.visits(graph, pattern, at, node)
+        and any_completes(carried, pattern, goal, at)
+          == is_reached(goal, pattern, first, starts, at) {
+      any_completes(all, pattern, goal, at) == is_reached(goal, pattern, first, starts, at + 1)
     }
   } by {
-    spec whole = goal_of(path, pattern)
-    prove every position in kept.positions {
-      if position.leads_to(pattern, whole, origin) {
-        path.has_anchor_after(pattern, anchor, origin)
-      }
-    } by {
-      leads_past_anchor(pattern, anchor, path, origin, position)
+    if goal.visits(graph, pattern, at, node) {
+      hop_begins(pattern, goal, at, first)
+      paths.sees_node(graph, goal.path, at, pattern.test_at(first))
     }
-
-    prove every to in origin + 1..=whole.to {
-      if path.has_anchor_at(pattern, anchor, to) { kept.can_reach(pattern, whole, origin) }
-    } by {
-      spec goal = Goal { path, last: anchor, to }
-      if all.positions.first_where(position => position.leads_to(pattern, goal, origin))
-          is some(position) {
-        leads_past_anchor(pattern, anchor, path, origin, position)
-      }
-    }
-  }
-}
-
-proof fn leads_past_anchor(pattern: Pattern, anchor: Int, path: Path, at: Int, position: Position) {
-  spec size = path.edges.size
-
-  require position.hop < anchor <= pattern.hops.size, at < size
-
-  claim position.leads_to(pattern, goal_of(path, pattern), at) == any to in at + 1..=size {
-    position.leads_to(pattern, Goal { path, last: anchor, to }, at)
-      and path.spans(pattern, anchor, pattern.hops.size, to, size)
-  }
-
-  completes_past_anchor(pattern, anchor, path, at + 1, position.hop, position.taken + 1)
-}
-
-proof fn completes_past_anchor(
-  pattern: Pattern,
-  anchor: Int,
-  path: Path,
-  at: Int,
-  hop: Int,
-  taken: Int,
-) {
-  spec size = path.edges.size
-  spec last = pattern.hops.size
-
-  require 0 <= hop < anchor <= last
-
-  claim completes(pattern, goal_of(path, pattern), at, hop, taken) == any to in at..=size {
-    completes(pattern, Goal { path, last: anchor, to }, at, hop, taken)
-      and path.spans(pattern, anchor, last, to, size)
-  }
-
-  prove every to in at..=size {
-    if completes(pattern, Goal { path, last: anchor, to }, at, hop, taken)
-        and path.spans(pattern, anchor, last, to, size) {
-      completes(pattern, goal_of(path, pattern), at, hop, taken)
-    }
-  } by {
-    prove every end in at..=to {
-      if path.spans(pattern, hop + 1, anchor, end, to) {
-        path.spans(pattern, hop + 1, last, end, size)
-      }
-    } by {
-      paths.spans_join(path, pattern, hop + 1, anchor, last, end, to, size)
-    }
-  }
-
-  prove every end in at..=size {
-    if path.spans(pattern, hop + 1, last, end, size)
-        and can_end_at(path, pattern.hops[hop], at, taken, end) {
-      any to in at..=size {
-        completes(pattern, Goal { path, last: anchor, to }, at, hop, taken)
-          and path.spans(pattern, anchor, last, to, size)
-      }
-    }
-  } by {
-    paths.spans_split(path, pattern, hop + 1, anchor, last, end, size)
   }
 }

@@ -55,23 +55,6 @@ pub proof fn spans_split(
   }
 }
 
-// A path matches just if some place can be the pattern's node `anchor`.
-pub proof fn matches_at_some_place(path: Path, pattern: Pattern, anchor: Int) {
-  require 0 <= anchor <= pattern.hops.size
-  claim path.matches(pattern) == path.has_anchor_after(pattern, anchor, -1)
-
-  spec size = path.edges.size
-  if path.matches(pattern) {
-    spans_split(path, pattern, 0, anchor, pattern.hops.size, 0, size)
-  }
-
-  prove every at in 0..=size {
-    if path.has_anchor_at(pattern, anchor, at) { path.matches(pattern) }
-  } by {
-    spans_join(path, pattern, 0, anchor, pattern.hops.size, 0, at, size)
-  }
-}
-
 pub proof fn length_is_bounded(path: Path, pattern: Pattern, first: Int, from: Int, to: Int) {
   require path.spans(pattern, first, pattern.hops.size, from, to)
   decreases pattern.hops.size - first
