@@ -236,14 +236,6 @@ pub fn places_reached(
 
     proof start_adds_its_goals(graph, pattern, first, starts, carried, positions, at, node)
     progress = arrive(graph, pattern, positions, node)
-    prove every path: Path {
-      if path.is_seen_as(graph, trail) {
-        every to in at..trail.nodes.size {
-          progress.can_reach(pattern, Goal { path, last, to }, at)
-            == is_reached(Goal { path, last, to }, pattern, first, starts, at + 1)
-        }
-      }
-    }
 
     proof reaching_a_node(pattern, progress, last, at)
     if progress.is_at_node(pattern, last) { reached.push(at) }

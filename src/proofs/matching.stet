@@ -159,8 +159,6 @@ proof fn next_edge_passes(graph: Graph, pattern: Pattern, progress: Progress, no
           and progress.can_follow(graph, pattern, node, goal.path.edges[at], pattern.hops.size)
       }
     }
-  } by {
-    unfold progress.can_reach(pattern, goal, at)
   }
 }
 
@@ -317,11 +315,6 @@ proof fn start_adds_its_goals(
         and any_completes(carried, pattern, goal, at)
           == is_reached(goal, pattern, first, starts, at) {
       any_completes(all, pattern, goal, at) == is_reached(goal, pattern, first, starts, at + 1)
-    }
-  } by {
-    if goal.visits(graph, pattern, at, node) {
-      hop_begins(pattern, goal, at, first)
-      paths.sees_node(graph, goal.path, at, pattern.test_at(first))
     }
   }
 }

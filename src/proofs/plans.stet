@@ -34,8 +34,6 @@ proof fn earlier_finds_are_among(plan: Plan, graph: Graph, trail: Trail, places:
         if plan.is_found_at(path.graph, trail, at) {
           graph.node_passes(trail.nodes[at], plan.forward.start)
         }
-      } by {
-        paths.sees_node(graph, path, at, plan.forward.start)
       }
     }
   }
@@ -49,9 +47,7 @@ pub proof fn one_find_is_first(plan: Plan, graph: Graph, one: Trail, other: Trai
   require plan.is_found_at(graph, other, other.origin), not plan.has_earlier_find(graph, other)
   claim one == other
 
-  turns.ignores_origin(plan.order, graph, one, other)
-  unfold plan.has_earlier_find(graph, one)
-  unfold plan.has_earlier_find(graph, other)
+  // Neither turn is before the other. A turn names its first edge, which a trail has only once.
   prove plan.order.turn_in(graph, one, one.origin) == plan.order.turn_in(graph, one, other.origin)
 }
 
@@ -83,6 +79,5 @@ pub proof fn first_find_counts(plan: Plan, graph: Graph, trail: Trail) {
 
   if first_find(plan, graph, trail, trail.nodes.size) is some(first) {
     turns.ignores_origin(plan.order, graph, trail, trail.with_origin(first))
-    unfold plan.has_earlier_find(graph, trail.with_origin(first))
   }
 }

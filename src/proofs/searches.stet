@@ -469,6 +469,7 @@ proof fn child_takes_over(
       (child is some(next) and next.can_become(plan, began, target))
         == (frame.can_become(plan, began, target) and frame.next_edge_of(target) == edge)
     } by {
+      // The longer trail is part of the target just if this edge is the target's next.
       trails.longer_part(frame.trail, longer, target, frame.phase.end, edge, far)
       if target.exists_in(began) and frame.trail.is_part_of(target) {
         frame_is_at_goal(search, graph, frame, target)
@@ -538,7 +539,6 @@ proof fn trying_an_edge_keeps_count(search: Search, edge: EdgeId, child: Frame?)
       )
     } by {
       unfold frame.leads_to(plan, began, target)
-      unfold rest.leads_to(plan, began, target)
     }
 
     prove every target: Trail {
@@ -547,19 +547,7 @@ proof fn trying_an_edge_keeps_count(search: Search, edge: EdgeId, child: Frame?)
         is_headed_for(frames, plan, began, target)
           or (child is some(next) and next.phase is :probe and next.covers(plan, began, target))
       }
-    } by {
-      unfold probes_hold(search.frames, plan, began)
-      unfold frame.probes_for(plan, began, target)
-      unfold rest.probes_for(plan, began, target)
-      if child is some(next) { unfold next.probes_for(plan, began, target) }
-      prove every i in 0..top { identical(frames[i], search.frames[i]) }
-      prove identical(frames[top], rest)
-      prove is_probed_for(search.frames, plan, began, target)
-      prove is_headed_for(search.frames, plan, began, target)
     }
-
-    unfold probes_hold(frames, plan, began)
-    if child is some(next) { unfold probes_hold_with(frames, next, plan, began) }
   }
 }
 
@@ -624,7 +612,6 @@ proof fn entering_keeps_count(search: Search, graph: Graph, frame: Frame) {
     probes_hold(frames, plan, began)
   }
 
-  no_probe_to_hold(frames, plan, began)
   if search.has_only_grown() {
     frame_leads_or_ends(search, graph, frame)
     if frame.phase is :probe and not frame.progress.has_matched(plan.backward) {
@@ -715,7 +702,6 @@ proof fn new_probe_holds(search: Search, graph: Graph, probe: Frame) {
       if probe.probes_for(plan, began, target) { probe.covers(plan, began, target) }
     } by {
       first_frame_of_half(search, graph, probe, target)
-      fresh_frame(search, graph, probe, target)
     }
 
     probe_goes_on(search, graph, probe)
