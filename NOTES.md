@@ -19,7 +19,7 @@
 ## Other rules that a user would notice
 - A refused BEGIN, NODE or EDGE spoils the open transaction, so that its COMMIT saves nothing. Other refusals don't.
 - A repeated key or a missing end is reported at COMMIT. An edge's ends have to be committed already, or come before it in its transaction.
-- COMMIT ends the transaction, even if it's refused.
+- COMMIT ends the transaction, even if it's refused. But a COMMIT or a ROLLBACK that gets `ERR syntax` does nothing, and can be sent again.
 - Edges are numbered from 0, in the order of their commits. Loops and parallel edges are allowed, so resending an `uncertain` transaction that has only edges may add them twice.
 - GET shows the latest committed graph. A transaction can be open beside cursors, and ending it doesn't close them.
 - A variable-length hop needs a greatest length. `*` and `*2..` are refused.

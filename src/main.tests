@@ -95,6 +95,19 @@ test "one bad line keeps a whole transaction from being saved" {
   })
 }
 
+test "a COMMIT ends its transaction even if it's refused, unless it's mistyped" {
+  with_server(() => {
+    expect send("writer", "BEGIN\nNODE (#a)") == "OK\nOK"
+    expect send("writer", each("COMMIT;", "ROLLBACK;")).starts_with("ERR syntax")
+    expect not exists("#a")
+    expect send("writer", "COMMIT") == "OK"
+    expect exists("#a")
+
+    expect commit("writer", ["NODE (#a)"]).starts_with("ERR exists")
+    expect send("writer", "COMMIT") == "ERR state no transaction is open"
+  })
+}
+
 test "a transaction that the disk has no room for leaves nothing" {
   with_server(() => {
     expect commit("writer", ["NODE (#a)"]) == "OK"
