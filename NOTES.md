@@ -7,6 +7,9 @@
 - **Can anything be changed or deleted?** The spec only speaks of adding, so no. Snapshots rely on that.
 - **Does "a way to continue" outlive its connection?** Taken as no. A cursor belongs to one session.
 - **Who may connect?** The spec has no users, so there's no sign-in, and the server listens only on the loopback address.
+- **Should "most selective" count a node's edges too?** Taken as no, and of two nodes with as many candidates the first is the start. So `(#hub)-[]->(#leaf)` tries all of the hub's edges, where `(#leaf)<-[]-(#hub)` tries only the leaf's.
+- **Should a FETCH stop when its client has gone?** Taken as no, since a client may close its sending side and still read. One that has nothing to send uses up its allowance.
+- **Should the server start on a data file that has been cut short?** The store takes that for a crash in mid-write, logs a line, and starts without the commits that were cut off.
 
 ## Rules that must always hold
 1. I get every path that matches my pattern exactly once, and no other, whatever page size or work allowance I ask for.
