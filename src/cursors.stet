@@ -145,10 +145,8 @@ fn Reply.add_slice(edit self, edit traversal: Traversal, fetch: Fetch) {
   claim (old @written).is_prefix_of(@written)
     and traversal.has_gone_on_from(old traversal, @written[(old @written).size..])
 
-  graph = database.state()
-  page =
-    traversal.fetch(graph, fetch.page_size - @paths, min(fetch.allowance - @work, work_per_slice))
-  for trail in page.trails { @add_path(graph, trail) }
+  page = traversal.fetch(fetch.page_size - @paths, min(fetch.allowance - @work, work_per_slice))
+  for trail in page.trails { @add_path(traversal.search.graph, trail) }
   @work += page.work
 }
 

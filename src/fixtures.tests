@@ -4,12 +4,17 @@ import ./graphs { Graph }
 import ./pattern_syntax
 import ./patterns { Pattern }
 import ./protocol
+import ./traversals { Traversal }
 
 pub fn pattern_of(text: Str) -> Pattern {
   var scanner = scan.new(text)
   pattern = pattern_syntax.read_pattern(edit scanner)
   scanner.expect_end()
   pattern
+}
+
+pub fn traversal_of(graph: Graph, pattern: Text) -> Traversal {
+  Traversal(Frozen.of(copy graph), pattern_of(pattern))
 }
 
 // Builds a graph from NODE and EDGE commands, one on each line.

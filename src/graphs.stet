@@ -72,7 +72,6 @@ pub Graph is saved_state.Stored {
     )
     tx.guard_rule("both ends of an edge exist", ends_exist)
 
-    // A snapshot is only two counts, so a gap would let a later element into it.
     (node_count, edge_count) = (after.nodes.size(), after.edges.size())
     has_no_gaps = after.nodes.all_changes(before.nodes, (id, _, _) => id < node_count)
       and after.edges.all_changes(before.edges, (id, _, _) => id < edge_count)
@@ -111,11 +110,6 @@ pub spec fn Graph.has_grown_from(self, earlier: Graph) -> Bool {
     }
 }
 
-pub proof fn growth_adds_up(first: Graph, second: Graph, third: Graph) {
-  require second.has_grown_from(first), third.has_grown_from(second)
-  claim third.has_grown_from(first)
-}
-
 // The store lists each edge under the four keys that `add_keys` is proved to give it. That has to
 // be supposed, since a proof can't rule out a row so large that `add_keys` runs out of room.
 pub spec fn Graph.is_indexed(self) -> Bool {
@@ -128,6 +122,12 @@ pub spec fn Graph.is_indexed(self) -> Bool {
         and @lists_incoming((edge.to, any_label), id)
     }
   }
+}
+
+// What a search's proofs suppose of its graph.
+pub spec fn Graph.is_searchable(self) -> Bool {
+  opaque
+  @is_valid() and @is_indexed()
 }
 
 spec fn Graph.lists_outgoing(self, key: (NodeId, Text), id: EdgeId) -> Bool {
@@ -172,7 +172,7 @@ pub spec fn Graph.joins(self, id: EdgeId, one: NodeId, other: NodeId) -> Bool {
 pub type Addition = node(Node) | edge(KeyedEdge)
 
 pub fn Graph.add(edit self, addition: Addition) {
-  // A new edge gets an id outside every snapshot that has been taken, and no other edge changes.
+  // A new edge gets the next id, and no other edge changes.
   claim @edges.size() == old @edges.size() + (if succeeds and addition is :edge(_) { 1 } else { 0 })
   claim every id: EdgeId {
     if id != old @edges.size() { identical(@edges.row(id), (old @edges).row(id)) }
@@ -236,16 +236,12 @@ pub fn Graph.keyed_edge(self, id: EdgeId) -> KeyedEdge {
 
 // ## Searching
 
-// The graph only grows, and ids are given in order. So what it held at some moment is the nodes and
-// edges whose ids are below these counts.
-pub data Snapshot { nodes: Size, edges: Size }
-
 pub type Kind = node | edge
 
-pub fn Snapshot.count(self, kind: Kind) -> Size {
+pub fn Graph.count(self, kind: Kind) -> Size {
   match kind {
-    :node => @nodes
-    :edge => @edges
+    :node => @nodes.size()
+    :edge => @edges.size()
   }
 }
 
@@ -254,23 +250,8 @@ pub data IdRange { start: Size, end: Size }
 
 pub spec fn IdRange.has(self, id: Size) -> Bool { @start <= id < @end }
 
-pub fn Snapshot.edge_ids(self) -> IdRange { IdRange { start: 0, end: @edges } }
-
-pub fn Graph.snapshot(self) -> Snapshot {
-  claim if @is_valid() { result.counts(self) }
-
-  Snapshot { nodes: @nodes.size(), edges: @edges.size() }
-}
-
-// The ids below its counts are just those of this graph, whose edges all have their ends.
-pub spec fn Snapshot.counts(self, graph: Graph) -> Bool {
-  opaque
-  (every id: NodeId { (graph.node_row(id) is not none) == (id < @nodes) })
-    and (every id: EdgeId { (graph.edge_row(id) is not none) == (id < @edges) })
-    and every id: EdgeId {
-      if graph.edge_row(id) is some(edge) { edge.from < @nodes and edge.to < @nodes }
-    }
-}
+// Every edge's id is in this range.
+pub fn Graph.edge_ids(self) -> IdRange { IdRange { start: 0, end: @edges.size() } }
 
 pub fn Graph.node_fits(self, id: NodeId, test: NodeTest) -> Bool {
   claim result == @node_passes(id, test)
@@ -364,21 +345,21 @@ pub fn Graph.count_terms(self, kind: Kind, range: TermRange) -> Size {
   }
 }
 
-// The first term from `from` on whose element is in the snapshot. Newer ones are passed over here,
-// and not charged as work, or a busy writer could keep a small allowance from ever getting past
-// them.
-pub fn Graph.first_term(self, kind: Kind, from: Term, snapshot: Snapshot) -> Term? {
-  claim if result is some((_, _, id)) { id < snapshot.count(kind) }
-
+// The first id in use from `from` on.
+pub fn Graph.first_id(self, kind: Kind, from: Size) -> Size? {
   match kind {
-    :node => for row in @nodes.all_by(it => it.terms).from(from) {
-      term = row.walk_key()
-      if term.2 < snapshot.nodes { return term }
-    }
-    :edge => for row in @edges.all_by(it => it.terms).from(from) {
-      term = row.walk_key()
-      if term.2 < snapshot.edges { return term }
-    }
+    :node => for row in @nodes.all().from(from) { return row.key() }
+    :edge => for row in @edges.all().from(from) { return row.key() }
+  }
+
+  none
+}
+
+// The first term from `from` on.
+pub fn Graph.first_term(self, kind: Kind, from: Term) -> Term? {
+  match kind {
+    :node => for row in @nodes.all_by(it => it.terms).from(from) { return row.walk_key() }
+    :edge => for row in @edges.all_by(it => it.terms).from(from) { return row.walk_key() }
   }
 
   none

@@ -1,11 +1,9 @@
 // Compares the search with a slow model, on small random graphs and patterns. The model lists every
 // path and keeps those that fit. It has its own types, and calls none of the server's code.
 import random { Rng }
-import ./fixtures { graph_of, pattern_of }
+import ./fixtures { graph_of, pattern_of, traversal_of }
 import ./plans
-import ./searches { Search }
 import ./trails { Trail }
-import ./traversals { Traversal }
 
 type Datum = number(Int) | word(Text) | flag(Bool)
 
@@ -231,24 +229,18 @@ fn route_of(trail: Trail) -> Route {
   route
 }
 
-// Fetches every match, with a new page size and allowance each time, while the graph grows.
-fn search(take world: World, pattern: Text, edit rng: Rng, style: Style) -> List<Route> {
-  var graph = graph_of(world.commands()), routes = List<Route>()
-  var traversal = Traversal(graph, pattern_of(pattern))
+// Fetches every match, with a new page size and allowance each time.
+fn search(world: World, pattern: Text, edit rng: Rng) -> List<Route> {
+  var traversal = traversal_of(graph_of(world.commands()), pattern), routes = List<Route>()
   while not traversal.is_finished() {
-    if world.nodes.size < 10 and rng.below(4) == 0 {
-      world.grow(edit rng, style)
-      graph = graph_of(world.commands())
-    }
-
     page_size = 1 + rng.below(4)
-    routes += traversal.fetch(graph, page_size, 1 + rng.below(8)).trails.map(route_of)
+    routes += traversal.fetch(page_size, 1 + rng.below(8)).trails.map(route_of)
   }
 
   routes
 }
 
-test "every path that matched at the start is returned exactly once, and no other" (seed: u64) {
+test "every path that matches is returned exactly once, and no other" (seed: u64) {
   style = each(Style.all)
   var rng = random.new(seed)
   for _ in 0..40 {
@@ -256,7 +248,7 @@ test "every path that matched at the start is returned exactly once, and no othe
     world.grow(edit rng, style)
     question = random_question(edit rng, style)
     pattern = question.spelling()
-    expect (pattern, search(world, pattern, edit rng, style).sorted())
+    expect (pattern, search(world, pattern, edit rng).sorted())
       == (pattern, world.answer(question).sorted())
   }
 }
@@ -290,16 +282,15 @@ test "a path is returned by the first unit of work that finds it" (seed: u64) {
     var world = World {}
     world.grow(edit rng, style)
     text = loose_question(edit rng, style).spelling()
-    graph = graph_of(world.commands())
-    pattern = pattern_of(text)
-    var traversal = Traversal(graph, pattern), finder = Search(graph, pattern), found = Set<Route>()
+    var traversal = traversal_of(graph_of(world.commands()), text)
+    var finder = copy traversal.search, found = Set<Route>()
     while not traversal.is_finished() {
       var new_routes = List<Route>()
-      if finder.try_next(graph) is some(trail) and found.add(route_of(trail)) {
+      if finder.try_next() is some(trail) and found.add(route_of(trail)) {
         new_routes.push(route_of(trail))
       }
 
-      expect (text, traversal.fetch(graph, 1, 1).trails.map(route_of)) == (text, new_routes)
+      expect (text, traversal.fetch(1, 1).trails.map(route_of)) == (text, new_routes)
     }
   }
 }
@@ -390,9 +381,7 @@ test "a search tries just the candidates of a part that has the fewest" (seed: u
 }
 
 // The proof that every match is returned once supposes this of the scan.
-test "a scan gives each start that passes once, and nothing later, while the graph grows" (
-  seed: u64,
-) {
+test "a scan gives each start that passes once" (seed: u64) {
   style = each(Style.all)
   var rng = random.new(seed)
   for _ in 0..40 {
@@ -400,8 +389,8 @@ test "a scan gives each start that passes once, and nothing later, while the gra
     world.grow(edit rng, style)
     question = random_question(edit rng, style)
     pattern = question.spelling()
-    var graph = graph_of(world.commands()), tried = List<Int>()
-    var start = plans.best_start(graph, pattern_of(pattern))
+    graph = graph_of(world.commands())
+    var start = plans.best_start(graph, pattern_of(pattern)), tried = List<Int>()
     is_leg = start.scan.kind is :edge
     count = if is_leg { world.links.size } else { world.nodes.size }
     needed = List.filled_by(count, id => id).filter(id => {
@@ -414,8 +403,6 @@ test "a scan gives each start that passes once, and nothing later, while the gra
     })
 
     while not start.scan.is_empty() {
-      world.grow(edit rng, style)
-      graph = graph_of(world.commands())
       tried.push(start.scan.next_id(graph) else panic("the scan wasn't empty"))
     }
 

@@ -78,15 +78,15 @@ pub spec fn Path.back(self, origin: Int) -> Path {
   Path { graph: @graph, nodes: @nodes[..=origin].reversed(), edges: @edges[..origin].reversed() }
 }
 
-// ## Later graphs
+// ## What a search sees
 
-// Whether a search of that graph, which may be a later one, sees this path as its own graph has it.
+// Whether it's a path of that graph, whose edges a search can find through the index.
 pub spec fn Path.is_seen_in(self, graph: Graph) -> Bool {
   opaque
 
   claim if result { @nodes.size == @edges.size + 1 }
 
-  @exists() and graph.has_grown_from(@graph) and graph.is_indexed()
+  @exists() and identical(graph, @graph) and graph.is_indexed()
 }
 
 pub spec fn Path.is_seen_as(self, graph: Graph, trail: Trail) -> Bool {

@@ -39,7 +39,6 @@ pub fn best_start(graph: Graph, pattern: Pattern) -> Start {
   }
 
   claim result.scans_its_part(graph, pattern) and result.is_fresh(pattern)
-  claim if graph.is_valid() { result.scan.stays_in_snapshot() }
   claim possible_starts(graph, pattern).has(result)
   claim every other in possible_starts(graph, pattern) { result.scan.size() <= other.scan.size() }
 
@@ -48,13 +47,8 @@ pub fn best_start(graph: Graph, pattern: Pattern) -> Start {
 }
 
 fn possible_starts(graph: Graph, pattern: Pattern) -> List<Start> {
-  claim every start in result { start.scan.snapshot == graph.snapshot() }
   claim every start in result {
     start.scans_its_part(graph, pattern) and start.is_fresh(pattern)
-  }
-
-  claim if graph.is_valid() {
-    every start in result { start.scan.stays_in_snapshot() }
   }
 
   claim every position in 0..=pattern.hops.size {

@@ -4,16 +4,14 @@ import ./patterns { Comparison }
 fn add_nodes(edit graph: Graph, values: [Value]) {
   for value in values {
     properties: Properties = Map.of_pairs([("x", value)])
-    graph.add(:node(Node { key: "n{graph.snapshot().nodes}", properties }))
+    graph.add(:node(Node { key: "n{graph.count(:node)}", properties }))
   }
 }
 
-// The graph gets a second node for each value after the scan is made.
 fn scanned_ids(values: [Value], tests: List<PropertyTest>) -> List<Size> {
   var graph = Graph(), ids = List<Size>()
   add_nodes(edit graph, values)
   var scan = for_node(graph, NodeTest { tests })
-  add_nodes(edit graph, values)
   while scan.next_id(graph) is some(id) { ids.push(id) }
   ids.sorted()
 }

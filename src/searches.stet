@@ -1,12 +1,13 @@
 // A depth-first search that can stop after any unit of work. Its whole stack is plain data, and it
-// holds no part of the graph, so it can wait between fetches for as long as the client likes.
+// keeps the version of the graph that it began on, so it can wait between fetches for as long as
+// the client likes.
 //
 // From each starting point it matches the plan's forward half, and for each of those matches it
 // goes back to the starting point and matches the backward half.
 part proofs/searches
 
 import ./elements { EdgeId, NodeId }
-import ./graphs { Graph, IdRange, Snapshot }
+import ./graphs { Graph, IdRange }
 import ./matching { Goal, Progress }
 import ./patterns { Pattern }
 import ./plans { Plan }
@@ -32,49 +33,26 @@ fn half(plan: Plan, phase: Phase) -> read Pattern {
 data Frame { phase: Phase, trail: Trail, progress: Progress, untried: IdRange }
 
 pub type Search {
-  pub readonly snapshot: Snapshot,
+  // A commit makes a new version, which shares what it didn't touch with this one. So no commit
+  // shows here, and what one removes is freed when the last search that has it is dropped.
+  pub readonly graph: Frozen<Graph>,
   pub readonly plan: Plan,
   pub readonly starts: Scan,
   frames: List<Frame> = [],
   probed_start: NodeId? = none,  // the latest starting point whose probe succeeded
-  pub readonly began: ProofOnly<Graph>,  // the graph that it began on
-  later: ProofOnly<List<Graph>> = proof_only([]),  // the one that each step has been given
 }
-  claim @starts.snapshot == @snapshot
-  claim every frame in @frames { frame.is_in(@snapshot) }
   claim probes_are_on_top(@frames)
   claim @starts.kind is :node or @plan.forward.needs_an_edge()
-  claim if @has_only_grown() { @snapshot.counts(@began) and @starts.stays_in_snapshot() }
-  claim if @has_only_grown() {
-    every frame in @frames { frame.is_sound(@plan, @began) }
+  claim if @graph.is_searchable() {
+    every frame in @frames { frame.is_sound(@plan, @graph) }
   }
-
-// Whether the graph that it began on was valid, and each one since then had grown from that.
-pub spec fn Search.has_only_grown(self) -> Bool { all_grew_from(@began, @later) }
-
-spec fn all_grew_from(began: Graph, later: [Graph]) -> Bool {
-  opaque
-  began.is_valid() and every graph in later { graph.has_grown_from(began) and graph.is_indexed() }
-}
-
-pub spec fn Search.can_use(self, graph: Graph) -> Bool {
-  graph.has_grown_from(@began) and graph.is_indexed()
-}
-
-spec fn Frame.is_in(self, snapshot: Snapshot) -> Bool {
-  has_only_edges_of(@trail, snapshot) and @untried.end <= snapshot.edges
-}
-
-pub spec fn has_only_edges_of(trail: Trail, snapshot: Snapshot) -> Bool {
-  every edge in trail.edges { edge < snapshot.edges }
-}
 
 // How many times the search has found this trail from this origin, as `try_next` claims.
 pub spec fn Search.times_found(self, target: Trail) -> Int { @times_due(target) - @pending(target) }
 
 // It's due once for each time that the scan has given its start, if it matches from there.
 pub spec fn Search.times_due(self, target: Trail) -> Int {
-  if is_anchored(@plan, @began, target) { @starts.given.count_of(@start_of(target)) } else { 0 }
+  if is_anchored(@plan, @graph, target) { @starts.given.count_of(@start_of(target)) } else { 0 }
 }
 
 // The node or the edge that the scan has to give for this trail to be found.
@@ -95,69 +73,64 @@ pub spec fn Search.has_tried_every_start(self) -> Bool {
 
 // It's a node that passes the anchor's test, or else an edge that passes that of the hop after it.
 spec fn Search.is_candidate(self, id: Size) -> Bool {
-  if @starts.kind is :node { return @began.node_passes(id, @plan.forward.start) }
-  @began.edge_row(id) is some(edge)
+  if @starts.kind is :node { return @graph.node_passes(id, @plan.forward.start) }
+  @graph.edge_row(id) is some(edge)
     and @plan.forward.hops.first() is some(hop)
     and hop.is_met_by(edge)
 }
 
 pub spec fn Search.is_between_steps(self) -> Bool {
-  if @has_only_grown() { probes_hold(@frames, @plan, @began) } else { true }
+  if @graph.is_searchable() { probes_hold(@frames, @plan, @graph) } else { true }
 }
 
-pub fn Search.new(graph: Graph, pattern: Pattern) -> Search {
-  claim result.snapshot == graph.snapshot()
-  claim identical(result.began, graph) and identical(result.plan.whole, pattern)
-  claim result.has_only_grown() == graph.is_valid()
+pub fn Search.new(take graph: Frozen<Graph>, pattern: Pattern) -> Search {
+  claim identical(result.graph, graph) and identical(result.plan.whole, pattern)
   claim result.is_between_steps() and every target: Trail { result.times_found(target) == 0 }
 
   start = plans.best_start(graph, pattern)
   Search {
-    snapshot: graph.snapshot(),
+    graph,
     plan: Plan(pattern, start.anchor, Order {
       kind: start.scan.kind,
       sorted_by: start.scan.sorted_by,
     }),
     starts: start.scan,
-    began: proof_only(graph),
   }
 }
 
 pub fn Search.is_finished(self) -> Bool { @frames.is_empty() and @starts.is_empty() }
 
 // Tries one edge or one starting point. Returns the match that this completes, if any.
-pub fn Search.try_next(edit self, graph: Graph) -> Trail? {
+pub fn Search.try_next(edit self) -> Trail? {
   proved require @is_between_steps()
-  claim @is_between_steps() and @snapshot == old @snapshot
-  claim if result is some(found) { has_only_edges_of(found, @snapshot) }
-  claim @has_only_grown() == ((old self).has_only_grown() and @can_use(graph))
-  claim if @has_only_grown() and result is some(found) { found.exists_in(@began) }
-  claim if @has_only_grown() {
+  claim @is_between_steps() and identical(@graph, old @graph)
+  claim if @graph.is_searchable() and result is some(found) { found.exists_in(@graph) }
+  claim if @graph.is_searchable() {
     every target: Trail {
       @times_found(target) == (old self).times_found(target) + one_if(result == target)
     }
   }
 
-  @later = proof_only(@later + [graph])
   while @frames.last() is some(frame) {
-    invariant if @has_only_grown() {
+    invariant if @graph.is_searchable() {
       every target: Trail { @pending(target) == (old self).pending(target) }
     }
 
     node = frame.trail.node_at(frame.phase.end)
-    candidate = frame.progress.first_candidate(graph, half(@plan, frame.phase), node, frame.untried)
-    proof candidate_comes_first(self, graph, frame, candidate)
-    if candidate is some(edge) { return @try_edge(graph, edge) }
+    candidate =
+      frame.progress.first_candidate(@graph, half(@plan, frame.phase), node, frame.untried)
+    proof candidate_comes_first(self, frame, candidate)
+    if candidate is some(edge) { return @try_edge(edge) }
     @backtrack()
   }
 
-  @try_next_start(graph)
+  @try_next_start()
 }
 
 fn Search.backtrack(edit self) {
   proved require @is_between_steps() and @frames.last() is some(frame) and @comes_first(frame, none)
   claim @is_between_steps()
-  claim if @has_only_grown() {
+  claim if @graph.is_searchable() {
     every target: Trail { @pending(target) == (old self).pending(target) }
   }
 
@@ -167,86 +140,83 @@ fn Search.backtrack(edit self) {
   }
 }
 
-fn Search.try_next_start(edit self, graph: Graph) -> Trail? {
-  proved require @frames.is_empty() and @is_given(graph)
+fn Search.try_next_start(edit self) -> Trail? {
+  proved require @frames.is_empty()
   claim @is_between_steps() and @has_reported(result)
-  claim if @has_only_grown() {
+  claim if @graph.is_searchable() {
     every target: Trail {
       @times_found(target) == (old self).times_found(target) + one_if(result == target)
     }
   }
 
-  id = try @starts.next_id(graph)
-  proof start_is_in_snapshot(self, graph, id)
-  if @starts.kind is :node { return @start_at(graph, id, @snapshot.edge_ids()) }
+  id = try @starts.next_id(@graph)
+  proof matches_start_at_their_edges(self)
+  if @starts.kind is :node { return @start_at(id, @graph.edge_ids()) }
 
   // The anchor may be at either end of an edge. Nothing can match until that edge is followed.
-  (from, to) = graph.ends_of(id)
+  (from, to) = @graph.ends_of(id)
   only_this_edge = IdRange { start: id, end: id + 1 }
-  if to != from { _ = @start_at(graph, to, only_this_edge) }
-  @start_at(graph, from, only_this_edge)
+  if to != from { _ = @start_at(to, only_this_edge) }
+  @start_at(from, only_this_edge)
 }
 
-fn Search.start_at(edit self, graph: Graph, node: NodeId, untried: IdRange) -> Trail? {
-  proved require untried.end <= @snapshot.edges and has_no_probe(@frames) and @is_given(graph)
-  proved require if @has_only_grown() { @began.node_row(node) is not none }
+fn Search.start_at(edit self, node: NodeId, untried: IdRange) -> Trail? {
+  proved require has_no_probe(@frames)
   claim @is_between_steps() and @has_reported(result)
   claim if @plan.forward.needs_an_edge() { result is none and has_no_probe(@frames) }
-  claim if @has_only_grown() {
+  claim if @graph.is_searchable() {
     every target: Trail {
       @gain(old self, result, target) == one_if(@starts_from(node, untried, target))
     }
   }
 
-  begun = matching.start(graph, @plan.forward, node)
+  begun = matching.start(@graph, @plan.forward, node)
   trail = Trail(node)
-  proof starting_gains_its_matches(self, graph, trail, untried, begun)
-  @enter(graph, Frame { phase: :forward, trail, progress: try begun, untried })
+  proof starting_gains_its_matches(self, trail, untried, begun)
+  @enter(Frame { phase: :forward, trail, progress: try begun, untried })
 }
 
-fn Search.try_edge(edit self, graph: Graph, edge: EdgeId) -> Trail? {
-  proved require @is_between_steps() and @is_given(graph)
+fn Search.try_edge(edit self, edge: EdgeId) -> Trail? {
+  proved require @is_between_steps()
   proved require @frames.last() is some(frame)
     and frame.untried.has(edge)
-    and graph.touches(edge, frame.trail.node_at(frame.phase.end))
+    and @graph.touches(edge, frame.trail.node_at(frame.phase.end))
     and @comes_first(frame, edge)
   claim @is_between_steps() and @has_reported(result)
-  claim if @has_only_grown() {
+  claim if @graph.is_searchable() {
     every target: Trail { @gain(old self, result, target) == 0 }
   }
 
   top = @frames.size - 1
-  next = @follow(graph, @frames[top], edge)
+  next = @follow(@frames[top], edge)
   proof trying_an_edge_keeps_count(self, edge, next)
   @frames[top].untried.start = edge + 1
-  @enter(graph, try next)
+  @enter(try next)
 }
 
 // The frame after following an edge from this one, or none if that can't lead to a match.
-fn Search.follow(self, graph: Graph, frame: Frame, edge: EdgeId) -> Frame? {
-  proved require frame.is_in(@snapshot) and edge < @snapshot.edges and @is_given(graph)
-  proved require graph.touches(edge, frame.trail.node_at(frame.phase.end))
-  proved require if @has_only_grown() { frame.is_sound(@plan, @began) }
-  claim if result is some(next) { next.is_in(@snapshot) and next.is_child_of(frame) }
-  claim if @has_only_grown() { @takes_over(frame, edge, result) }
+fn Search.follow(self, frame: Frame, edge: EdgeId) -> Frame? {
+  proved require @graph.touches(edge, frame.trail.node_at(frame.phase.end))
+  proved require if @graph.is_searchable() { frame.is_sound(@plan, @graph) }
+  claim if result is some(next) { next.is_child_of(frame) }
+  claim if @graph.is_searchable() { @takes_over(frame, edge, result) }
 
   Frame { phase, trail, progress, .. } = frame
   near = trail.node_at(phase.end)
-  (from, to) = graph.ends_of(edge)
+  (from, to) = @graph.ends_of(edge)
   far = if from == near { to } else { from }
   proof used_edge_leads_nowhere(self, frame, edge)
   longer = try trail.extended(phase.end, edge, far)
-  after = progress.after(graph, half(@plan, phase), near, edge, far)
-  proof child_takes_over(self, graph, frame, edge, far, longer, after)
-  Frame { phase, trail: longer, progress: try after, untried: @snapshot.edge_ids() }
+  after = progress.after(@graph, half(@plan, phase), near, edge, far)
+  proof child_takes_over(self, frame, edge, far, longer, after)
+  Frame { phase, trail: longer, progress: try after, untried: @graph.edge_ids() }
 }
 
 // Puts a frame on the stack, and returns its trail if that matches the whole pattern.
-fn Search.enter(edit self, graph: Graph, take frame: Frame) -> Trail? {
-  proved require frame.is_in(@snapshot) and @is_given(graph)
+fn Search.enter(edit self, take frame: Frame) -> Trail? {
   proved require frame.is_deeper_probe() or (has_no_probe(@frames) and frame.phase is not :probe)
-  proved require if @has_only_grown() {
-    frame.is_sound(@plan, @began) and probes_hold_with(@frames, frame, @plan, @began)
+  proved require if @graph.is_searchable() {
+    frame.is_sound(@plan, @graph) and probes_hold_with(@frames, frame, @plan, @graph)
   }
 
   claim @is_between_steps() and @has_reported(result)
@@ -254,20 +224,20 @@ fn Search.enter(edit self, graph: Graph, take frame: Frame) -> Trail? {
     result is none and has_no_probe(@frames)
   }
 
-  claim if @has_only_grown() {
+  claim if @graph.is_searchable() {
     every target: Trail {
       @gain(old self, result, target)
-        == one_if(frame.covers(@plan, @began, target) and frame.suits(@plan, @began, target))
+        == one_if(frame.covers(@plan, @graph, target) and frame.suits(@plan, @graph, target))
     }
   }
 
-  proof entering_keeps_count(self, graph, frame)
+  proof entering_keeps_count(self, frame)
   phase = frame.phase
   matched: Trail? = if frame.progress.is_match(half(@plan, phase)) { frame.trail } else { none }
   @frames.push(frame)
   trail = try matched
   match phase {
-    :forward => @turn_back(graph, trail)
+    :forward => @turn_back(trail)
     :probe => {
       @probed_start = trail.node_at(:last)
       @frames.retain(other => other.phase is not :probe)
@@ -278,11 +248,11 @@ fn Search.enter(edit self, graph: Graph, take frame: Frame) -> Trail? {
 }
 
 // Begins the backward half, for a trail that matches the forward half.
-fn Search.turn_back(edit self, graph: Graph, trail: Trail) -> Trail? {
-  proved require has_only_edges_of(trail, @snapshot) and has_no_probe(@frames) and @is_given(graph)
-  proved require if @has_only_grown() { trail.exists_in(@began) and trail.origin == 0 }
+fn Search.turn_back(edit self, trail: Trail) -> Trail? {
+  proved require has_no_probe(@frames)
+  proved require if @graph.is_searchable() { trail.exists_in(@graph) and trail.origin == 0 }
   claim @is_between_steps() and @has_reported(result)
-  claim if @has_only_grown() {
+  claim if @graph.is_searchable() {
     every target: Trail {
       @gain(old self, result, target) == one_if(@turns_into(trail, target))
     }
@@ -290,15 +260,15 @@ fn Search.turn_back(edit self, graph: Graph, trail: Trail) -> Trail? {
 
   start = trail.node_at(:first)
   progress =
-    matching.start(graph, @plan.backward, start) else panic("both halves begin with the same test")
-  untried = @snapshot.edge_ids()
+    matching.start(@graph, @plan.backward, start) else panic("both halves begin with the same test")
+  untried = @graph.edge_ids()
   backward = Frame { phase: :backward, trail, progress, untried }
-  proof turning_back_gains_its_matches(self, graph, backward)
+  proof turning_back_gains_its_matches(self, backward)
   @frames.push(backward)
   if progress.is_match(@plan.backward) { return trail }
   if @probed_start != start {
     probe = Frame { phase: :probe, trail: Trail(start), progress, untried }
-    proof new_probe_holds(self, graph, probe)
+    proof new_probe_holds(self, probe)
     @frames.push(probe)
   }
 

@@ -3,7 +3,7 @@ part paging, proofs/traversals
 
 import ./graphs { Graph }
 import ./patterns { Pattern }
-import ./searches { Search, has_only_edges_of }
+import ./searches { Search }
 import ./trails { Trail }
 
 pub type Traversal {
@@ -12,23 +12,23 @@ pub type Traversal {
 }
   claim @search.is_between_steps()
   // It has returned each trail as often as the search has found it, unless that's a repeat.
-  claim if @search.has_only_grown() {
+  claim if @search.graph.is_searchable() {
     every trail: Trail { @has_counted(trail) }
   }
 
 // **Every matching path is returned exactly once,** whatever the page sizes and allowances, and
 // whatever is committed between or during the fetches. This is true of every Traversal.
-// - The matches are those in the graph that it began on.
+// - The matches are those in the graph that it began on, which no fetch changes.
 // - That the scan gives each starting point once is only tested. So is that a traversal finishes.
 pub proof fn every_match_is_returned_once(traversal: Traversal) {
   spec search = traversal.search
   spec returned = traversal.returned
 
-  require search.has_only_grown()
+  require search.graph.is_searchable()
 
   // Each path is in that graph, and fits the pattern.
   claim every trail in returned {
-    trail.path_in(search.began).exists() and trail.path_in(search.began).matches(search.plan.whole)
+    trail.path_in(search.graph).exists() and trail.path_in(search.graph).matches(search.plan.whole)
   } by {
     returns_only_matches(traversal, trail)
   }
@@ -44,7 +44,7 @@ pub proof fn every_match_is_returned_once(traversal: Traversal) {
 
   // None is missed.
   claim every trail: Trail {
-    spec path = trail.path_in(search.began)
+    spec path = trail.path_in(search.graph)
     if traversal.is_finished()
         and search.has_tried_every_start()
         and path.exists()
@@ -62,35 +62,30 @@ spec fn Traversal.has_returned(self, path: Trail) -> Bool {
 
 // It's the same traversal, and has returned just these since.
 pub spec fn Traversal.has_gone_on_from(self, earlier: Traversal, trails: [Trail]) -> Bool {
-  identical(@search.began, earlier.search.began)
+  identical(@search.graph, earlier.search.graph)
     and identical(@search.plan, earlier.search.plan)
     and @returned == earlier.returned + trails
 }
 
 pub data Page { trails: List<Trail>, work: Size }
 
-pub fn Traversal.new(graph: Graph, pattern: Pattern) -> Traversal {
-  claim result.search.snapshot == graph.snapshot()
-  claim identical(result.search.began, graph) and identical(result.search.plan.whole, pattern)
-  claim result.search.has_only_grown() == graph.is_valid() and result.returned.is_empty()
+pub fn Traversal.new(take graph: Frozen<Graph>, pattern: Pattern) -> Traversal {
+  claim identical(result.search.graph, graph) and identical(result.search.plan.whole, pattern)
+  claim result.returned.is_empty()
 
   Traversal { search: Search(graph, pattern) }
 }
 
 pub fn Traversal.is_finished(self) -> Bool { @search.is_finished() }
 
-// `graph` is the one that the traversal began on, with whatever has been added since.
-pub fn Traversal.fetch(edit self, graph: Graph, page_size: Size, allowance: Size) -> Page {
+pub fn Traversal.fetch(edit self, page_size: Size, allowance: Size) -> Page {
   claim @has_gone_on_from(old self, result.trails)
 
-  // **A traversal never sees later edges.**
-  claim @search.snapshot == old @search.snapshot
-  claim every trail in result.trails { has_only_edges_of(trail, @search.snapshot) }
-
-  // Nor later nodes: each path was in the graph when it began, with its edges between its nodes.
-  claim if (old @search).has_only_grown() and @search.can_use(graph) { @search.has_only_grown() }
-  claim if @search.has_only_grown() {
-    every trail in result.trails { trail.exists_in(@search.began) }
+  // **A traversal never sees a later commit.** Each path was in the graph when it began, with its
+  // edges between its nodes.
+  claim identical(@search.graph, old @search.graph)
+  claim if @search.graph.is_searchable() {
+    every trail in result.trails { trail.exists_in(@search.graph) }
   }
 
   // **A fetch keeps to its page size and its allowance,** and stops sooner only if it has finished.
@@ -99,16 +94,16 @@ pub fn Traversal.fetch(edit self, graph: Graph, page_size: Size, allowance: Size
   claim result.work == Traversal.step.calls.size
 
   // Its result depends only on how much work it did, and not on which limit stopped it.
-  claim identical(self, after_work(old self, graph, result.work))
-  claim result.trails == found_by_work(old self, graph, result.work)
+  claim identical(self, after_work(old self, result.work))
+  claim result.trails == found_by_work(old self, result.work)
 
   var trails = List<Trail>(), work: Size = 0
   while trails.size < page_size and work < allowance and not @is_finished() {
     // So far it has done just what this many single steps would, which paging.stet builds on.
-    invariant identical(self, after_work(old self, graph, work))
-      and trails == found_by_work(old self, graph, work)
+    invariant identical(self, after_work(old self, work))
+      and trails == found_by_work(old self, work)
 
-    if @step(graph) is some(trail) { trails.push(trail) }
+    if @step() is some(trail) { trails.push(trail) }
     work += 1
   }
 
@@ -117,15 +112,15 @@ pub fn Traversal.fetch(edit self, graph: Graph, page_size: Size, allowance: Size
 
 // Does one unit of work, which is to try one edge or one starting point. Returns the match that
 // this completes, if any.
-fn Traversal.step(edit self, graph: Graph) -> Trail? {
+fn Traversal.step(edit self) -> Trail? {
   claim @returned == if result is some(found) { old @returned + [found] } else { old @returned }
-  claim if result is some(found) { has_only_edges_of(found, @search.snapshot) }
-  claim @search.has_only_grown() == ((old @search).has_only_grown() and @search.can_use(graph))
-  claim if @search.has_only_grown() and result is some(found) { found.exists_in(@search.began) }
+  claim if @search.graph.is_searchable() and result is some(found) {
+    found.exists_in(@search.graph)
+  }
 
-  trail = try @search.try_next(graph)
-  prove if @search.has_only_grown() { trail.path_in(@search.began).is_seen_in(graph) }
-  if @search.plan.is_repeat(graph, trail) { return none }
+  trail = try @search.try_next()
+  prove if @search.graph.is_searchable() { trail.path_in(@search.graph).is_seen_in(@search.graph) }
+  if @search.plan.is_repeat(@search.graph, trail) { return none }
   @returned = proof_only(@returned + [trail])
   trail
 }

@@ -1,9 +1,9 @@
-import ./fixtures { graph_of, pattern_of }
+import ./fixtures { graph_of, traversal_of }
 
 // Returns all of the matches in order, each as its keys and edge numbers, as in "a0b1c".
 fn matches(graph: Graph, pattern: Text) -> Text {
-  var traversal = Traversal(graph, pattern_of(pattern))
-  page = traversal.fetch(graph, 1_000, 1_000)
+  var traversal = traversal_of(graph, pattern)
+  page = traversal.fetch(1_000, 1_000)
   if not traversal.is_finished() { panic("the graph is too large for this helper") }
   page.trails.map(trail => spell(graph, trail)).sorted().join(" ")
 }
@@ -86,11 +86,11 @@ test "a search starts from its most selective part, wherever that is" {
     `(:Company)-[]->()-[:NEXT {step: 250}]->(:Company)`,
     `(:Company)-[]->(:Company {rank > 249, rank < 251})-[]->()`,
   ] {
-    var traversal = Traversal(graph, pattern_of(pattern))
-    expect traversal.fetch(graph, 10, 6).trails.size == 1 and traversal.is_finished()
+    var traversal = traversal_of(graph, pattern)
+    expect traversal.fetch(10, 6).trails.size == 1 and traversal.is_finished()
   }
 
-  expect Traversal(graph, pattern_of("()-[*1..50]-(:Absent)")).is_finished()
+  expect traversal_of(graph, "()-[*1..50]-(:Absent)").is_finished()
 }
 
 // Twenty nodes, with an edge between every two.
@@ -107,16 +107,16 @@ fn clique() -> Graph {
 test "a page of a search with countless matches takes only the work that fills it" {
   graph = clique()
   pattern = each("()-[*1..100]-()", "()-[*0..50]-(:Most)-[*0..50]-()")
-  var traversal = Traversal(graph, pattern_of(pattern))
-  page = traversal.fetch(graph, 5, 100_000)
+  var traversal = traversal_of(graph, pattern)
+  page = traversal.fetch(5, 100_000)
   expect page.trails.size == 5 and page.work <= 15
 }
 
 test "a starting point is soon dropped if either half has no match from it" {
   graph = clique()  // No edge leads to n0.
   pattern = each("()-[]->(#n0)-[*1..50]-()", "()-[*1..50]-(#n0)<-[]-()")
-  var traversal = Traversal(graph, pattern_of(pattern))
-  expect traversal.fetch(graph, 1, 5).trails.is_empty() and traversal.is_finished()
+  var traversal = traversal_of(graph, pattern)
+  expect traversal.fetch(1, 5).trails.is_empty() and traversal.is_finished()
 }
 
 // Thirty layers of two packages, where each uses both in the layer below. One in each of the last
@@ -136,7 +136,7 @@ fn layers() -> Graph {
 
 test "a page is soon filled when its paths pass several nodes that the search could start from" {
   graph = layers()
-  var traversal = Traversal(graph, pattern_of("()-[*0..40]->(:Library)-[*0..40]->(:Bug)"))
-  page = traversal.fetch(graph, 5, 1_000)
+  var traversal = traversal_of(graph, "()-[*0..40]->(:Library)-[*0..40]->(:Bug)")
+  page = traversal.fetch(5, 1_000)
   expect page.trails.size == 5 and page.work <= 15
 }

@@ -39,13 +39,6 @@ pub spec fn Order.turn_in(self, graph: Graph, trail: Trail, at: Int) -> Turn {
   ("", start, edge)
 }
 
-pub proof fn growth_keeps_turns(order: Order, began: Graph, graph: Graph, trail: Trail) {
-  require trail.path_in(began).exists(), graph.has_grown_from(began)
-  claim every at in 0..trail.nodes.size {
-    order.turn_in(graph, trail, at) == order.turn_in(began, trail, at)
-  }
-}
-
 pub proof fn ignores_origin(order: Order, graph: Graph, one: Trail, other: Trail) {
   require one.is_same_path(other)
   claim every at: Int {

@@ -28,7 +28,6 @@ proof fn earlier_finds_are_among(plan: Plan, graph: Graph, trail: Trail, places:
     }
   } by {
     if path.is_seen_as(graph, trail) {
-      turns.growth_keeps_turns(plan.order, path.graph, graph, trail)
       unfold plan.has_earlier_find(path.graph, trail)
       prove every at in 0..trail.nodes.size {
         if plan.is_found_at(path.graph, trail, at) {

@@ -75,14 +75,11 @@ pub proof fn next_edge_is_new(part: Trail, whole: Trail, end: End) {
 }
 
 // Where a part of a trail has got to along one of that trail's halves.
-pub proof fn place_in_half(began: Graph, graph: Graph, part: Trail, whole: Trail, end: End) {
-  spec half = whole.half_in(began, end)
+pub proof fn place_in_half(graph: Graph, part: Trail, whole: Trail, end: End) {
+  spec half = whole.half_in(graph, end)
   spec at = part.reach(end)
 
-  require part.is_part_of(whole),
-    whole.exists_in(began),
-    graph.has_grown_from(began),
-    graph.is_indexed()
+  require part.is_part_of(whole), whole.exists_in(graph), graph.is_indexed()
 
   claim half.is_seen_in(graph)
     and half.edges.size == whole.reach(end)
@@ -90,6 +87,6 @@ pub proof fn place_in_half(began: Graph, graph: Graph, part: Trail, whole: Trail
   claim if whole.step_at(end, at) is some((edge, node)) {
     half.edges[at] == edge
       and half.nodes[at + 1] == node
-      and began.joins(edge, part.node_at(end), node)
+      and graph.joins(edge, part.node_at(end), node)
   }
 }

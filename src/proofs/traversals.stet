@@ -6,7 +6,7 @@ import ../paths
 import ../plans
 
 spec fn Traversal.has_earlier_find(self, trail: Trail) -> Bool {
-  @search.plan.has_earlier_find(@search.began, trail)
+  @search.plan.has_earlier_find(@search.graph, trail)
 }
 
 spec fn Traversal.has_counted(self, trail: Trail) -> Bool {
@@ -15,15 +15,15 @@ spec fn Traversal.has_counted(self, trail: Trail) -> Bool {
 }
 
 spec fn Traversal.has_anchor_at_origin(self, trail: Trail) -> Bool {
-  trail.exists_in(@search.began)
-    and trail.path_in(@search.began)
+  trail.exists_in(@search.graph)
+    and trail.path_in(@search.graph)
       .has_anchor_at(@search.plan.whole, @search.plan.anchor(), trail.origin)
 }
 
 proof fn returned_at_first_find(traversal: Traversal, trail: Trail) {
   spec search = traversal.search
 
-  require search.has_only_grown(), traversal.returned.has(trail)
+  require search.graph.is_searchable(), traversal.returned.has(trail)
 
   claim traversal.has_anchor_at_origin(trail) and not traversal.has_earlier_find(trail)
   claim traversal.returned.count_of(trail) <= search.starts.given.count_of(search.start_of(trail))
@@ -32,10 +32,10 @@ proof fn returned_at_first_find(traversal: Traversal, trail: Trail) {
 }
 
 proof fn returns_only_matches(traversal: Traversal, trail: Trail) {
-  spec path = trail.path_in(traversal.search.began)
+  spec path = trail.path_in(traversal.search.graph)
   spec plan = traversal.search.plan
 
-  require traversal.search.has_only_grown(), traversal.returned.has(trail)
+  require traversal.search.graph.is_searchable(), traversal.returned.has(trail)
 
   claim path.exists() and path.matches(plan.whole)
 
@@ -56,21 +56,23 @@ proof fn returns_no_path_twice(traversal: Traversal, i: Int, j: Int) {
   spec search = traversal.search
   spec returned = traversal.returned
 
-  require search.has_only_grown(), search.has_tried_no_start_twice(), 0 <= i < j < returned.size
+  require search.graph.is_searchable(),
+    search.has_tried_no_start_twice(),
+    0 <= i < j < returned.size
 
   claim not returned[i].is_same_path(returned[j])
 
   returned_at_first_find(traversal, returned[i])
   returned_at_first_find(traversal, returned[j])
   if returned[i].is_same_path(returned[j]) {
-    plans.one_find_is_first(search.plan, search.began, returned[i], returned[j])
+    plans.one_find_is_first(search.plan, search.graph, returned[i], returned[j])
   }
 }
 
 proof fn misses_no_match(traversal: Traversal, trail: Trail) {
   spec search = traversal.search
   spec plan = search.plan
-  spec path = trail.path_in(search.began)
+  spec path = trail.path_in(search.graph)
 
   require traversal.has_tried_everything(), path.exists(), path.matches(plan.whole)
 
@@ -78,11 +80,11 @@ proof fn misses_no_match(traversal: Traversal, trail: Trail) {
 
   paths.spans_split(path, plan.whole, 0, plan.anchor(), plan.whole.hops.size, 0, trail.edges.size)
   spec first =
-    trail.with_origin(plans.first_find(plan, search.began, trail, trail.nodes.size) else 0)
-  plans.first_find_counts(plan, search.began, trail)
+    trail.with_origin(plans.first_find(plan, search.graph, trail, trail.nodes.size) else 0)
+  plans.first_find_counts(plan, search.graph, trail)
   searches.found_when_finished(search, first)
 }
 
 spec fn Traversal.has_tried_everything(self) -> Bool {
-  @search.has_only_grown() and @is_finished() and @search.has_tried_every_start()
+  @search.graph.is_searchable() and @is_finished() and @search.has_tried_every_start()
 }
