@@ -17,12 +17,12 @@ pub fn traversal_of(graph: Graph, pattern: Text) -> Traversal {
   Traversal(Frozen.of(copy graph), pattern_of(pattern))
 }
 
-// Builds a graph from NODE and EDGE commands, one on each line.
+// Builds a graph from the lines of a transaction.
 pub fn graph_of(commands: Text) -> Graph {
   var graph = Graph()
   for line in commands.lines() {
-    :add(addition) = protocol.parse(line) else panic("expected NODE or EDGE")
-    graph.add(addition)
+    :change(change) = protocol.parse(line) else panic("expected a line of a transaction")
+    graph.apply(change)
   }
 
   graph

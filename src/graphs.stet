@@ -1,7 +1,9 @@
 // The saved graph, and the rules that every change to it has to follow.
+part changes
+
 import server/saved_state
 import server/store
-import ./elements { Edge, EdgeId, KeyedEdge, Node, NodeId }
+import ./elements { Edge, EdgeId, KeyedEdge, Node, NodeId, Properties }
 import ./patterns { Hop, NodeTest }
 import ./refusal { Refusal }
 import ./terms { Term, TermRange, property_key, terms_of }
@@ -59,11 +61,22 @@ pub const database = saved_state.Database<Graph>.new()
 
 pub fn Graph.new() -> Graph { Graph {} }
 
+// What REPLACE can't change about an edge.
+fn fixed_part(edge: Edge) -> (NodeId, Text, NodeId) { (edge.from, edge.label, edge.to) }
+
 pub Graph is saved_state.Stored {
   fn rules(before: Graph, after: Graph, edit tx: saved_state.Tx) {
-    nothing_changes = after.nodes.all_old_rows(before.nodes, _ => false)
-      and after.edges.all_old_rows(before.edges, _ => false)
-    tx.guard_rule("a node or an edge is never changed or removed", nothing_changes)
+    keeps_keys = after.nodes.all_changes(before.nodes, (_, was, now) => {
+      was is none or was?.key == now?.key
+    })
+
+    tx.guard_rule("a node keeps its key", keeps_keys)
+
+    keeps_meanings = after.edges.all_changes(before.edges, (_, was, now) => {
+      was is none or was.map(fixed_part) == now.map(fixed_part)
+    })
+
+    tx.guard_rule("an edge keeps its label and its ends", keeps_meanings)
 
     ends_exist = after.edges.all_new_values(
       before.edges,
@@ -77,9 +90,9 @@ pub Graph is saved_state.Stored {
       and after.edges.all_changes(before.edges, (id, _, _) => id < edge_count)
     tx.guard_rule("nodes and edges are numbered with no gaps", has_no_gaps)
 
-    // **Every commit only adds to the graph, and numbers what it adds after what was there.**
+    // **No commit leaves an edge without both of its ends, or gives its number to another edge.**
     if not tx.skips_proof {
-      proved require if before.is_valid() { after.is_valid() and after.has_grown_from(before) }
+      proved require if before.is_valid() { after.is_valid() and after.keeps_numbers_of(before) }
     }
   }
 }
@@ -100,14 +113,16 @@ pub spec fn Graph.is_valid(self) -> Bool {
 
 pub proof fn new_graph_is_valid() { claim Graph().is_valid() }
 
-// It has all of the earlier graph's nodes and edges, unchanged.
-pub spec fn Graph.has_grown_from(self, earlier: Graph) -> Bool {
-  (every id: NodeId {
-    if earlier.node_row(id) is not none { identical(@node_row(id), earlier.node_row(id)) }
-  })
-    and every id: EdgeId {
-      if earlier.edge_row(id) is not none { identical(@edge_row(id), earlier.edge_row(id)) }
+// Each of the earlier graph's numbers still means the same edge.
+pub spec fn Graph.keeps_numbers_of(self, earlier: Graph) -> Bool {
+  every id: EdgeId {
+    if earlier.edge_row(id) is some(was) {
+      @edge_row(id) is some(edge)
+        and edge.from == was.from
+        and edge.to == was.to
+        and edge.label == was.label
     }
+  }
 }
 
 // The store lists each edge under the four keys that `add_keys` is proved to give it. That has to
@@ -165,51 +180,6 @@ pub spec fn Graph.touches(self, id: EdgeId, node: NodeId) -> Bool {
 pub spec fn Graph.joins(self, id: EdgeId, one: NodeId, other: NodeId) -> Bool {
   @edge_row(id) is some(edge)
     and ((edge.from == one and edge.to == other) or (edge.from == other and edge.to == one))
-}
-
-// ## Adding
-
-pub type Addition = node(Node) | edge(KeyedEdge)
-
-pub fn Graph.add(edit self, addition: Addition) {
-  // A new edge gets the next id, and no other edge changes.
-  claim @edges.size() == old @edges.size() + (if succeeds and addition is :edge(_) { 1 } else { 0 })
-  claim every id: EdgeId {
-    if id != old @edges.size() { identical(@edges.row(id), (old @edges).row(id)) }
-  }
-
-  // The same goes for a new node.
-  claim @nodes.size() == old @nodes.size() + (if succeeds and addition is :node(_) { 1 } else { 0 })
-  claim every id: NodeId {
-    if id != old @nodes.size() { identical(@nodes.row(id), (old @nodes).row(id)) }
-  }
-
-  // What's stored is what was given.
-  claim if succeeds and addition is :node(node) {
-    identical(@node_row(old @nodes.size()), some(node))
-  }
-
-  claim if succeeds and addition is :edge(given) {
-    @edge_row(old @edges.size()) is some(edge)
-      and edge.label == given.label
-      and identical(edge.properties, given.properties)
-      and @has_key(edge.from, given.from)
-      and @has_key(edge.to, given.to)
-  }
-
-  claim @has_grown_from(old self)
-  claim if (old self).is_valid() { @is_valid() }
-
-  match addition {
-    :node(node) => {
-      if @find_node(node.key) is not none { fail Refusal.duplicate_node(node.key) }
-      @nodes.insert(@nodes.size(), node)
-    }
-    :edge(KeyedEdge { from, to, label, properties }) => {
-      edge = Edge { from: @id_of(from), to: @id_of(to), label, properties }
-      @edges.insert(@edges.size(), edge)
-    }
-  }
 }
 
 // ## Reading

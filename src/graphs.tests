@@ -1,4 +1,5 @@
 // These break each rule in `Graph.rules` on purpose, which no command does.
+import ./elements { Value }
 import ./fixtures { graph_of }
 
 fn is_allowed(make_edit: fn(edit Graph)) -> Bool {
@@ -11,8 +12,13 @@ fn is_allowed(make_edit: fn(edit Graph)) -> Bool {
 
 fn edge_to(node: NodeId) -> Edge { Edge { from: 0, to: node, label: "R", properties: Map() } }
 
-test "what a snapshot holds can't be changed or removed" {
+test "a node keeps its key, and an edge its label and its ends" {
+  properties: Properties = Map.of_pairs([("x", Value.integer(1))])
+  expect is_allowed(graph => graph.edges.put(0, Edge { ..edge_to(1), properties }))
+  expect is_allowed(graph => graph.nodes.put(1, Node { key: "b", properties }))
   expect not is_allowed(graph => graph.edges.put(0, edge_to(0)))
+  expect not is_allowed(graph => graph.edges.put(0, Edge { ..edge_to(1), from: 1 }))
+  expect not is_allowed(graph => graph.edges.put(0, Edge { ..edge_to(1), label: "S" }))
   expect not is_allowed(graph => graph.edges.remove(0))
   expect not is_allowed(graph => graph.nodes.put(1, Node { key: "c" }))
 }

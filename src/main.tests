@@ -18,15 +18,15 @@ fn send(connection: Str, request: Str) -> Text {
 }
 
 // Sends a whole transaction without waiting for replies, and returns the reply to its COMMIT.
-fn commit(connection: Str, additions: [Str]) -> Text {
-  request = "BEGIN\n{additions.join("\n")}\nCOMMIT\n"
+fn commit(connection: Str, changes: [Str]) -> Text {
+  request = "BEGIN\n{changes.join("\n")}\nCOMMIT\n"
 
   // On a slow disk, that reply comes well after the others.
   replies = write_bytes_until(connection, request, 1m, reply => {
-    reply.bytes().count(byte => byte == '\n') == additions.size + 2
+    reply.bytes().count(byte => byte == '\n') == changes.size + 2
   })
 
-  replies.bytes().utf8_lossy().lines().get(additions.size + 1) else ""
+  replies.bytes().utf8_lossy().lines().get(changes.size + 1) else ""
 }
 
 fn exists(element: Str) -> Bool {
@@ -84,6 +84,9 @@ test "one bad line keeps a whole transaction from being saved" {
   (bad_line, code) = each(
     ("NODE (#a)", "ERR exists"),
     ("EDGE (#a)-[:R]->(#nobody)", "ERR missing"),
+    ("REPLACE (#nobody)", "ERR missing"),
+    (`REPLACE 0 {}`, "ERR missing"),
+    ("REPLACE oops", "ERR aborted"),
     ("NODE oops", "ERR aborted"),
     ("EDGE oops", "ERR aborted"),
     ("BEGIN", "ERR aborted"),
@@ -334,6 +337,75 @@ test "a session's cursors are its own, and it can have only so many" {
     expect send("owner", "MATCH ()") == "ERR limit a session has at most 32 open cursors"
     expect send("other", each("FETCH 1", "CLOSE 1")).starts_with("ERR missing")
     expect send("owner", "CLOSE 1\nMATCH ()\nFETCH 2\nMATCH ()") == "OK\nOK 33\nDONE 0 0\nOK 34"
+  })
+}
+
+// ## Replacing and deleting
+
+fn with_partners(scenario: fn()) {
+  with_server(() => {
+    expect commit("writer", [
+      "NODE (#acme:Company)",
+      "NODE (#bolt:Company)",
+      `NODE (#dam:Project {name: "High Dam", budget: 900})`,
+      `NODE (#mill:Project {budget: 200})`,
+      `EDGE (#acme)-[:PARTNER {since: 2019}]->(#bolt)`,
+      "EDGE (#bolt)-[:PARTNER]->(#dam)",
+      "EDGE (#mill)-[:PARTNER]->(#dam)",
+    ]) == "OK"
+    scenario()
+  })
+}
+
+const projects = `(#acme)-[:PARTNER*2..4]-(:Project {budget >= 100})`
+const path_to_mill = `PATH {"nodes":["acme","bolt","dam","mill"],"edges":[0,1,2]}`
+
+// The PATH lines of a new cursor, sorted.
+fn paths_of(pattern: Str) -> List<Text> {
+  expect send("searcher", "MATCH {pattern}") == "OK 1"
+  paths = fetch_all("searcher", "100")
+  close("searcher")
+  paths.sorted()
+}
+
+test "REPLACE leaves just the new labels and properties, and they survive a power failure" {
+  with_partners(() => {
+    changes = [`REPLACE (#dam:Project:Closed {budget: 50})`, `REPLACE 0 {until: 2026}`]
+    expect commit("writer", changes) == "OK"
+    if each(false, true) {
+      power_loss()
+      start([])
+    }
+
+    expect send("reader", "GET #dam")
+      == `OK {"key":"dam","labels":["Project","Closed"],"properties":{"budget":50}}`
+    expect send("reader", "GET 0")
+      == `OK {"from":"acme","to":"bolt","label":"PARTNER","properties":{"until":2026}}`
+    expect paths_of(projects) == [path_to_mill]
+    expect paths_of(`()-[{since: 2019}]->()`).is_empty()
+  })
+}
+
+test "a REPLACE that only reorders labels and properties is saved too" {
+  with_server(() => {
+    expect commit("writer", [`NODE (#a:A:B {x: 1, y: 2})`]) == "OK"
+    expect commit("writer", [`REPLACE (#a:B:A {y: 2, x: 1})`]) == "OK"
+    power_loss()
+    start([])
+    expect send("reader", "GET #a")
+      == `OK {"key":"a","labels":["B","A"],"properties":{"y":2,"x":1}}`
+  })
+}
+
+test "of two sessions that replace the same thing, the later commit wins" {
+  with_partners(() => {
+    for name in ["A", "B"] {
+      expect send(name, "BEGIN\nREPLACE (#acme:{name})") == "OK\nOK"
+    }
+
+    (first, last) = each(("A", "B"), ("B", "A"))
+    expect send(first, "COMMIT") == "OK" and send(last, "COMMIT") == "OK"
+    expect send("reader", "GET #acme").contains("[\"{last}\"]")
   })
 }
 

@@ -2,7 +2,7 @@
 import scan { Scanner }
 import ./cursors { CursorId, Fetch }
 import ./elements { EdgeId }
-import ./graphs { Addition }
+import ./graphs { Change }
 import ./pattern_syntax { read_pattern }
 import ./patterns { Pattern }
 import ./refusal { Refusal }
@@ -13,11 +13,11 @@ const max_page_size = 10_000
 const default_allowance = 10_000
 const max_allowance = 100_000
 
-pub type Verb = begin | node | edge | commit | rollback | get | match | fetch | close
+pub type Verb = begin | node | edge | replace | commit | rollback | get | match | fetch | close
 
 pub type Request =
   | begin
-  | add(Addition)
+  | change(Change)
   | commit
   | rollback
   | get_node(key: Text)
@@ -43,8 +43,9 @@ fn read_request(verb: Verb, line: Str) -> Request {
   scanner.skip_while(syntax.name_bytes)
   request: Request = match verb {
     :begin => :begin
-    :node => :add(:node(syntax.read_node(edit scanner)))
-    :edge => :add(:edge(syntax.read_edge(edit scanner)))
+    :node => :change(:add_node(syntax.read_node(edit scanner)))
+    :edge => :change(:add_edge(syntax.read_edge(edit scanner)))
+    :replace => :change(read_replace(edit scanner))
     :commit => :commit
     :rollback => :rollback
     :get => read_get(edit scanner)
@@ -57,9 +58,20 @@ fn read_request(verb: Verb, line: Str) -> Request {
   request
 }
 
+fn read_replace(edit scanner: Scanner) -> Change {
+  if scanner.skip_to_token() == '(' { return :replace_node(syntax.read_node(edit scanner)) }
+  id = read_edge_id(edit scanner, "a node")
+  :replace_edge(id, syntax.read_braced_properties(edit scanner))
+}
+
 fn read_get(edit scanner: Scanner) -> Request {
   if scanner.skip_to_token() == '#' { return :get_node(syntax.read_key(edit scanner)) }
-  :get_edge(syntax.read_number(edit scanner, "#key, or an edge's number", 0, Size.max_items()))
+  :get_edge(read_edge_id(edit scanner, "#key"))
+}
+
+// `other` is what else could have come here, for the error message.
+fn read_edge_id(edit scanner: Scanner, other: Str) -> EdgeId {
+  syntax.read_number(edit scanner, "{other}, or an edge's number", 0, Size.max_items())
 }
 
 fn read_fetch(edit scanner: Scanner) -> Fetch {

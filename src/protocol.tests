@@ -1,5 +1,5 @@
 import json
-import ./elements { Value }
+import ./elements { Node, Value }
 
 fn problem_with(line: [u8]) -> Text {
   _ = parse(line) catch refusal { return refusal.reply() }
@@ -7,7 +7,7 @@ fn problem_with(line: [u8]) -> Text {
 }
 
 fn value_of(spelling: Str) -> Value? {
-  :add(:node(node)) = parse("NODE (#a \{x: {spelling}})") else return none
+  :change(:add_node(node)) = parse("NODE (#a \{x: {spelling}})") else return none
   node.properties.get("x")
 }
 
@@ -35,6 +35,13 @@ expect parse("EDGE (#a)-[]->(#b)") fails :syntax(12, _)
 expect parse("NODE (#a) (#b)") fails :syntax(11, _)
 expect problem_with(concat(["NODE ", [0xff]])) == "ERR syntax at column 1: the line isn't UTF-8"
 expect parse("") fails :unknown_command
+
+test "REPLACE takes a node, or an edge's number and braces" {
+  expect parse("replace(#a)") == :change(:replace_node(Node { key: "a" }))
+  expect parse(`REPLACE 7{ }`) == :change(:replace_edge(7, Map()))
+  rest = each("", "7", "#a", `7 :R {}`, `-1 {}`, `7 {x: 1, x: 1}`, `7 {} {}`, "(#a)-[:R]->(#b)")
+  expect parse("REPLACE {rest}") fails :syntax(_, _)
+}
 
 expect parse("FETCH 7") == :fetch(Fetch { cursor: 7, page_size: 100, allowance: 10_000 })
 

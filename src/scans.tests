@@ -4,7 +4,7 @@ import ./patterns { Comparison }
 fn add_nodes(edit graph: Graph, values: [Value]) {
   for value in values {
     properties: Properties = Map.of_pairs([("x", value)])
-    graph.add(:node(Node { key: "n{graph.count(:node)}", properties }))
+    graph.apply(:add_node(Node { key: "n{graph.count(:node)}", properties }))
   }
 }
 

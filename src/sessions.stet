@@ -15,7 +15,7 @@ pub fn Session.new() -> Session { Session {} }
 // sent.
 pub fn Session.respond(edit self, line: [u8], edit connection: listener.Connection) -> Text {
   @run(line, edit connection) catch Refusal(refusal) {
-    is_part = protocol.verb_of(line) is some(:begin | :node | :edge)
+    is_part = protocol.verb_of(line) is some(:begin | :node | :edge | :replace)
     if is_part and edit @transaction is some(transaction) { transaction.spoil() }
     fail refusal
   }
@@ -28,9 +28,9 @@ fn Session.run(edit self, line: [u8], edit connection: listener.Connection) -> T
       @transaction = Transaction()
       "OK"
     }
-    :add(addition) => {
+    :change(change) => {
       edit transaction = @transaction else fail Refusal.no_transaction
-      transaction.add(addition, line.size)
+      transaction.add(change, line.size)
       "OK"
     }
     :commit => {

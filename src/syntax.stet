@@ -77,6 +77,12 @@ fn read_properties(edit scanner: Scanner) -> Properties {
   properties
 }
 
+// Like `read_properties`, where the braces can't be left out.
+pub fn read_braced_properties(edit scanner: Scanner) -> Properties {
+  if scanner.skip_to_token() != '{' { fail scanner.error("expected properties in braces") }
+  read_properties(edit scanner)
+}
+
 pub fn read_node(edit scanner: Scanner) -> Node {
   scanner.expect_token("(")
   key = read_key(edit scanner)

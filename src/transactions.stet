@@ -1,28 +1,28 @@
-// A transaction collects additions in its session, so the graph sees nothing of them until COMMIT.
+// A transaction collects changes in its session, so the graph sees nothing of them until COMMIT.
 import error
 import server/rules
 import server/saved_state
-import ./graphs { Addition, database }
+import ./graphs { Change, database }
 import ./refusal { Refusal }
 
 // Other writers wait while a commit is applied, so these keep it short.
-const max_additions = 10_000
+const max_changes = 10_000
 const max_bytes = 1 << 20
 
 pub type Transaction {
-  additions: List<Addition> = [],
-  bytes: Size = 0,  // the size of the lines that the additions came in
+  changes: List<Change> = [],
+  bytes: Size = 0,  // the size of the lines that the changes came in
   is_spoiled: Bool = false,
 }
 
 pub fn Transaction.new() -> Transaction { Transaction {} }
 
-pub fn Transaction.add(edit self, take addition: Addition, line_size: Size) {
-  if @additions.size >= max_additions or line_size > max_bytes - @bytes {
-    fail Refusal.limit("a transaction has at most {max_additions} additions and {max_bytes} bytes")
+pub fn Transaction.add(edit self, take change: Change, line_size: Size) {
+  if @changes.size >= max_changes or line_size > max_bytes - @bytes {
+    fail Refusal.limit("a transaction has at most {max_changes} changes and {max_bytes} bytes")
   }
 
-  @additions.push(addition)
+  @changes.push(change)
   @bytes += line_size
 }
 
@@ -30,7 +30,7 @@ pub fn Transaction.add(edit self, take addition: Addition, line_size: Size) {
 // that refusal, and the rest mustn't be saved without that part.
 pub fn Transaction.spoil(edit self) { @is_spoiled = true }
 
-// Saves all of the additions or none, and returns once they're on disk.
+// Saves all of the changes or none, and returns once they're on disk.
 pub fn Transaction.commit(self) {
   // **A transaction is one change to the store,** and is confirmed only if that change was.
   claim saved_state.Database.change.calls.size <= 1
@@ -39,7 +39,7 @@ pub fn Transaction.commit(self) {
 
   if @is_spoiled { fail Refusal.spoiled }
   database.change(rules.no_caller(), (graph, _) => {
-    for addition in @additions { graph.add(addition) }
+    for change in @changes { graph.apply(change) }
   }) catch error.Error(e) {
     Log.line("can't save a transaction: {e}")
     fail if e.had_no_effect() { Refusal.not_saved } else { Refusal.maybe_saved }

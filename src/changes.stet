@@ -1,0 +1,95 @@
+// What each line of a transaction does to the graph.
+part of graphs
+
+pub type Change =
+  | add_node(Node)
+  | add_edge(KeyedEdge)
+  | replace_node(Node)
+  | replace_edge(id: EdgeId, properties: Properties)
+
+pub fn Graph.apply(edit self, change: Change) {
+  claim if (old self).is_valid() { @is_valid() and @keeps_numbers_of(old self) }
+
+  match change {
+    :add_node(node) => @add_node(node)
+    :add_edge(edge) => @add_edge(edge)
+    :replace_node(node) => @replace_node(node)
+    :replace_edge(id, properties) => @replace_edge(id, properties)
+  }
+}
+
+fn Graph.add_node(edit self, node: Node) {
+  spec id = old @nodes.size()
+
+  // What's stored is what was given, under the next id, and nothing else changes.
+  claim if succeeds {
+    identical(@node_row(id), some(node)) and @nodes.size() == id + 1
+  }
+
+  claim @differs_at_node(old self, id)
+  claim if fails { identical(self, old self) }
+
+  if @find_node(node.key) is not none { fail Refusal.duplicate_node(node.key) }
+  @nodes.insert(@nodes.size(), node)
+}
+
+fn Graph.add_edge(edit self, given: KeyedEdge) {
+  spec id = old @edges.size()
+
+  // The same goes for a new edge.
+  claim if succeeds {
+    @edge_row(id) is some(edge)
+      and edge.label == given.label
+      and identical(edge.properties, given.properties)
+      and @has_key(edge.from, given.from)
+      and @has_key(edge.to, given.to)
+      and @edges.size() == id + 1
+  }
+
+  claim @differs_at_edge(old self, id)
+  claim if fails { identical(self, old self) }
+
+  KeyedEdge { from, to, label, properties } = given
+  edge = Edge { from: @id_of(from), to: @id_of(to), label, properties }
+  @edges.insert(@edges.size(), edge)
+}
+
+fn Graph.replace_node(edit self, node: Node) {
+  // The node with this key becomes what was given, and keeps its edges.
+  claim if succeeds {
+    (old self).find_node(node.key) is some(id)
+      and identical(@node_row(id), some(node))
+      and @differs_at_node(old self, id)
+  }
+
+  claim if fails { identical(self, old self) }
+
+  @nodes.put(@id_of(node.key), node)
+}
+
+fn Graph.replace_edge(edit self, id: EdgeId, properties: Properties) {
+  // An edge that's there gets just these properties, and nothing else changes.
+  claim match (old self).edge_row(id) {
+    some(was) => succeeds and identical(@edge_row(id), some(Edge { ..was, properties }))
+    none => fails and identical(self, old self)
+  }
+
+  claim @differs_at_edge(old self, id)
+
+  edge = @edges.get(id) else fail Refusal.missing_edge(id)
+  @edges.put(id, Edge { ..edge, properties })
+}
+
+// ## Words for those claims
+
+spec fn Graph.differs_at_node(self, was: Graph, id: Int) -> Bool {
+  identical(@edges, was.edges) and every other: NodeId {
+    other == id or identical(@node_row(other), was.node_row(other))
+  }
+}
+
+spec fn Graph.differs_at_edge(self, was: Graph, id: Int) -> Bool {
+  identical(@nodes, was.nodes) and every other: EdgeId {
+    other == id or identical(@edge_row(other), was.edge_row(other))
+  }
+}
