@@ -6,6 +6,7 @@ pub type Change =
   | add_edge(KeyedEdge)
   | replace_node(Node)
   | replace_edge(id: EdgeId, properties: Properties)
+  | delete_edge(EdgeId)
 
 pub fn Graph.apply(edit self, change: Change) {
   claim if (old self).is_valid() { @is_valid() and @keeps_numbers_of(old self) }
@@ -15,6 +16,7 @@ pub fn Graph.apply(edit self, change: Change) {
     :add_edge(edge) => @add_edge(edge)
     :replace_node(node) => @replace_node(node)
     :replace_edge(id, properties) => @replace_edge(id, properties)
+    :delete_edge(id) => @delete_edge(id)
   }
 }
 
@@ -34,7 +36,7 @@ fn Graph.add_node(edit self, node: Node) {
 }
 
 fn Graph.add_edge(edit self, given: KeyedEdge) {
-  spec id = old @edges.size()
+  spec id = (old self).next_edge_id()
 
   // The same goes for a new edge.
   claim if succeeds {
@@ -43,7 +45,7 @@ fn Graph.add_edge(edit self, given: KeyedEdge) {
       and identical(edge.properties, given.properties)
       and @has_key(edge.from, given.from)
       and @has_key(edge.to, given.to)
-      and @edges.size() == id + 1
+      and @next_edge_id() == id + 1
   }
 
   claim @differs_at_edge(old self, id)
@@ -51,7 +53,7 @@ fn Graph.add_edge(edit self, given: KeyedEdge) {
 
   KeyedEdge { from, to, label, properties } = given
   edge = Edge { from: @id_of(from), to: @id_of(to), label, properties }
-  @edges.insert(@edges.size(), edge)
+  @edges.insert(@next_edge_id(), edge)
 }
 
 fn Graph.replace_node(edit self, node: Node) {
@@ -78,6 +80,17 @@ fn Graph.replace_edge(edit self, id: EdgeId, properties: Properties) {
 
   edge = @edges.get(id) else fail Refusal.missing_edge(id)
   @edges.put(id, Edge { ..edge, properties })
+}
+
+fn Graph.delete_edge(edit self, id: EdgeId) {
+  // Just this edge goes, and its number stays used.
+  claim succeeds == ((old self).edge_row(id) is not none)
+  claim @edge_row(id) is none and @differs_at_edge(old self, id)
+  claim @next_edge_id() == (old self).next_edge_id()
+
+  if not @edges.has(id) { fail Refusal.missing_edge(id) }
+  @edges.remove(id)
+  @deleted_edges += 1
 }
 
 // ## Words for those claims

@@ -53,6 +53,7 @@ EdgeIndexes is store.Indexes<EdgeId, Edge> {
 pub type Graph {
   nodes: store.Table<NodeId, Node, store.InMemory, NodeIndexes> = store.Table(),
   edges: store.Table<EdgeId, Edge, store.InMemory, EdgeIndexes> = store.Table(),
+  deleted_edges: Size = 0,  // how many there have ever been
 }
 
 pub Graph is store.Tables
@@ -60,6 +61,10 @@ pub Graph is store.Tables
 pub const database = saved_state.Database<Graph>.new()
 
 pub fn Graph.new() -> Graph { Graph {} }
+
+// Every edge that was ever added is either there or counted as deleted. So no number is given
+// twice, and data that was saved before anything could be deleted needs no conversion.
+fn Graph.next_edge_id(self) -> Int { @edges.size() + @deleted_edges }
 
 // What REPLACE can't change about an edge.
 fn fixed_part(edge: Edge) -> (NodeId, Text, NodeId) { (edge.from, edge.label, edge.to) }
@@ -73,7 +78,7 @@ pub Graph is saved_state.Stored {
     tx.guard_rule("a node keeps its key", keeps_keys)
 
     keeps_meanings = after.edges.all_changes(before.edges, (_, was, now) => {
-      was is none or was.map(fixed_part) == now.map(fixed_part)
+      was is none or now is none or was.map(fixed_part) == now.map(fixed_part)
     })
 
     tx.guard_rule("an edge keeps its label and its ends", keeps_meanings)
@@ -85,10 +90,15 @@ pub Graph is saved_state.Stored {
     )
     tx.guard_rule("both ends of an edge exist", ends_exist)
 
-    (node_count, edge_count) = (after.nodes.size(), after.edges.size())
-    has_no_gaps = after.nodes.all_changes(before.nodes, (id, _, _) => id < node_count)
-      and after.edges.all_changes(before.edges, (id, _, _) => id < edge_count)
-    tx.guard_rule("nodes and edges are numbered with no gaps", has_no_gaps)
+    (node_count, first_edge, next_edge) =
+      (after.nodes.size(), before.next_edge_id(), after.next_edge_id())
+    has_new_numbers = first_edge <= next_edge
+      and after.nodes.all_changes(before.nodes, (id, _, _) => id < node_count)
+      and after.edges.all_changes(before.edges, (id, was, _) => {
+        was is not none or first_edge <= id < next_edge
+      })
+
+    tx.guard_rule("a number is never given twice, or skipped", has_new_numbers)
 
     // **No commit leaves an edge without both of its ends, or gives its number to another edge.**
     if not tx.skips_proof {
@@ -102,22 +112,26 @@ pub Graph is saved_state.Stored {
 pub spec fn Graph.node_row(self, id: NodeId) -> Node? { @nodes.row(id) }
 pub spec fn Graph.edge_row(self, id: EdgeId) -> Edge? { @edges.row(id) }
 
-// The ids in use are just those below the counts, and every edge has both of its ends.
+// Every id in use is below the next one, and every edge has both of its ends.
 pub spec fn Graph.is_valid(self) -> Bool {
-  (every id: NodeId { (@node_row(id) is not none) == (id < @nodes.size()) })
-    and (every id: EdgeId { (@edge_row(id) is not none) == (id < @edges.size()) })
+  (every id: NodeId {
+    if @node_row(id) is not none { id < @nodes.size() }
+  })
     and every id: EdgeId {
-      if @edge_row(id) is some(edge) { edge.from < @nodes.size() and edge.to < @nodes.size() }
+      if @edge_row(id) is some(edge) {
+        id < @next_edge_id() and @node_row(edge.from) is not none and @node_row(edge.to) is not none
+      }
     }
 }
 
 pub proof fn new_graph_is_valid() { claim Graph().is_valid() }
 
-// Each of the earlier graph's numbers still means the same edge.
+// A number that the earlier graph had given out means the same edge, or else none. So once its edge
+// has gone, it stays unused.
 pub spec fn Graph.keeps_numbers_of(self, earlier: Graph) -> Bool {
-  every id: EdgeId {
-    if earlier.edge_row(id) is some(was) {
-      @edge_row(id) is some(edge)
+  @next_edge_id() >= earlier.next_edge_id() and every id: EdgeId {
+    if id < earlier.next_edge_id() and @edge_row(id) is some(edge) {
+      earlier.edge_row(id) is some(was)
         and edge.from == was.from
         and edge.to == was.to
         and edge.label == was.label
@@ -193,10 +207,12 @@ pub fn Graph.find_node(self, key: Str) -> NodeId? {
 
 pub fn Graph.id_of(self, key: Str) -> NodeId { @find_node(key) else fail Refusal.missing_node(key) }
 
-pub fn Graph.node(self, id: NodeId) -> Node { @nodes.get(id) else panic("nodes are never removed") }
+pub fn Graph.node(self, id: NodeId) -> Node {
+  @nodes.get(id) else panic("the id came from this graph")
+}
 
 pub fn Graph.key_of(self, id: NodeId) -> Text {
-  @nodes.read(id, node => node.key) else panic("nodes are never removed")
+  @nodes.read(id, node => node.key) else panic("the id came from this graph")
 }
 
 pub fn Graph.keyed_edge(self, id: EdgeId) -> KeyedEdge {
@@ -221,24 +237,24 @@ pub data IdRange { start: Size, end: Size }
 pub spec fn IdRange.has(self, id: Size) -> Bool { @start <= id < @end }
 
 // Every edge's id is in this range.
-pub fn Graph.edge_ids(self) -> IdRange { IdRange { start: 0, end: @edges.size() } }
+pub fn Graph.edge_ids(self) -> IdRange { IdRange { start: 0, end: @next_edge_id() } }
 
 pub fn Graph.node_fits(self, id: NodeId, test: NodeTest) -> Bool {
   claim result == @node_passes(id, test)
 
-  @nodes.read(id, node => test.accepts(node)) else panic("nodes are never removed")
+  @nodes.read(id, node => test.accepts(node)) else panic("the id came from this graph")
 }
 
 pub fn Graph.edge_fits(self, id: EdgeId, hop: Hop, near: NodeId) -> Bool {
   claim if @touches(id, near) { result == @edge_passes(id, hop, near) }
 
-  @edges.read(id, edge => hop.accepts(edge, near)) else panic("edges are never removed")
+  @edges.read(id, edge => hop.accepts(edge, near)) else panic("the id came from this graph")
 }
 
 pub fn Graph.ends_of(self, id: EdgeId) -> (NodeId, NodeId) {
   claim @edge_row(id) is some(edge) and result == (edge.from, edge.to)
 
-  @edges.read(id, edge => (edge.from, edge.to)) else panic("edges are never removed")
+  @edges.read(id, edge => (edge.from, edge.to)) else panic("the id came from this graph")
 }
 
 // The first of a node's edges in `ids` that has the hop's label and direction.
@@ -303,7 +319,7 @@ pub fn Graph.sort_key(self, kind: Kind, id: Size, name: Str) -> Text {
     :edge => @edges.read(id, edge => property_key(edge.properties, name))
   }
 
-  key else panic("nothing is ever removed")
+  key else panic("the id came from this graph")
 }
 
 pub fn Graph.count_terms(self, kind: Kind, range: TermRange) -> Size {

@@ -2,8 +2,12 @@
 import ./elements { Value }
 import ./fixtures { graph_of }
 
-fn is_allowed(make_edit: fn(edit Graph)) -> Bool {
-  before = graph_of("NODE (#a)\nNODE (#b)\nEDGE (#a)-[:R]->(#b)")
+const two_nodes = "NODE (#a)\nNODE (#b)\nEDGE (#a)-[:R]->(#b)"
+
+fn is_allowed(make_edit: fn(edit Graph)) -> Bool { is_allowed_after(two_nodes, make_edit) }
+
+fn is_allowed_after(commands: Text, make_edit: fn(edit Graph)) -> Bool {
+  before = graph_of(commands)
   var after = copy before, tx = saved_state.fake_tx("", Moment.epoch())
   make_edit(edit after)
   saved_state.run_rules(before, after, edit tx)
@@ -19,7 +23,6 @@ test "a node keeps its key, and an edge its label and its ends" {
   expect not is_allowed(graph => graph.edges.put(0, edge_to(0)))
   expect not is_allowed(graph => graph.edges.put(0, Edge { ..edge_to(1), from: 1 }))
   expect not is_allowed(graph => graph.edges.put(0, Edge { ..edge_to(1), label: "S" }))
-  expect not is_allowed(graph => graph.edges.remove(0))
   expect not is_allowed(graph => graph.nodes.put(1, Node { key: "c" }))
 }
 
@@ -35,4 +38,14 @@ test "a new node or edge can't skip a number" {
   expect not is_allowed(graph => {
     for id in [1, 3] { graph.edges.put(id, edge_to(1)) }
   })
+}
+
+test "an edge's number can't be freed, or given out again" {
+  expect is_allowed(graph => graph.delete_edge(0))
+  expect not is_allowed(graph => graph.edges.remove(0))
+
+  deleted = "{two_nodes}\nDELETE 0"
+  expect is_allowed_after(deleted, graph => graph.edges.put(1, edge_to(1)))
+  expect not is_allowed_after(deleted, graph => graph.edges.put(0, edge_to(1)))
+  expect not is_allowed_after(deleted, graph => { graph.deleted_edges = 0 })
 }

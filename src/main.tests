@@ -86,6 +86,8 @@ test "one bad line keeps a whole transaction from being saved" {
     ("EDGE (#a)-[:R]->(#nobody)", "ERR missing"),
     ("REPLACE (#nobody)", "ERR missing"),
     (`REPLACE 0 {}`, "ERR missing"),
+    ("DELETE 0", "ERR missing"),
+    ("DELETE oops", "ERR aborted"),
     ("REPLACE oops", "ERR aborted"),
     ("NODE oops", "ERR aborted"),
     ("EDGE oops", "ERR aborted"),
@@ -406,6 +408,31 @@ test "of two sessions that replace the same thing, the later commit wins" {
     (first, last) = each(("A", "B"), ("B", "A"))
     expect send(first, "COMMIT") == "OK" and send(last, "COMMIT") == "OK"
     expect send("reader", "GET #acme").contains("[\"{last}\"]")
+  })
+}
+
+test "an edge's number is used up, even if the edge is deleted at once and the server restarts" {
+  with_partners(() => {
+    edge = "EDGE (#acme)-[:OWNS]->(#mill)"
+    expect commit("writer", ["DELETE 2"]) == "OK"
+    expect commit("writer", [edge, `REPLACE 3 {x: 1}`, "DELETE 3"]) == "OK"
+    expect commit("writer", [edge, "DELETE 2"]) == "ERR missing there is no edge 2"
+    power_loss()
+    start([])
+    expect commit("after", [edge]) == "OK"
+    expect ["0", "1", "2", "3", "4", "5"].filter(id => exists(id)) == ["0", "1", "4"]
+    expect paths_of("()-[]->(#mill)") == [`PATH {"nodes":["acme","mill"],"edges":[4]}`]
+    expect paths_of("()-[]->()").size == 3
+  })
+}
+
+test "REPLACE and DELETE need a transaction, and spoil it if they're refused" {
+  with_partners(() => {
+    expect send("writer", each("DELETE 0", `REPLACE 0 {}`)).starts_with("ERR state")
+    expect send("writer", "BEGIN\nDELETE 0") == "OK\nOK"
+    expect send("writer", each("REPLACE 1", "DELETE 1 DETACH")).starts_with("ERR syntax")
+    expect send("writer", "COMMIT").starts_with("ERR aborted")
+    expect exists("0")
   })
 }
 

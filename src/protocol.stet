@@ -13,7 +13,18 @@ const max_page_size = 10_000
 const default_allowance = 10_000
 const max_allowance = 100_000
 
-pub type Verb = begin | node | edge | replace | commit | rollback | get | match | fetch | close
+pub type Verb =
+  | begin
+  | node
+  | edge
+  | replace
+  | delete
+  | commit
+  | rollback
+  | get
+  | match
+  | fetch
+  | close
 
 pub type Request =
   | begin
@@ -46,6 +57,7 @@ fn read_request(verb: Verb, line: Str) -> Request {
     :node => :change(:add_node(syntax.read_node(edit scanner)))
     :edge => :change(:add_edge(syntax.read_edge(edit scanner)))
     :replace => :change(read_replace(edit scanner))
+    :delete => :change(:delete_edge(read_edge_id(edit scanner, "#key")))
     :commit => :commit
     :rollback => :rollback
     :get => read_get(edit scanner)

@@ -5,7 +5,7 @@ import ./terms { Term, TermRange }
 
 type Place = id(Size) | term(Term)
 
-// Candidates that follow one another, by id or in an index.
+// Candidates that follow one another, by id or in an index, from `next` on. Ids may have gaps.
 data Run { next: Place, left: Size }
 
 // The runs are in reverse order.

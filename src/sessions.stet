@@ -15,7 +15,7 @@ pub fn Session.new() -> Session { Session {} }
 // sent.
 pub fn Session.respond(edit self, line: [u8], edit connection: listener.Connection) -> Text {
   @run(line, edit connection) catch Refusal(refusal) {
-    is_part = protocol.verb_of(line) is some(:begin | :node | :edge | :replace)
+    is_part = protocol.verb_of(line) is some(:begin | :node | :edge | :replace | :delete)
     if is_part and edit @transaction is some(transaction) { transaction.spoil() }
     fail refusal
   }
