@@ -6,6 +6,7 @@ pub type Change =
   | add_edge(KeyedEdge)
   | replace_node(Node)
   | replace_edge(id: EdgeId, properties: Properties)
+  | delete_node(key: Text, detach: Bool)
   | delete_edge(EdgeId)
 
 pub fn Graph.apply(edit self, change: Change) {
@@ -16,23 +17,27 @@ pub fn Graph.apply(edit self, change: Change) {
     :add_edge(edge) => @add_edge(edge)
     :replace_node(node) => @replace_node(node)
     :replace_edge(id, properties) => @replace_edge(id, properties)
+    :delete_node(key, detach) => {
+      if detach { @detach(@id_of(key)) }
+      @delete_node(key)
+    }
     :delete_edge(id) => @delete_edge(id)
   }
 }
 
 fn Graph.add_node(edit self, node: Node) {
-  spec id = old @nodes.size()
+  spec id = (old self).next_node_id()
 
   // What's stored is what was given, under the next id, and nothing else changes.
   claim if succeeds {
-    identical(@node_row(id), some(node)) and @nodes.size() == id + 1
+    identical(@node_row(id), some(node)) and @next_node_id() == id + 1
   }
 
   claim @differs_at_node(old self, id)
   claim if fails { identical(self, old self) }
 
   if @find_node(node.key) is not none { fail Refusal.duplicate_node(node.key) }
-  @nodes.insert(@nodes.size(), node)
+  @nodes.insert(@next_node_id(), node)
 }
 
 fn Graph.add_edge(edit self, given: KeyedEdge) {
@@ -80,6 +85,33 @@ fn Graph.replace_edge(edit self, id: EdgeId, properties: Properties) {
 
   edge = @edges.get(id) else fail Refusal.missing_edge(id)
   @edges.put(id, Edge { ..edge, properties })
+}
+
+fn Graph.delete_node(edit self, key: Str) {
+  // Just the node with this key goes.
+  claim if succeeds {
+    (old self).find_node(key) is some(id)
+      and @node_row(id) is none
+      and @differs_at_node(old self, id)
+  }
+
+  claim if fails { identical(self, old self) }
+
+  id = @id_of(key)
+  at_node: (NodeId, Text) = (id, any_label)
+  if @first_outgoing(at_node, 0) is not none or @first_incoming(at_node, 0) is not none {
+    fail Refusal.attached(key)
+  }
+
+  @nodes.remove(id)
+  @deleted_nodes += 1
+}
+
+// Deletes every edge at the node. A loop goes with the outgoing ones, before the others are listed.
+fn Graph.detach(edit self, node: NodeId) {
+  at_node: (NodeId, Text) = (node, any_label)
+  for id in @edges.all_with_key(it => it.outgoing, at_node).keys() { @delete_edge(id) }
+  for id in @edges.all_with_key(it => it.incoming, at_node).keys() { @delete_edge(id) }
 }
 
 fn Graph.delete_edge(edit self, id: EdgeId) {

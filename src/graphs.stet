@@ -53,7 +53,10 @@ EdgeIndexes is store.Indexes<EdgeId, Edge> {
 pub type Graph {
   nodes: store.Table<NodeId, Node, store.InMemory, NodeIndexes> = store.Table(),
   edges: store.Table<EdgeId, Edge, store.InMemory, EdgeIndexes> = store.Table(),
-  deleted_edges: Size = 0,  // how many there have ever been
+
+  // How many have ever been deleted.
+  deleted_nodes: Size = 0,
+  deleted_edges: Size = 0,
 }
 
 pub Graph is store.Tables
@@ -65,6 +68,7 @@ pub fn Graph.new() -> Graph { Graph {} }
 // Every edge that was ever added is either there or counted as deleted. So no number is given
 // twice, and data that was saved before anything could be deleted needs no conversion.
 fn Graph.next_edge_id(self) -> Int { @edges.size() + @deleted_edges }
+fn Graph.next_node_id(self) -> Int { @nodes.size() + @deleted_nodes }
 
 // What REPLACE can't change about an edge.
 fn fixed_part(edge: Edge) -> (NodeId, Text, NodeId) { (edge.from, edge.label, edge.to) }
@@ -72,7 +76,7 @@ fn fixed_part(edge: Edge) -> (NodeId, Text, NodeId) { (edge.from, edge.label, ed
 pub Graph is saved_state.Stored {
   fn rules(before: Graph, after: Graph, edit tx: saved_state.Tx) {
     keeps_keys = after.nodes.all_changes(before.nodes, (_, was, now) => {
-      was is none or was?.key == now?.key
+      was is none or now is none or was?.key == now?.key
     })
 
     tx.guard_rule("a node keeps its key", keeps_keys)
@@ -88,16 +92,26 @@ pub Graph is saved_state.Stored {
       edge => (edge.from, edge.to),
       ((from, to)) => after.nodes.has(from) and after.nodes.has(to),
     )
-    tx.guard_rule("both ends of an edge exist", ends_exist)
+    no_end_is_deleted = after.nodes.all_changes(before.nodes, (id, _, now) => {
+      now is not none
+        or (after.edges.count_by(it => it.outgoing, (id, any_label)) == 0
+          and after.edges.count_by(it => it.incoming, (id, any_label)) == 0)
+    })
 
-    (node_count, first_edge, next_edge) =
-      (after.nodes.size(), before.next_edge_id(), after.next_edge_id())
-    has_new_numbers = first_edge <= next_edge
-      and after.nodes.all_changes(before.nodes, (id, _, _) => id < node_count)
-      and after.edges.all_changes(before.edges, (id, was, _) => {
-        was is not none or first_edge <= id < next_edge
-      })
+    tx.guard_rule("both ends of an edge exist", ends_exist and no_end_is_deleted)
 
+    new_nodes = IdRange { start: before.next_node_id(), end: after.next_node_id() }
+    new_edges = IdRange { start: before.next_edge_id(), end: after.next_edge_id() }
+    has_new_numbers = new_nodes.start <= new_nodes.end
+      and new_edges.start <= new_edges.end
+      and after.nodes.all_changes(
+        before.nodes,
+        (id, was, _) => was is not none or new_nodes.has(id),
+      )
+      and after.edges.all_changes(
+        before.edges,
+        (id, was, _) => was is not none or new_edges.has(id),
+      )
     tx.guard_rule("a number is never given twice, or skipped", has_new_numbers)
 
     // **No commit leaves an edge without both of its ends, or gives its number to another edge.**
@@ -115,7 +129,7 @@ pub spec fn Graph.edge_row(self, id: EdgeId) -> Edge? { @edges.row(id) }
 // Every id in use is below the next one, and every edge has both of its ends.
 pub spec fn Graph.is_valid(self) -> Bool {
   (every id: NodeId {
-    if @node_row(id) is not none { id < @nodes.size() }
+    if @node_row(id) is not none { id < @next_node_id() }
   })
     and every id: EdgeId {
       if @edge_row(id) is some(edge) {
@@ -234,7 +248,7 @@ pub fn Graph.count(self, kind: Kind) -> Size {
 // The ids from `start`, up to but not including `end`.
 pub data IdRange { start: Size, end: Size }
 
-pub spec fn IdRange.has(self, id: Size) -> Bool { @start <= id < @end }
+pub fn IdRange.has(self, id: Size) -> Bool { @start <= id < @end }
 
 // Every edge's id is in this range.
 pub fn Graph.edge_ids(self) -> IdRange { IdRange { start: 0, end: @next_edge_id() } }

@@ -14,6 +14,11 @@ fn is_allowed_after(commands: Text, make_edit: fn(edit Graph)) -> Bool {
   tx.broken_rule is none
 }
 
+fn remove_node(edit graph: Graph, id: NodeId) {
+  graph.nodes.remove(id)
+  graph.deleted_nodes += 1
+}
+
 fn edge_to(node: NodeId) -> Edge { Edge { from: 0, to: node, label: "R", properties: Map() } }
 
 test "a node keeps its key, and an edge its label and its ends" {
@@ -29,6 +34,12 @@ test "a node keeps its key, and an edge its label and its ends" {
 test "an edge needs both of its ends" {
   expect is_allowed(graph => graph.edges.put(1, edge_to(1)))
   expect not is_allowed(graph => graph.edges.put(1, edge_to(2)))
+}
+
+test "a node can't go while it has an edge, in either direction" {
+  node = each(0, 1)
+  expect not is_allowed(graph => remove_node(edit graph, node))
+  expect is_allowed_after("{two_nodes}\nDELETE 0", graph => remove_node(edit graph, node))
 }
 
 test "a new node or edge can't skip a number" {

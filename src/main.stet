@@ -35,7 +35,10 @@ fn main() {
   system.private_file_modes()  // so that this machine's other users can't read what it saves
   options = cli.read<Options>("graph-cursors")
   folder: Path = options.data?.path() else "data"
-  with saved_state.Store = database.open_in(folder) {
+
+  // A transaction's lines are limited, but one DETACH may remove any number of edges.
+  store_options = saved_state.Options { max_change_bytes: system.no_limit }
+  with saved_state.Store = database.open_in(folder, store_options) {
     database.upkeep().run(() => run_listener(options.port))
   }
 }

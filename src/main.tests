@@ -2,7 +2,7 @@
 import random
 import tasks
 import server/scenarios {
-  checkpoint, power_loss, close, send_sigterm, set_disk_fault, start, wait, write_bytes,
+  checkpoint, kill, power_loss, close, send_sigterm, set_disk_fault, start, wait, write_bytes,
   write_bytes_until,
 }
 import ./model
@@ -87,6 +87,8 @@ test "one bad line keeps a whole transaction from being saved" {
     ("REPLACE (#nobody)", "ERR missing"),
     (`REPLACE 0 {}`, "ERR missing"),
     ("DELETE 0", "ERR missing"),
+    ("DELETE #b", "ERR missing"),
+    ("DELETE #b DETACH", "ERR missing"),
     ("DELETE oops", "ERR aborted"),
     ("REPLACE oops", "ERR aborted"),
     ("NODE oops", "ERR aborted"),
@@ -433,6 +435,75 @@ test "REPLACE and DELETE need a transaction, and spoil it if they're refused" {
     expect send("writer", each("REPLACE 1", "DELETE 1 DETACH")).starts_with("ERR syntax")
     expect send("writer", "COMMIT").starts_with("ERR aborted")
     expect exists("0")
+  })
+}
+
+test "the first line to fail gives the reply, and a node with an edge isn't deleted" {
+  with_partners(() => {
+    expect send("writer", "BEGIN\nREPLACE (#acme)\nDELETE #mill\nDELETE 9\nCOMMIT")
+      == "OK\nOK\nOK\nOK\nERR attached node #mill still has an edge"
+    expect send("reader", "GET #acme").contains("Company")
+    expect commit("writer", ["DELETE #dam"]).starts_with("ERR attached")  // Its edges lead in.
+
+    expect commit("writer", ["DELETE 2", "DELETE #mill"]) == "OK"
+    expect not exists("#mill")
+    for line in ["DELETE 2", "REPLACE (#mill)", "DELETE #mill"] {
+      expect commit("writer", [line]).starts_with("ERR missing")
+    }
+  })
+}
+
+test "DETACH takes every edge at a node, and a new node with its key has nothing of the old one" {
+  with_partners(() => {
+    changes = ["EDGE (#dam)-[:OWNS]->(#dam)", "DELETE #dam DETACH", "NODE (#dam:Project)"]
+    expect commit("writer", changes) == "OK"
+    kill()
+    start([])
+    expect commit("after", ["EDGE (#acme)-[:PARTNER]->(#dam)"]) == "OK"
+    expect not exists("1") and not exists("2") and not exists("3")
+    expect send("reader", "GET #dam") == `OK {"key":"dam","labels":["Project"],"properties":{}}`
+    expect paths_of("()-[]->()")
+      == [`PATH {"nodes":["acme","bolt"],"edges":[0]}`, `PATH {"nodes":["acme","dam"],"edges":[4]}`]
+  })
+}
+
+test "an open cursor judges by the old values, and goes through what has been deleted" {
+  with_partners(() => {
+    funded = `(:Project {budget >= 100})`
+    expect send("reader", "MATCH {projects}\nMATCH {funded}") == "OK 1\nOK 2"
+    expect send("reader", "FETCH 1 1").lines()[0]
+      == `PATH {"nodes":["acme","bolt","dam"],"edges":[0,1]}`
+    expect commit(each("writer", "reader"), [
+      "DELETE #bolt DETACH",
+      `REPLACE (#mill:Project {budget: 5})`,
+      `REPLACE (#dam:Project {budget: 1000})`,
+      `REPLACE (#acme:Project {budget: 100})`,
+    ]) == "OK"
+
+    var first = List<Text>(), second = List<Text>()
+    while not fetch_page(1, 100, 1, edit first) {}
+    while not fetch_page(2, 100, 1, edit second) {}
+    expect first == [path_to_mill]
+    expect second.sorted() == [lone("dam"), lone("mill")]
+    expect paths_of(funded) == [lone("acme"), lone("dam")]
+    expect paths_of(projects).is_empty()
+  })
+}
+
+fn lone(key: Str) -> Text { "PATH \{\"nodes\":[\"{key}\"],\"edges\":[]}" }
+
+test "an edge and a DETACH of its end leave no edge there, whichever commits first" {
+  with_partners(() => {
+    expect send("linker", "BEGIN\nEDGE (#acme)-[:PARTNER]->(#mill)") == "OK\nOK"
+    expect send("deleter", "BEGIN\nDELETE #mill DETACH") == "OK\nOK"
+    if each(true, false) {
+      expect send("deleter", "COMMIT") == "OK"
+      expect send("linker", "COMMIT") == "ERR missing there is no node #mill"
+    } else {
+      expect send("linker", "COMMIT") == "OK" and send("deleter", "COMMIT") == "OK"
+    }
+
+    expect not exists("#mill") and not exists("2") and not exists("3")
   })
 }
 

@@ -57,7 +57,7 @@ fn read_request(verb: Verb, line: Str) -> Request {
     :node => :change(:add_node(syntax.read_node(edit scanner)))
     :edge => :change(:add_edge(syntax.read_edge(edit scanner)))
     :replace => :change(read_replace(edit scanner))
-    :delete => :change(:delete_edge(read_edge_id(edit scanner, "#key")))
+    :delete => :change(read_delete(edit scanner))
     :commit => :commit
     :rollback => :rollback
     :get => read_get(edit scanner)
@@ -74,6 +74,18 @@ fn read_replace(edit scanner: Scanner) -> Change {
   if scanner.skip_to_token() == '(' { return :replace_node(syntax.read_node(edit scanner)) }
   id = read_edge_id(edit scanner, "a node")
   :replace_edge(id, syntax.read_braced_properties(edit scanner))
+}
+
+fn read_delete(edit scanner: Scanner) -> Change {
+  if scanner.skip_to_token() != '#' { return :delete_edge(read_edge_id(edit scanner, "#key")) }
+  key = syntax.read_key(edit scanner)
+  if scanner.skip_to_token() is none { return :delete_node(key, detach: false) }
+  start = scanner.offset()
+  if not scanner.eat_word(syntax.name_bytes).equals_no_case_ascii("detach") {
+    fail scanner.error_at(start, "expected DETACH, or the end of the line")
+  }
+
+  :delete_node(key, detach: true)
 }
 
 fn read_get(edit scanner: Scanner) -> Request {

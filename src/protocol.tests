@@ -43,6 +43,18 @@ test "REPLACE takes a node, or an edge's number and braces" {
   expect parse("REPLACE {rest}") fails :syntax(_, _)
 }
 
+test "DELETE takes an edge's number, or a key and perhaps DETACH in either case" {
+  expect parse("delete 7") == :change(:delete_edge(7))
+  expect parse("DELETE #detach ") == :change(:delete_node("detach", detach: false))
+  expect parse("DELETE #a {each("DETACH", "detach ", "Detach")}")
+    == :change(:delete_node("a", detach: true))
+}
+
+test "a DELETE with anything else is refused" {
+  rest = each("", "a", "(#a)", "-1", "7 DETACH", "#a DETACHED", "#a DETACH DETACH", "#a;", "#a #b")
+  expect parse("DELETE {rest}") fails :syntax(_, _)
+}
+
 expect parse("FETCH 7") == :fetch(Fetch { cursor: 7, page_size: 100, allowance: 10_000 })
 
 expect parse("FETCH 7 10000 100000")

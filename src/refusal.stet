@@ -10,6 +10,7 @@ pub type Refusal =
   | duplicate_node(key: Text)
   | missing_node(key: Text)
   | missing_edge(id: Size)
+  | attached(key: Text)
   | missing_cursor(id: Size)
   | not_saved
   | maybe_saved
@@ -26,6 +27,7 @@ pub fn Refusal.reply(self) -> Text {
     :duplicate_node(key) => "ERR exists there is already a node #{key}"
     :missing_node(key) => "ERR missing there is no node #{key}"
     :missing_edge(id) => "ERR missing there is no edge {id}"
+    :attached(key) => "ERR attached node #{key} still has an edge"
     :missing_cursor(id) => "ERR missing this session has no open cursor {id}"
     :not_saved => "ERR unavailable nothing was saved, and the server's log says why"
     :maybe_saved => "ERR uncertain it may have been saved, so check before you send it again"
