@@ -2,6 +2,7 @@
 // path and keeps those that fit. It has its own types, and calls none of the server's code.
 import random { Rng }
 import ./fixtures { graph_of, pattern_of, traversal_of }
+import ./graphs { Graph }
 import ./plans
 import ./trails { Trail }
 
@@ -10,7 +11,17 @@ type Datum = number(Int) | word(Text) | flag(Bool)
 // An edge has exactly one label, and a node has any number.
 data Element { labels: List<Text>, properties: List<(Text, Datum)> }
 data Link { from: Int, to: Int, element: Element }
-data World { nodes: List<Element> = [], links: List<Link> = [] }
+
+// A node's position is the number in its key, and a link's is its number. A deleted one is none.
+data World { nodes: List<Element?> = [], links: List<Link?> = [], history: List<Text> = [] }
+
+type Line =
+  | node(id: Int, element: Element)
+  | link(Link)
+  | replace_node(id: Int, element: Element)
+  | replace_link(id: Int, properties: List<(Text, Datum)>)
+  | delete_node(id: Int, detach: Bool)
+  | delete_link(id: Int)
 
 data Check { name: Text, sign: Text, datum: Datum }
 data Filter { labels: List<Text>, checks: List<Check> }
@@ -20,13 +31,60 @@ data Question { stops: List<Stop>, legs: List<Leg> }
 
 // ## The model
 
+fn World.has_node(self, id: Int) -> Bool { @nodes.get(id) is some(some(_)) }
+fn World.has_link(self, id: Int) -> Bool { @links.get(id) is some(some(_)) }
+fn World.node(self, id: Int) -> Element { @nodes[id] else panic("the node was deleted") }
+fn World.link(self, id: Int) -> Link { @links[id] else panic("the link was deleted") }
+fn World.node_ids(self) -> List<Int> { range_of(@nodes.size).filter(id => @has_node(id)) }
+fn World.link_ids(self) -> List<Int> { range_of(@links.size).filter(id => @has_link(id)) }
+
+fn range_of(size: Size) -> List<Int> { List.filled_by(size, id => id) }
+
+fn World.links_at(self, node: Int) -> List<Int> {
+  @link_ids().filter(id => @link(id).from == node or @link(id).to == node)
+}
+
+// The code that this line would get at COMMIT, if it would fail.
+fn World.refusal(self, line: Line) -> Text? {
+  is_there = match line {
+    :node(id, _) => return if @has_node(id) { "exists" } else { none }
+    :link(link) => @has_node(link.from) and @has_node(link.to)
+    :replace_node(id, _) | :delete_node(id, _) => @has_node(id)
+    :replace_link(id, _) | :delete_link(id) => @has_link(id)
+  }
+
+  if not is_there { return "missing" }
+  if line is :delete_node(id, false) and not @links_at(id).is_empty() { "attached" } else { none }
+}
+
+fn World.apply(edit self, line: Line) {
+  @history.push(line.spelling())
+  match line {
+    :node(id, element) | :replace_node(id, element) => {
+      @nodes.grow_to(id + 1, none)
+      @nodes[id] = element
+    }
+    :link(link) => @links.push(link)
+    :replace_link(id, properties) => {
+      link = @link(id)
+      @links[id] = Link { ..link, element: Element { ..link.element, properties } }
+    }
+    :delete_node(id, _) => {
+      for link in @links_at(id) { @links[link] = none }
+      @nodes[id] = none
+    }
+    :delete_link(id) => @links[id] = none
+  }
+}
+
 // A route is a node's id, and then the ids of a link and a node for each step.
 type Route = List<Int>
 
 fn World.add_routes(self, route: Route, used: List<Int>, edit routes: List<Route>) {
   routes.push(route)
   here = route[route.size - 1]
-  for id, link in @links {
+  for id, slot in @links {
+    link = slot else continue
     if used.has(id) or (link.from != here and link.to != here) { continue }
     @add_routes(route + [id, link.from + link.to - here], used + [id], edit routes)
   }
@@ -34,13 +92,13 @@ fn World.add_routes(self, route: Route, used: List<Int>, edit routes: List<Route
 
 fn World.answer(self, question: Question) -> List<Route> {
   var routes = List<Route>()
-  for node in 0..@nodes.size { @add_routes([node], [], edit routes) }
+  for node in @node_ids() { @add_routes([node], [], edit routes) }
   routes.filter(route => @fits(route, question.stops, question.legs))
 }
 
 fn World.fits(self, route: [Int], stops: [Stop], legs: [Leg]) -> Bool {
   if stops[0].id is some(id) and id != route[0] { return false }
-  if not stops[0].filter.passes(@nodes[route[0]]) { return false }
+  if not stops[0].filter.passes(@node(route[0])) { return false }
   leg = legs.first() else return route.size == 1
   for length in leg.fewest..=min(leg.most, route.size / 2) {
     if @follows(route[..2 * length], leg) and @fits(route[2 * length..], stops[1..], legs[1..]) {
@@ -53,7 +111,7 @@ fn World.fits(self, route: [Int], stops: [Stop], legs: [Leg]) -> Bool {
 
 fn World.follows(self, steps: [Int], leg: Leg) -> Bool {
   for i in 0..steps.size by 2 {
-    link = @links[steps[i + 1]]
+    link = @link(steps[i + 1])
     can_leave = (leg.forward and link.from == steps[i]) or (leg.backward and link.to == steps[i])
     if not can_leave or not leg.filter.passes(link.element) { return false }
   }
@@ -127,12 +185,47 @@ fn random_element(edit rng: Rng, style: Style, is_node: Bool) -> Element {
 
 // So few nodes make for many loops, cycles and parallel edges.
 fn World.grow(edit self, edit rng: Rng, style: Style) {
-  for _ in 0..=rng.below(6) { @nodes.push(random_element(edit rng, style, is_node: true)) }
   for _ in 0..=rng.below(6) {
-    from = rng.below(@nodes.size)
-    to = rng.below(@nodes.size)
-    @links.push(Link { from, to, element: random_element(edit rng, style, is_node: false) })
+    @apply(:node(@nodes.size, random_element(edit rng, style, is_node: true)))
   }
+
+  ids = @node_ids()
+  for _ in 0..=rng.below(6) {
+    from = ids[rng.below(ids.size)]
+    to = ids[rng.below(ids.size)]
+    @apply(:link(Link { from, to, element: random_element(edit rng, style, is_node: false) }))
+  }
+}
+
+// It may name what has been deleted, or was never there.
+fn World.random_line(self, edit rng: Rng, style: Style) -> Line {
+  (node, other) = (rng.below(@nodes.size + 1), rng.below(@nodes.size + 1))
+  link = rng.below(@links.size + 1)
+  kind = rng.below(7)
+  element = random_element(edit rng, style, is_node: kind < 2)
+  match kind {
+    0 => :node(node, element)
+    1 => :replace_node(node, element)
+    2 => :link(Link { from: node, to: other, element })
+    3 => :replace_link(link, element.properties)
+    4 => :delete_link(link)
+    else => :delete_node(node, detach: kind == 5)
+  }
+}
+
+// Half of these have only grown. The rest have gaps in their numbers, and keys that were reused.
+fn random_world(edit rng: Rng, style: Style, growths: Int = 1) -> World {
+  var world = World {}
+  has_churn = rng.below(2) == 0
+  for _ in 0..growths {
+    world.grow(edit rng, style)
+    for _ in 0..if has_churn { 8 } else { 0 } {
+      line = world.random_line(edit rng, style)
+      if world.refusal(line) is none { world.apply(line) }
+    }
+  }
+
+  world
 }
 
 fn random_filter(edit rng: Rng, style: Style, is_node: Bool) -> Filter {
@@ -184,21 +277,24 @@ fn Datum.spelling(self) -> Text {
 
 fn spell_labels(labels: [Text]) -> Text { labels.map(label => ":{label}").join("") }
 
-fn Element.spelling(self) -> Text {
-  properties = @properties.map(((name, datum)) => "{name}: {datum.spelling()}").join(", ")
-  "{spell_labels(@labels)} \{{properties}}"
+fn spell_properties(properties: [(Text, Datum)]) -> Text {
+  "\{{properties.map(((name, datum)) => "{name}: {datum.spelling()}").join(", ")}}"
 }
 
-// The commands that add what the earlier world lacks.
-fn World.commands(self, earlier: World = World {}) -> Text {
-  var text = ""
-  for id in earlier.nodes.size..@nodes.size { text.add("NODE (#n{id}{@nodes[id].spelling()})\n") }
-  for link in @links[earlier.links.size..] {
-    text.add("EDGE (#n{link.from})-[{link.element.spelling()}]->(#n{link.to})\n")
+fn Element.spelling(self) -> Text { "{spell_labels(@labels)} {spell_properties(@properties)}" }
+
+fn Line.spelling(self) -> Text {
+  match self {
+    :node(id, element) => "NODE (#n{id}{element.spelling()})"
+    :link(link) => "EDGE (#n{link.from})-[{link.element.spelling()}]->(#n{link.to})"
+    :replace_node(id, element) => "REPLACE (#n{id}{element.spelling()})"
+    :replace_link(id, properties) => "REPLACE {id} {spell_properties(properties)}"
+    :delete_node(id, detach) => "DELETE #n{id}{if detach { " DETACH" } else { "" }}"
+    :delete_link(id) => "DELETE {id}"
   }
-
-  text
 }
+
+fn World.commands(self) -> Text { @history.join("\n") }
 
 fn Filter.spelling(self, lengths: Str = "") -> Text {
   checks = @checks.map(check => "{check.name} {check.sign} {check.datum.spelling()}").join(", ")
@@ -223,18 +319,25 @@ fn Question.spelling(self) -> Text {
 
 // ## The comparison
 
-fn route_of(trail: Trail) -> Route {
-  var route: Route = [trail.nodes[0]]
-  for i, edge in trail.edges { route += [edge, trail.nodes[i + 1]] }
+// The server gives a node a new id each time that its key is reused, and the model doesn't.
+fn number_of(graph: Graph, node: Size) -> Int {
+  graph.key_of(node)[1..].to_int() else panic("every key has a number")
+}
+
+fn route_of(graph: Graph, trail: Trail) -> Route {
+  var route: Route = [number_of(graph, trail.nodes[0])]
+  for i, edge in trail.edges { route += [edge, number_of(graph, trail.nodes[i + 1])] }
   route
 }
 
 // Fetches every match, with a new page size and allowance each time.
 fn search(world: World, pattern: Text, edit rng: Rng) -> List<Route> {
-  var traversal = traversal_of(graph_of(world.commands()), pattern), routes = List<Route>()
+  graph = graph_of(world.commands())
+  var traversal = traversal_of(graph, pattern), routes = List<Route>()
   while not traversal.is_finished() {
     page_size = 1 + rng.below(4)
-    routes += traversal.fetch(page_size, 1 + rng.below(8)).trails.map(route_of)
+    routes += traversal.fetch(page_size, 1 + rng.below(8)).trails
+      .map(trail => route_of(graph, trail))
   }
 
   routes
@@ -243,9 +346,8 @@ fn search(world: World, pattern: Text, edit rng: Rng) -> List<Route> {
 test "every path that matches is returned exactly once, and no other" (seed: u64) {
   style = each(Style.all)
   var rng = random.new(seed)
-  for _ in 0..40 {
-    var world = World {}
-    world.grow(edit rng, style)
+  for _ in 0..80 {
+    world = random_world(edit rng, style)
     question = random_question(edit rng, style)
     pattern = question.spelling()
     expect (pattern, search(world, pattern, edit rng).sorted())
@@ -278,19 +380,20 @@ fn loose_filter(edit rng: Rng, style: Style) -> Filter {
 test "a path is returned by the first unit of work that finds it" (seed: u64) {
   style = each(Style.all)
   var rng = random.new(seed)
-  for _ in 0..40 {
-    var world = World {}
-    world.grow(edit rng, style)
+  for _ in 0..80 {
+    world = random_world(edit rng, style)
     text = loose_question(edit rng, style).spelling()
-    var traversal = traversal_of(graph_of(world.commands()), text)
+    graph = graph_of(world.commands())
+    var traversal = traversal_of(graph, text)
     var finder = copy traversal.search, found = Set<Route>()
     while not traversal.is_finished() {
       var new_routes = List<Route>()
-      if finder.try_next() is some(trail) and found.add(route_of(trail)) {
-        new_routes.push(route_of(trail))
+      if finder.try_next() is some(trail) and found.add(route_of(graph, trail)) {
+        new_routes.push(route_of(graph, trail))
       }
 
-      expect (text, traversal.fetch(1, 1).trails.map(route_of)) == (text, new_routes)
+      expect (text, traversal.fetch(1, 1).trails.map(trail => route_of(graph, trail)))
+        == (text, new_routes)
     }
   }
 }
@@ -322,7 +425,7 @@ pub fn random_script(edit rng: Rng, style: Style) -> Script {
   for _ in 0..4 {
     earlier = world
     world.grow(edit rng, style)
-    transactions.push(world.commands(earlier))
+    transactions.push(world.history[earlier.history.size..].join("\n"))
   }
 
   Script { transactions, queries }
@@ -346,8 +449,8 @@ fn World.parts(self, question: Question) -> List<(Bool, Int, Int)> {
   var parts = List<(Bool, Int, Int)>()
   for i, stop in question.stops {
     count = match stop.id {
-      some(id) => if id < @nodes.size { 1 } else { 0 }
-      none => stop.filter.candidates(@nodes)
+      some(id) => if @has_node(id) { 1 } else { 0 }
+      none => stop.filter.candidates(@node_ids().map(id => @node(id)))
     }
 
     parts.push((false, i, count))
@@ -355,7 +458,7 @@ fn World.parts(self, question: Question) -> List<(Bool, Int, Int)> {
 
   for i, leg in question.legs {
     if leg.fewest == 0 { continue }
-    parts.push((true, i, leg.filter.candidates(@links.map(link => link.element))))
+    parts.push((true, i, leg.filter.candidates(@link_ids().map(id => @link(id).element))))
   }
 
   parts
@@ -364,9 +467,9 @@ fn World.parts(self, question: Question) -> List<(Bool, Int, Int)> {
 test "a search tries just the candidates of a part that has the fewest" (seed: u64) {
   style = each(Style.all)
   var rng = random.new(seed)
-  for _ in 0..40 {
-    var world = World {}
-    for _ in 0..=rng.below(4) { world.grow(edit rng, style) }
+  for _ in 0..80 {
+    growths = 1 + rng.below(4)
+    world = random_world(edit rng, style, growths)
     question = random_question(edit rng, style)
     pattern = question.spelling()
     graph = graph_of(world.commands())
@@ -384,29 +487,29 @@ test "a search tries just the candidates of a part that has the fewest" (seed: u
 test "a scan gives each start that passes once" (seed: u64) {
   style = each(Style.all)
   var rng = random.new(seed)
-  for _ in 0..40 {
-    var world = World {}
-    world.grow(edit rng, style)
+  for _ in 0..80 {
+    world = random_world(edit rng, style)
     question = random_question(edit rng, style)
     pattern = question.spelling()
     graph = graph_of(world.commands())
     var start = plans.best_start(graph, pattern_of(pattern)), tried = List<Int>()
     is_leg = start.scan.kind is :edge
-    count = if is_leg { world.links.size } else { world.nodes.size }
-    needed = List.filled_by(count, id => id).filter(id => {
+    present = if is_leg { world.link_ids() } else { world.node_ids() }
+    needed = present.filter(id => {
       if is_leg {
-        return question.legs[start.anchor].filter.passes(world.links[id].element)
+        return question.legs[start.anchor].filter.passes(world.link(id).element)
       }
 
       stop = question.stops[start.anchor]
-      (stop.id is none or stop.id == id) and stop.filter.passes(world.nodes[id])
+      (stop.id is none or stop.id == id) and stop.filter.passes(world.node(id))
     })
 
     while not start.scan.is_empty() {
-      tried.push(start.scan.next_id(graph) else panic("the scan wasn't empty"))
+      id = start.scan.next_id(graph) else panic("the scan wasn't empty")
+      tried.push(if is_leg { id } else { number_of(graph, id) })
     }
 
     expect (pattern, tried.filter(id => needed.has(id)).sorted()) == (pattern, needed)
-    expect tried.all(id => id < count) and Set.of(tried).size == tried.size
+    expect tried.all(id => present.has(id)) and Set.of(tried).size == tried.size
   }
 }
