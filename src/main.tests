@@ -19,7 +19,7 @@ fn send(connection: Str, request: Str) -> Text {
 
 // Sends a whole transaction without waiting for replies, and returns the reply to its COMMIT.
 fn commit(connection: Str, changes: [Str]) -> Text {
-  request = "BEGIN\n{changes.join("\n")}\nCOMMIT\n"
+  request = "BEGIN\n{changes.map(line => "{line}\n").join("")}COMMIT\n"
 
   // On a slow disk, that reply comes well after the others.
   replies = write_bytes_until(connection, request, 1m, reply => {
@@ -270,12 +270,14 @@ test "cursors that take turns with a writer each give the slow model's paths" (s
   })
 }
 
+fn long_key(i: Int) -> Text { "{"x".repeat(120)}{i}" }
+
 // Their keys make a page of them several times what a connection holds unread. Ranks repeat, so
 // later spokes fall all through an index of the earlier ones.
 fn add_long_spokes(first: Int, end: Int) {
   var lines = List<Text>()
   for i in first..end {
-    key = "{"x".repeat(120)}{i}"
+    key = long_key(i)
     rank = "\{rank: {i % 100}}"
     lines += ["NODE (#{key} {rank})", "EDGE (#hub)-[:R {rank}]->(#{key})"]
   }
@@ -293,6 +295,15 @@ test "a commit in the middle of one long fetch doesn't show in it" {
     `()-[{rank >= 0}]->()`,
   )
 
+  // These delete some spokes, and move others to the far end of their index or out of it.
+  removes = each(false, true)
+  removals = List.filled_by(2_000, i => match i % 4 {
+    0 => "DELETE #{long_key(i)} DETACH"
+    1 => "DELETE {i + 1}"
+    2 => "REPLACE (#{long_key(i)} \{rank: {50 - i % 100}})"
+    else => "REPLACE {i + 1} \{rank: {50 - i % 100}}"
+  })
+
   with_server(() => {
     expect commit("writer", ["NODE (#hub)", "EDGE (#hub)-[:R]->(#hub)"]) == "OK"
     add_long_spokes(0, 2_000)
@@ -308,6 +319,9 @@ test "a commit in the middle of one long fetch doesn't show in it" {
     set_disk_fault(:ok)
     wait(5s)
     add_long_spokes(2_000, 2_100)
+    if removes {
+      expect commit("writer", removals.map(line => line[..])) == "OK"
+    }
 
     // The two GETs show that the commit came after the fetch began, and before it ended.
     (rest, last_line) = write_bytes("reader", "", 10s).bytes().trim_end().cut_last('\n')
@@ -364,12 +378,14 @@ fn with_partners(scenario: fn()) {
 const projects = `(#acme)-[:PARTNER*2..4]-(:Project {budget >= 100})`
 const path_to_mill = `PATH {"nodes":["acme","bolt","dam","mill"],"edges":[0,1,2]}`
 
-// The PATH lines of a new cursor, sorted.
-fn paths_of(pattern: Str) -> List<Text> {
+fn paths_of(pattern: Str) -> List<Text> { paths_in_order(pattern).sorted() }
+
+// The PATH lines of a new cursor.
+fn paths_in_order(pattern: Str) -> List<Text> {
   expect send("searcher", "MATCH {pattern}") == "OK 1"
   paths = fetch_all("searcher", "100")
   close("searcher")
-  paths.sorted()
+  paths
 }
 
 test "REPLACE leaves just the new labels and properties, and they survive a power failure" {
@@ -504,6 +520,94 @@ test "an edge and a DETACH of its end leave no edge there, whichever commits fir
     }
 
     expect not exists("#mill") and not exists("2") and not exists("3")
+  })
+}
+
+// A cursor that's under way, and the paths that one opened with it gave before any other commit.
+data Reading { cursor: Int, undisturbed: List<Text>, found: List<Text> = [], is_done: Bool = false }
+
+test "through any commits, a cursor gives the slow model's paths in an unchanged order" (
+  seed: u64,
+) {
+  var rng = random.new(seed)
+  rounds = model.random_rounds(edit rng, each(model.Style.all))
+  with_server(() => {
+    var readings = List<Reading>()
+    for round in rounds {
+      writer = if rng.below(4) == 0 { "reader" } else { "writer" }
+      expect commit(writer, round.lines.map(line => line[..])).starts_with(round.reply)
+      for query in round.queries {
+        cursor = readings.size + 1
+        expect send("reader", "MATCH {query.pattern}") == "OK {cursor}"
+        undisturbed = paths_in_order(query.pattern)
+        expect (query.pattern, undisturbed.sorted()) == (query.pattern, query.paths)
+        readings.push(Reading { cursor, undisturbed })
+      }
+
+      for edit reading in readings {
+        if reading.is_done or rng.below(2) == 0 { continue }
+        reading.is_done =
+          fetch_page(reading.cursor, 1 + rng.below(4), 1 + rng.below(8), edit reading.found)
+      }
+    }
+
+    for edit reading in readings {
+      while not reading.is_done {
+        reading.is_done = fetch_page(reading.cursor, 100, 1_000, edit reading.found)
+      }
+
+      expect reading.found == reading.undisturbed
+    }
+
+    // A restart brings back nothing that was removed.
+    power_loss()
+    start([])
+    for query in rounds[rounds.size - 1].queries { expect paths_of(query.pattern) == query.paths }
+  })
+}
+
+test "sessions that race to link, replace and delete a node leave no edge without its ends" {
+  with_partners(() => {
+    transactions: List<List<Str>> = [
+      ["EDGE (#acme)-[:OWNS]->(#mill)"],
+      ["DELETE 2", "DELETE #mill"],
+      ["DELETE #mill DETACH", "NODE (#mill:New)"],
+    ]
+    expect send("reader", "MATCH {projects}") == "OK 1"
+    replies =
+      simulate(only: [], () => tasks.map_index(3, i => commit("writer-{i}", transactions[i])))
+    expect fetch_all("reader", "1").size == 2
+
+    // Each order of the three has its own ending.
+    codes = replies.map(reply => reply.words().list().first_items(2).join(" "))
+    ending = (codes.join(", ")[..], exists("#mill"), exists("3"))
+    expect [
+      ("OK, ERR attached, OK", true, false),
+      ("OK, ERR missing, OK", true, false),
+      ("OK, ERR missing, OK", true, true),
+      ("ERR missing, OK, ERR missing", false, false),
+    ].has(ending)
+    expect paths_of("()-[]->()").size == if ending.2 { 3 } else { 2 }
+  })
+}
+
+test "whatever fails, a transaction that removes things is saved whole or not at all" {
+  with_partners(() => {
+    changes = ["DELETE #dam DETACH", "REPLACE (#acme)", `REPLACE 0 {}`]
+    reply = simulate(() => commit("writer", changes))
+    wait(1m)  // A save whose writer was cut off may still be under way.
+    power_loss()
+    start([])
+
+    was_saved = not exists("#dam")
+    expect exists("1") != was_saved and exists("2") != was_saved
+    expect send("reader", "GET #acme").contains("Company") != was_saved
+    expect send("reader", "GET 0").contains("since") != was_saved
+    if reply == "OK" { expect was_saved }
+    if reply.starts_with("ERR unavailable") { expect not was_saved }
+
+    expect commit("after", ["EDGE (#acme)-[:OWNS]->(#mill)"]) == "OK"
+    expect send("reader", "GET 3").contains("OWNS")
   })
 }
 

@@ -413,13 +413,14 @@ fn path_line(route: Route) -> Text {
   "PATH \{\"nodes\":[{keys.join(",")}],\"edges\":[{ids.join(",")}]}"
 }
 
+fn World.query(self, question: Question) -> Query {
+  Query { pattern: question.spelling(), paths: @answer(question).map(path_line).sorted() }
+}
+
 pub fn random_script(edit rng: Rng, style: Style) -> Script {
   var world = World {}
   world.grow(edit rng, style)
-  queries = List.filled_by(8, _ => {
-    question = random_question(edit rng, style)
-    Query { pattern: question.spelling(), paths: world.answer(question).map(path_line).sorted() }
-  })
+  queries = List.filled_by(8, _ => world.query(random_question(edit rng, style)))
 
   var transactions: List<Text> = [world.commands()]
   for _ in 0..4 {
@@ -429,6 +430,33 @@ pub fn random_script(edit rng: Rng, style: Style) -> Script {
   }
 
   Script { transactions, queries }
+}
+
+// A transaction, how the reply to its COMMIT begins, and what a new cursor should then give.
+pub data Round { lines: List<Text>, reply: Text, queries: List<Query> }
+
+pub fn random_rounds(edit rng: Rng, style: Style) -> List<Round> {
+  var world = World {}, rounds = List<Round>()
+  for number in 0..8 {
+    var draft = World { ..world, history: [] }, reply: Text = "OK"
+    if number == 0 { draft.grow(edit rng, style) }
+    for _ in 0..=rng.below(12) {
+      line = draft.random_line(edit rng, style)
+      if draft.refusal(line) is some(code) {
+        if rng.below(8) > 0 { continue }
+        draft.history.push(line.spelling())
+        if reply == "OK" { reply = "ERR {code}" }
+      } else if line is not :link(_) or draft.link_ids().size < 7 {  // The model lists every path.
+        draft.apply(line)
+      }
+    }
+
+    if reply == "OK" { world = draft }
+    queries = List.filled_by(3, _ => world.query(random_question(edit rng, style)))
+    rounds.push(Round { lines: draft.history, reply, queries })
+  }
+
+  rounds
 }
 
 // ## The most selective part
