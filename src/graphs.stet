@@ -70,6 +70,8 @@ pub fn Graph.new() -> Graph { Graph {} }
 fn Graph.next_edge_id(self) -> Int { @edges.size() + @deleted_edges }
 fn Graph.next_node_id(self) -> Int { @nodes.size() + @deleted_nodes }
 
+pub fn Graph.count_ever_added(self) -> Int { @next_node_id() + @next_edge_id() }
+
 // What REPLACE can't change about an edge.
 fn fixed_part(edge: Edge) -> (NodeId, Text, NodeId) { (edge.from, edge.label, edge.to) }
 

@@ -8,6 +8,7 @@ import tasks
 import server/listener
 import server/saved_state
 import ./graphs { database }
+import ./shrinking
 import ./talk
 import ./transactions { Transaction }
 
@@ -27,6 +28,7 @@ fn run_listener(port: net.Port) {
     number => Console.line("listening on 127.0.0.1:{number}"),
     connection => talk.handle_connection(edit connection),
     talk.send_goodbye,
+    background: shrinking.rewrite_when_halved,
   )
   if not has_listened { tasks.quit(1) }
 }

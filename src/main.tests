@@ -2,8 +2,8 @@
 import random
 import tasks
 import server/scenarios {
-  checkpoint, kill, power_loss, close, send_sigterm, set_disk_fault, start, wait, write_bytes,
-  write_bytes_until,
+  becomes_true, checkpoint, count_files_containing, kill, power_loss, close, send_sigterm,
+  set_disk_fault, start, wait, write_bytes, write_bytes_until,
 }
 import ./model
 
@@ -608,6 +608,39 @@ test "whatever fails, a transaction that removes things is saved whole or not at
 
     expect commit("after", ["EDGE (#acme)-[:OWNS]->(#mill)"]) == "OK"
     expect send("reader", "GET 3").contains("OWNS")
+  })
+}
+
+test "once most of the graph has been deleted, a restart doesn't have to read it" {
+  with_server(() => {
+    add_star(1_000)
+    expect count_files_containing("s999") > 0
+    removals = List.filled_by(999, i => "DELETE #s{i + 1} DETACH")
+    expect commit("writer", removals.map(line => line[..])) == "OK"
+    expect becomes_true(1s, () => count_files_containing("s999") == 0)
+
+    power_loss()
+    start([])
+    expect commit("after", ["EDGE (#hub)-[:R]->(#s0)"]) == "OK"
+    expect paths_of("()-[]->()") == [spoke(0), `PATH {"nodes":["hub","s0"],"edges":[1000]}`]
+  })
+}
+
+test "whatever fails while the files are rewritten, a deletion is saved whole or not at all" {
+  set_time_limit(120s)
+  with_server(() => {
+    edges = List.filled(1_100, "EDGE (#hub)-[:R]->(#s0)"[..])
+    expect commit("writer", ["NODE (#hub)", "NODE (#s0)"] + edges) == "OK"
+    reply = simulate(() => commit("writer", ["DELETE #hub DETACH"]))
+    wait(1m)  // A save whose writer was cut off may still be under way.
+    power_loss()
+    start([])
+
+    was_saved = not exists("#hub")
+    expect exists("#s0") and exists("0") != was_saved and exists("1099") != was_saved
+    if reply == "OK" { expect was_saved }
+    if reply.starts_with("ERR unavailable") { expect not was_saved }
+    expect commit("after", ["EDGE (#s0)-[:R]->(#s0)"]) == "OK" and exists("1100")
   })
 }
 
