@@ -1,13 +1,11 @@
 // Runs the built server with its largest transactions and pages, many readers, and a kill.
-//
-// The test runner puts the program's path in PROGRAM, and a free port in PORT.
 import exec
-import net
-import settings
 import tasks
-import server/listener { Connection }
+import ./support/clients {
+  commit, expect_paths, expect_reply, read_line, start_server, with_client,
+}
 
-const ring_size = 10_000  // as many additions as a transaction can have
+const ring_size = 10_000  // as many lines as a transaction can have
 
 fn main() {
   first_server = start_server()
@@ -57,54 +55,6 @@ fn main() {
   if exec.stop(second_server, :term, 10s) is not :exited(0) { panic("it didn't stop cleanly") }
 }
 
-fn port() -> net.Port { settings.port("PORT") else panic("PORT isn't set") }
-
-fn start_server() -> exec.Child {
-  program = Env.get("PROGRAM") else panic("PROGRAM isn't set")
-  command = exec.any_program(program, ["--port", "{port()}"])
-  :started(server) = exec.start(command, exec.Start { output: :pipe, error: :inherit })
-    else panic("the server didn't start")
-  if Exec.stream(server, :output)?.next() is none { panic("the server didn't start") }
-  server
-}
-
-fn with_client<E: Copy>(talk: fn(edit Connection) fails E) {
-  socket = net.connect("127.0.0.1", port())
-  var connection = listener.wrap_outgoing(socket.id(), 60s)
-  talk(edit connection)
-}
-
-fn read_line(edit client: Connection) -> Text { client.read_line(65_536).utf8_lossy() }
-
-fn expect_reply(edit client: Connection, request: Str, expected: Str) {
-  client.send("{request}\n")
-  reply = read_line(edit client)
-  if reply != expected { panic("{request} got {reply}") }
-}
-
 fn ring_edges(stride: Int) -> List<Text> {
   List.filled_by(ring_size, i => "EDGE (#n{i})-[:NEXT]->(#n{(i + stride) % ring_size})")
-}
-
-fn commit(edit client: Connection, additions: [Text]) {
-  expect_reply(edit client, "BEGIN", "OK")
-  for addition in additions { expect_reply(edit client, addition, "OK") }
-  expect_reply(edit client, "COMMIT", "OK")
-}
-
-// Fetches all of cursor 1, which has to give this many paths, each once.
-fn expect_paths(edit client: Connection, limits: Str, expected: Int) {
-  var paths = Set<Text>()
-  client.send("FETCH 1 {limits}\n")
-  loop {
-    line = read_line(edit client)
-    match line.cut(' ').0 {
-      "PATH" => if not paths.add(line) { panic("a path came twice") }
-      "MORE" => client.send("FETCH 1 {limits}\n")
-      "DONE" => break
-      else => panic("a fetch got {line}")
-    }
-  }
-
-  if paths.size != expected { panic("there were {paths.size} paths, and not {expected}") }
 }
