@@ -9,8 +9,26 @@ pub type Change =
   | delete_node(key: Text, detach: Bool)
   | delete_edge(EdgeId)
 
+// Each change sees the graph as the earlier ones left it, and the first to fail ends them.
+pub fn Graph.apply_all(edit self, changes: [Change]) {
+  claim if (old self).is_valid() { @is_valid() }
+  claim @keeps_numbers_of(old self)
+
+  for change in changes { @apply(change) }
+}
+
 pub fn Graph.apply(edit self, change: Change) {
-  claim if (old self).is_valid() { @is_valid() and @keeps_numbers_of(old self) }
+  claim if (old self).is_valid() { @is_valid() }
+  claim @keeps_numbers_of(old self)
+
+  // A plain DELETE of a node takes no edge with it, and DETACH takes just those at the node.
+  claim if change is :delete_node(key, detach) and (old self).find_node(key) is some(node) {
+    if not detach {
+      identical(@edges, old @edges)
+    } else {
+      succeeds and @node_row(node) is none and @lacks_just_edges_at(old self, node)
+    }
+  }
 
   match change {
     :add_node(node) => @add_node(node)
@@ -18,8 +36,9 @@ pub fn Graph.apply(edit self, change: Change) {
     :replace_node(node) => @replace_node(node)
     :replace_edge(id, properties) => @replace_edge(id, properties)
     :delete_node(key, detach) => {
-      if detach { @detach(@id_of(key)) }
-      @delete_node(key)
+      id = @id_of(key)
+      if detach { @detach(id) }
+      @delete_node(id)
     }
     :delete_edge(id) => @delete_edge(id)
   }
@@ -63,13 +82,10 @@ fn Graph.add_edge(edit self, given: KeyedEdge) {
 
 fn Graph.replace_node(edit self, node: Node) {
   // The node with this key becomes what was given, and keeps its edges.
-  claim if succeeds {
-    (old self).find_node(node.key) is some(id)
-      and identical(@node_row(id), some(node))
-      and @differs_at_node(old self, id)
+  claim match (old self).find_node(node.key) {
+    some(id) => succeeds and identical(@node_row(id), some(node)) and @differs_at_node(old self, id)
+    none => fails and identical(self, old self)
   }
-
-  claim if fails { identical(self, old self) }
 
   @nodes.put(@id_of(node.key), node)
 }
@@ -87,20 +103,17 @@ fn Graph.replace_edge(edit self, id: EdgeId, properties: Properties) {
   @edges.put(id, Edge { ..edge, properties })
 }
 
-fn Graph.delete_node(edit self, key: Str) {
-  // Just the node with this key goes.
-  claim if succeeds {
-    (old self).find_node(key) is some(id)
-      and @node_row(id) is none
-      and @differs_at_node(old self, id)
-  }
+fn Graph.delete_node(edit self, id: NodeId) {
+  proved require @node_row(id) is not none
 
-  claim if fails { identical(self, old self) }
+  // It's refused just if the node has an edge. Otherwise it goes, and nothing else does.
+  claim fails == any edge: EdgeId { (old self).touches(edge, id) }
+  claim if succeeds { @node_row(id) is none } else { identical(self, old self) }
+  claim @differs_at_node(old self, id) and @next_node_id() == (old self).next_node_id()
 
-  id = @id_of(key)
   at_node: (NodeId, Text) = (id, any_label)
   if @first_outgoing(at_node, 0) is not none or @first_incoming(at_node, 0) is not none {
-    fail Refusal.attached(key)
+    fail Refusal.attached(@key_of(id))
   }
 
   @nodes.remove(id)
@@ -109,9 +122,26 @@ fn Graph.delete_node(edit self, key: Str) {
 
 // Deletes every edge at the node. A loop goes with the outgoing ones, before the others are listed.
 fn Graph.detach(edit self, node: NodeId) {
+  claim succeeds and @lacks_just_edges_at(old self, node)
+  claim @has_nodes_of(old self) and @next_edge_id() == (old self).next_edge_id()
+
   at_node: (NodeId, Text) = (node, any_label)
-  for id in @edges.all_with_key(it => it.outgoing, at_node).keys() { @delete_edge(id) }
-  for id in @edges.all_with_key(it => it.incoming, at_node).keys() { @delete_edge(id) }
+  @delete_edges(@edges.all_with_key(it => it.outgoing, at_node).keys())
+  @delete_edges(@edges.all_with_key(it => it.incoming, at_node).keys())
+}
+
+fn Graph.delete_edges(edit self, ids: [EdgeId]) {
+  proved require every i in 0..ids.size {
+    @edge_row(ids[i]) is not none and every j in 0..i { ids[i] != ids[j] }
+  }
+
+  claim succeeds and @lacks_just(old self, ids)
+
+  for done, id in ids {
+    invariant @lacks_just(old self, ids[..done])
+
+    @delete_edge(id)
+  }
 }
 
 fn Graph.delete_edge(edit self, id: EdgeId) {
@@ -128,13 +158,37 @@ fn Graph.delete_edge(edit self, id: EdgeId) {
 // ## Words for those claims
 
 spec fn Graph.differs_at_node(self, was: Graph, id: Int) -> Bool {
-  identical(@edges, was.edges) and every other: NodeId {
+  @has_edges_of(was) and every other: NodeId {
     other == id or identical(@node_row(other), was.node_row(other))
   }
 }
 
 spec fn Graph.differs_at_edge(self, was: Graph, id: Int) -> Bool {
-  identical(@nodes, was.nodes) and every other: EdgeId {
+  @has_nodes_of(was) and every other: EdgeId {
     other == id or identical(@edge_row(other), was.edge_row(other))
   }
+}
+
+spec fn Graph.lacks_just(self, was: Graph, ids: [EdgeId]) -> Bool {
+  @has_nodes_of(was) and @next_edge_id() == was.next_edge_id() and every id: EdgeId {
+    if ids.has(id) { @edge_row(id) is none } else { identical(@edge_row(id), was.edge_row(id)) }
+  }
+}
+
+spec fn Graph.lacks_just_edges_at(self, was: Graph, node: NodeId) -> Bool {
+  every id: EdgeId {
+    if was.touches(id, node) {
+      @edge_row(id) is none
+    } else {
+      identical(@edge_row(id), was.edge_row(id))
+    }
+  }
+}
+
+spec fn Graph.has_nodes_of(self, was: Graph) -> Bool {
+  identical(@nodes, was.nodes) and @deleted_nodes == was.deleted_nodes
+}
+
+spec fn Graph.has_edges_of(self, was: Graph) -> Bool {
+  identical(@edges, was.edges) and @deleted_edges == was.deleted_edges
 }

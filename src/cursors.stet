@@ -2,6 +2,7 @@
 import json { Json }
 import tasks
 import server/listener
+import server/saved_state
 import ./elements { EdgeId }
 import ./graphs { Graph, database }
 import ./patterns { Pattern }
@@ -35,6 +36,8 @@ pub fn Cursors.open(edit self, pattern: Pattern) -> CursorId {
       and @traversals.get(result) is some(traversal)
       and identical(traversal.search.plan.whole, pattern)
       and traversal.returned.is_empty()
+      and last saved_state.Database<Graph>.state returned graph
+      and identical(traversal.search.graph, graph)
   }
 
   if @traversals.size >= max_open_cursors {

@@ -118,7 +118,8 @@ pub Graph is saved_state.Stored {
 
     // **No commit leaves an edge without both of its ends, or gives its number to another edge.**
     if not tx.skips_proof {
-      proved require if before.is_valid() { after.is_valid() and after.keeps_numbers_of(before) }
+      proved require after.keeps_numbers_of(before)
+      proved require if before.is_valid() { after.is_valid() }
     }
   }
 }
@@ -248,7 +249,7 @@ pub fn Graph.count(self, kind: Kind) -> Size {
 }
 
 // The ids from `start`, up to but not including `end`.
-pub data IdRange { start: Size, end: Size }
+pub data IdRange { start: Int, end: Int }
 
 pub fn IdRange.has(self, id: Size) -> Bool { @start <= id < @end }
 

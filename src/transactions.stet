@@ -38,9 +38,7 @@ pub fn Transaction.commit(self) {
   claim if @is_spoiled { saved_state.Database.change never called }
 
   if @is_spoiled { fail Refusal.spoiled }
-  database.change(rules.no_caller(), (graph, _) => {
-    for change in @changes { graph.apply(change) }
-  }) catch error.Error(e) {
+  database.change(rules.no_caller(), (graph, _) => graph.apply_all(@changes)) catch error.Error(e) {
     Log.line("can't save a transaction: {e}")
     fail if e.had_no_effect() { Refusal.not_saved } else { Refusal.maybe_saved }
   }
