@@ -237,7 +237,6 @@ pub fn places_reached(
     proof start_adds_its_goals(graph, pattern, first, starts, carried, positions, at, node)
     progress = arrive(graph, pattern, positions, node)
 
-    proof reaching_a_node(pattern, progress, last, at)
     if progress.is_at_node(pattern, last) { reached.push(at) }
   }
 

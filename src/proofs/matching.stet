@@ -127,7 +127,6 @@ proof fn step_keeps_goal(
   )
   claim progress.can_reach(pattern, goal, at) == any_completes(next, pattern, goal, at + 1)
 
-  unfold any_completes(next, pattern, goal, at + 1)
   prove every position in progress.positions {
     if position.leads_to(pattern, goal, at) { any_completes(next, pattern, goal, at + 1) }
   } by {
@@ -274,13 +273,6 @@ pub proof fn reaching_the_end(pattern: Pattern, progress: Progress) {
   claim every path: Path {
     progress.can_reach(pattern, goal_of(path, pattern), path.edges.size)
       == progress.has_matched(pattern)
-  }
-}
-
-proof fn reaching_a_node(pattern: Pattern, progress: Progress, last: Size, at: Int) {
-  claim every path: Path {
-    progress.can_reach(pattern, Goal { path, last, to: at }, at)
-      == progress.is_at_node(pattern, last)
   }
 }
 
