@@ -3,6 +3,7 @@
 // A graph server with its own line-based protocol. README.md lists the commands.
 import cli
 import net
+import semaphore
 import system
 import tasks
 import server/listener
@@ -10,7 +11,7 @@ import server/saved_state
 import ./graphs { database }
 import ./shrinking
 import ./talk
-import ./transactions { Transaction }
+import ./transactions { Transaction, Turnstile }
 
 // Nothing but a COMMIT changes the graph.
 claim never uses saved_state.Database.change except [Transaction.commit]
@@ -40,7 +41,8 @@ fn main() {
 
   // A transaction's lines are limited, but one DETACH may remove any number of edges.
   store_options = saved_state.Options { max_change_bytes: system.no_limit }
-  with saved_state.Store = database.open_in(folder, store_options) {
+  with saved_state.Store = database.open_in(folder, store_options),
+      Turnstile = semaphore.Semaphore.new(1) {
     database.upkeep().run(() => run_listener(options.port))
   }
 }

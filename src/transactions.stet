@@ -1,5 +1,7 @@
 // A transaction collects changes in its session, so the graph sees nothing of them until COMMIT.
 import error
+import semaphore
+import tasks
 import server/rules
 import server/saved_state
 import ./graphs { Change, database }
@@ -8,6 +10,11 @@ import ./refusal { Refusal }
 // Other writers wait while a commit is applied, so these keep it short.
 const max_changes = 10_000
 const max_bytes = 1 << 20
+
+// The store gives up on a change that runs for long while others wait for it, and a DETACH may take
+// any time. So one holds this until it's saved, and other commits wait here and not in the store.
+// They only pass through, so that they can still share a sync.
+pub shared port Turnstile = semaphore.Semaphore
 
 pub type Transaction {
   changes: List<Change> = [],
@@ -38,6 +45,19 @@ pub fn Transaction.commit(self) {
   claim if @is_spoiled { saved_state.Database.change never called }
 
   if @is_spoiled { fail Refusal.spoiled }
+  {
+    if @changes.any(change => change is :delete_node(_, true)) {
+      semaphore.with_permit(Turnstile, () => @save())
+    } else {
+      semaphore.with_permit(Turnstile, () => {})
+      @save()
+    }
+  } catch tasks.CancelReason(_) {
+    fail Refusal.not_saved
+  }
+}
+
+fn Transaction.save(self) {
   database.change(rules.no_caller(), (graph, _) => graph.apply_all(@changes)) catch error.Error(e) {
     Log.line("can't save a transaction: {e}")
     fail if e.had_no_effect() { Refusal.not_saved } else { Refusal.maybe_saved }

@@ -19,7 +19,7 @@ pub fn start_server() -> exec.Child {
 
 pub fn with_client<E: Copy>(talk: fn(edit Connection) fails E) {
   socket = net.connect("127.0.0.1", port())
-  var connection = listener.wrap_outgoing(socket.id(), 60s)
+  var connection = listener.wrap_outgoing(socket.id(), 5m)
   talk(edit connection)
 }
 

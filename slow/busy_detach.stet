@@ -1,0 +1,32 @@
+// Detaches a million edges, which takes tens of seconds, while another session keeps committing.
+//
+// Run it in an empty folder, with the built program's path in PROGRAM and a free port in PORT.
+import exec
+import tasks
+import ../test/support/clients { commit, expect_reply, start_server, with_client }
+
+fn main() {
+  server = start_server()
+  with_client(client => {
+    commit(edit client, ["NODE (#hub)", "NODE (#leaf)"])
+    edges = List.filled(10_000, Text("EDGE (#hub)-[:R]->(#leaf)"))
+    for _ in 0..100 { commit(edit client, edges) }
+  })
+
+  tasks.all(
+    () => with_client(client => commit(edit client, ["DELETE #hub DETACH"])),
+    () => with_client(client => {
+      for i in 0..100 {
+        commit(edit client, ["REPLACE (#leaf \{count: {i}})"])
+        _ = tasks.sleep(50ms)
+      }
+    }),
+  )
+
+  with_client(client => {
+    expect_reply(edit client, "MATCH ()-[]->()", "OK 1")
+    expect_reply(edit client, "FETCH 1", "DONE 0 0")
+  })
+
+  if exec.stop(server, :term, 30s) is not :exited(0) { panic("it didn't stop cleanly") }
+}
