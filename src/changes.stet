@@ -120,27 +120,21 @@ fn Graph.delete_node(edit self, id: NodeId) {
   @deleted_nodes += 1
 }
 
-// Deletes every edge at the node. A loop goes with the outgoing ones, before the others are listed.
+// Deletes every edge at the node.
 fn Graph.detach(edit self, node: NodeId) {
   claim succeeds and @lacks_just_edges_at(old self, node)
   claim @has_nodes_of(old self) and @next_edge_id() == (old self).next_edge_id()
 
   at_node: (NodeId, Text) = (node, any_label)
-  @delete_edges(@edges.all_with_key(it => it.outgoing, at_node).keys())
-  @delete_edges(@edges.all_with_key(it => it.incoming, at_node).keys())
-}
+  outgoing = @edges.all_with_key(it => it.outgoing, at_node).keys()
+  incoming = @edges.all_with_key(it => it.incoming, at_node).keys()
 
-fn Graph.delete_edges(edit self, ids: [EdgeId]) {
-  proved require every i in 0..ids.size {
-    @edge_row(ids[i]) is not none and every j in 0..i { ids[i] != ids[j] }
-  }
-
-  claim succeeds and @lacks_just(old self, ids)
-
+  // The store is several times faster at a great many edits if they're in the order of their keys.
+  ids = (outgoing + incoming).sorted()
   for done, id in ids {
     invariant @lacks_just(old self, ids[..done])
 
-    @delete_edge(id)
+    if @edges.has(id) { @delete_edge(id) }  // A loop is listed twice.
   }
 }
 
