@@ -350,6 +350,10 @@ pub fn Graph.count_terms(self, kind: Kind, range: TermRange) -> Size {
 
 // The first id in use from `from` on.
 pub fn Graph.first_id(self, kind: Kind, from: Size) -> Size? {
+  // Until something is deleted the ids have no gaps, which saves a scan a lookup for each.
+  deleted = if kind is :node { @deleted_nodes } else { @deleted_edges }
+  if deleted == 0 and from < @count(kind) { return from }
+
   match kind {
     :node => for row in @nodes.all().from(from) { return row.key() }
     :edge => for row in @edges.all().from(from) { return row.key() }
