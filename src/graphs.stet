@@ -102,18 +102,17 @@ pub Graph is saved_state.Stored {
 
     tx.guard_rule("both ends of an edge exist", ends_exist and no_end_is_deleted)
 
-    new_nodes = IdRange { start: before.next_node_id(), end: after.next_node_id() }
-    new_edges = IdRange { start: before.next_edge_id(), end: after.next_edge_id() }
-    has_new_numbers = new_nodes.start <= new_nodes.end
-      and new_edges.start <= new_edges.end
-      and after.nodes.all_changes(
-        before.nodes,
-        (id, was, _) => was is not none or new_nodes.has(id),
-      )
-      and after.edges.all_changes(
-        before.edges,
-        (id, was, _) => was is not none or new_edges.has(id),
-      )
+    (first_node, next_node) = (before.next_node_id(), after.next_node_id())
+    (first_edge, next_edge) = (before.next_edge_id(), after.next_edge_id())
+    has_new_numbers = first_node <= next_node
+      and first_edge <= next_edge
+      and after.nodes.all_changes(before.nodes, (id, was, _) => {
+        was is not none or first_node <= id < next_node
+      })
+      and after.edges.all_changes(before.edges, (id, was, _) => {
+        was is not none or first_edge <= id < next_edge
+      })
+
     tx.guard_rule("a number is never given twice, or skipped", has_new_numbers)
 
     // **No commit leaves an edge without both of its ends, or gives its number to another edge.**
@@ -251,7 +250,7 @@ pub fn Graph.count(self, kind: Kind) -> Size {
 // The ids from `start`, up to but not including `end`.
 pub data IdRange { start: Int, end: Int }
 
-pub fn IdRange.has(self, id: Size) -> Bool { @start <= id < @end }
+pub spec fn IdRange.has(self, id: Size) -> Bool { @start <= id < @end }
 
 // Every edge's id is in this range.
 pub fn Graph.edge_ids(self) -> IdRange { IdRange { start: 0, end: @next_edge_id() } }

@@ -60,3 +60,12 @@ test "an edge's number can't be freed, or given out again" {
   expect not is_allowed_after(deleted, graph => graph.edges.put(0, edge_to(1)))
   expect not is_allowed_after(deleted, graph => { graph.deleted_edges = 0 })
 }
+
+// An earlier release saved just the two tables, so its data opens with both counts at 0.
+test "a graph that was saved before deletion existed goes on from its last number" {
+  tables = graph_of(two_nodes)
+  var graph = Graph { nodes: copy tables.nodes, edges: copy tables.edges }
+  graph.apply(:delete_edge(0))
+  graph.apply(:add_edge(KeyedEdge { from: "b", to: "a", label: "S" }))
+  expect graph.edges.all().keys() == [1]
+}
