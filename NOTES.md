@@ -21,7 +21,7 @@ None.
 - A refused BEGIN, NODE, EDGE, REPLACE or DELETE spoils the open transaction, so that its COMMIT saves nothing. Other refusals don't.
 - At COMMIT a transaction's lines take effect in order, each on the latest committed graph as the earlier lines left it. The first to fail gives the reply: `exists` for a repeated key, `missing` for a node or an edge that isn't there, and `attached` for a plain DELETE of a node that still has an edge. Of two sessions that replace the same thing, the later commit wins.
 - REPLACE gives a node exactly its new labels and properties, and the node keeps its edges. It gives an edge exactly its new properties, and the edge keeps its number, label and ends.
-- `DELETE #key DETACH` removes every edge at the node, in either direction, however many there are. It counts as one line.
+- `DELETE #key DETACH` removes every edge at the node, in either direction, however many there are. It counts as one line, and other commits wait until it's saved.
 - A deleted node's key is free again, even in the same transaction, and a new node with that key has nothing of the old one.
 - COMMIT ends the transaction, even if it's refused. But a COMMIT or a ROLLBACK that gets `ERR syntax` does nothing, and can be sent again.
 - Edges are numbered from 0, in the order of their commits. A number is never given out again, even if its edge was added and deleted in one transaction.
@@ -37,6 +37,8 @@ None.
 - "Most selective" doesn't count a node's edges, and of two nodes with as many candidates the first is the start. So `(#hub)-[]->(#leaf)` tries all of the hub's edges, where `(#leaf)<-[]-(#hub)` tries only the leaf's.
 - What was deleted or replaced before a cursor was opened, and what's committed afterward, isn't counted as a candidate or charged as work.
 - The memory of what a commit removed can be used again once every older cursor has ended. With no cursor open, memory and the time of a search or a restart follow the size of the graph, and not the length of its history.
+- The saved files are rewritten once the graph has lost over half of its nodes and edges, and over 1,000. Until then, or until they've grown or eight hours have passed, a restart still reads what was deleted or replaced.
+- When memory is nearly full, small deletions still work. A large one may need memory that isn't there, which closes its connection and saves nothing.
 - A FETCH doesn't stop when its client has gone, since a client may close its sending side and still read. One that has nothing to send uses up its allowance.
 - New clients aren't made to wait while the server is busy. Long fetches share its one core, and all slow down together.
 - Verbs and `DETACH` can be in either case, and everything else is case-sensitive.
