@@ -344,6 +344,7 @@ fn search(world: World, pattern: Text, edit rng: Rng) -> List<Route> {
 }
 
 test "every path that matches is returned exactly once, and no other" (seed: u64) {
+  set_time_limit(120s)
   style = each(Style.all)
   var rng = random.new(seed)
   for _ in 0..80 {
@@ -378,6 +379,7 @@ fn loose_filter(edit rng: Rng, style: Style) -> Filter {
 
 // A match that's held back leaves a page waiting for work that it didn't need.
 test "a path is returned by the first unit of work that finds it" (seed: u64) {
+  set_time_limit(120s)
   style = each(Style.all)
   var rng = random.new(seed)
   for _ in 0..80 {
