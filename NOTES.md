@@ -1,7 +1,7 @@
 # Notes
 
 ## Open questions about the spec
-None.
+- Should a full path show a node or an edge that has been replaced or deleted since the MATCH as it was then? The ticket asks for "the object that GET gives", and GET shows the latest graph. But a deleted one has no such object, and a replaced one may no longer fit the pattern. So for now it's what GET gave when the cursor was opened, which keeps rules 3, 8 and 9.
 
 ## Rules that must always hold
 1. I get every path that matches my pattern exactly once, and no other, whatever page size or work allowance I ask for.
@@ -11,6 +11,8 @@ None.
 5. My search starts from the part of the pattern that has the fewest candidates.
 6. My transaction is saved whole or not at all, and once it's confirmed it's never lost. A crash never brings back what it replaced or deleted.
 7. No commit leaves an edge without both of its ends, and an edge's number never comes to mean another edge.
+8. `FULL` changes only how my paths are written. I get the same paths, in the same order and the same pages, with it or without it.
+9. Every node and edge in a full path comes with all of its labels and properties.
 
 ## Other rules that a user would notice
 - Two matches are the same path when they have the same nodes and edges in the same order. So a path that fits a pattern in several ways is returned once, and a path and its reverse are two paths.
@@ -28,6 +30,9 @@ None.
 - Loops and parallel edges are allowed, so resending an `uncertain` transaction that has only edges may add them twice.
 - An open cursor gives the same paths in the same order whatever is committed, even by its own session or in the middle of a FETCH.
 - GET shows the latest committed graph, even of something that a cursor has just returned. A transaction can be open beside cursors, and ending it doesn't close them.
+- A full path shows its nodes and edges as they were when its cursor was opened, even if they have since been replaced or deleted, or a key has gone to a new node.
+- A full path is one line of any length, and has each node and edge whole every time that it comes. An edge's `from` and `to` are its own, whichever way the path goes along it.
+- `FULL` applies to one FETCH, and costs no units of work. It has to be the line's last word, once, with a space before it. Otherwise the FETCH gets `ERR syntax`, and the cursor doesn't move.
 - A variable-length hop needs a greatest length. `*` and `*2..` are refused.
 - A missing property fails every test, even `!=`. Values of different types are unequal, and never in order. Strings are ordered by their bytes, and `false` is below `true`. There are no fractions.
 - Paths come in no promised order, and each reads from the pattern's left to its right.
@@ -41,6 +46,6 @@ None.
 - When memory is nearly full, small deletions still work. A large one may need memory that isn't there, which closes its connection and saves nothing.
 - A FETCH doesn't stop when its client has gone, since a client may close its sending side and still read. One that has nothing to send uses up its allowance.
 - New clients aren't made to wait while the server is busy. Long fetches share its one core, and all slow down together.
-- Verbs and `DETACH` can be in either case, and everything else is case-sensitive.
+- Verbs, `DETACH` and `FULL` can be in either case, and everything else is case-sensitive.
 - The server closes a connection after a line that's too long or doesn't begin with a verb (an empty one too), after ten idle minutes, or if the session needs memory when none is left. Its transaction and its cursors go with it.
 - The server starts on a data file that has been cut short. It takes that for a crash in mid-write, logs a line, and does without the commits that were cut off.
