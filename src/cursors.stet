@@ -1,9 +1,10 @@
 // A session's open traversals, and how a page of one gets to the client.
+import format { Flat }
 import json { Json }
 import tasks
 import server/listener
 import server/saved_state
-import ./elements { EdgeId }
+import ./elements { EdgeId, KeyedEdge, Node }
 import ./graphs { Graph, database }
 import ./patterns { Pattern }
 import ./refusal { Refusal }
@@ -21,7 +22,7 @@ const send_size = 32_768
 
 pub type CursorId = Size
 
-pub data Fetch { cursor: CursorId, page_size: Size, allowance: Size }
+pub data Fetch { cursor: CursorId, page_size: Size, allowance: Size, is_full: Bool = false }
 
 // Ids are never reused, so a late FETCH can't take paths from a newer traversal.
 pub type Cursors { traversals: Map<CursorId, Traversal> = Map(), last_id: CursorId = 0 }
@@ -55,6 +56,17 @@ pub fn Cursors.close(edit self, id: CursorId) {
 
 // A path as clients see it.
 data KeyedPath is Json { nodes: List<Text>, edges: List<EdgeId> }
+
+// A path as FULL shows it.
+data FullPath is Json { nodes: List<Node>, edges: List<NumberedEdge> }
+
+// What GET gives for an edge, with its number in front.
+data NumberedEdge is Json { number: EdgeId, edge: Flat<KeyedEdge> }
+
+fn numbered_edge(graph: Graph, number: EdgeId) -> NumberedEdge {
+  edge = graph.keyed_edge(number) else panic("the id came from this graph")
+  NumberedEdge { number, edge: Flat(edge) }
+}
 
 // What a fetch has done so far.
 data Reply {
@@ -149,13 +161,27 @@ fn Reply.add_slice(edit self, edit traversal: Traversal, fetch: Fetch) {
     and traversal.has_gone_on_from(old traversal, @written[(old @written).size..])
 
   page = traversal.fetch(fetch.page_size - @paths, min(fetch.allowance - @work, work_per_slice))
-  for trail in page.trails { @add_path(traversal.search.graph, trail) }
+  for trail in page.trails { @add_path(traversal.search.graph, trail, fetch.is_full) }
   @work += page.work
 }
 
-fn Reply.add_path(edit self, graph: Graph, trail: Trail) {
-  path = KeyedPath { nodes: trail.nodes.map(id => graph.key_of(id)), edges: trail.edges }
-  @unsent.add("PATH {json.encode(path)}\n")
+fn Reply.add_path(edit self, graph: Graph, trail: Trail, is_full: Bool) {
+  if is_full {
+    @add_full_line(graph, trail)
+  } else {
+    path = KeyedPath { nodes: trail.nodes.map(id => graph.key_of(id)), edges: trail.edges }
+    @unsent.add("PATH {json.encode(path)}\n")
+  }
+
   @paths += 1
   @written = proof_only(@written + [trail])
+}
+
+fn Reply.add_full_line(edit self, graph: Graph, trail: Trail) {
+  path = FullPath {
+    nodes: trail.nodes.map(id => graph.node(id)),
+    edges: trail.edges.map(id => numbered_edge(graph, id)),
+  }
+
+  @unsent.add("PATH {json.encode(path)}\n")
 }

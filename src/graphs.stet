@@ -231,8 +231,8 @@ pub fn Graph.key_of(self, id: NodeId) -> Text {
   @nodes.read(id, node => node.key) else panic("the id came from this graph")
 }
 
-pub fn Graph.keyed_edge(self, id: EdgeId) -> KeyedEdge {
-  Edge { from, to, label, properties } = @edges.get(id) else fail Refusal.missing_edge(id)
+pub fn Graph.keyed_edge(self, id: EdgeId) -> KeyedEdge? {
+  Edge { from, to, label, properties } = try @edges.get(id)
   KeyedEdge { from: @key_of(from), to: @key_of(to), label, properties }
 }
 

@@ -102,15 +102,23 @@ fn read_fetch(edit scanner: Scanner) -> Fetch {
   cursor = read_cursor(edit scanner)
   page_size = read_limit(edit scanner, "a page size", max_page_size) else default_page_size
   allowance = read_limit(edit scanner, "a work allowance", max_allowance) else default_allowance
-  Fetch { cursor, page_size, allowance }
+  is_full = has_only_full_left(scanner)
+  if is_full { _ = scanner.eat_word(syntax.name_bytes) }
+  Fetch { cursor, page_size, allowance, is_full }
+}
+
+// FULL has to be the last word, and a word of its own, which it isn't in `10FULL`.
+fn has_only_full_left(scanner: Scanner) -> Bool {
+  word = scanner.rest.trim_start()
+  word.size < scanner.rest.size and word.trim_end().equals_no_case_ascii("full")
 }
 
 fn read_cursor(edit scanner: Scanner) -> CursorId {
   syntax.read_number(edit scanner, "a cursor", 1, Size.max_items())
 }
 
-// Returns none at the end of the line.
+// Returns none if the numbers have ended.
 fn read_limit(edit scanner: Scanner, what: Str, high: Size) -> Size? {
-  _ = try scanner.skip_to_token()
+  if has_only_full_left(scanner) or scanner.skip_to_token() is none { return none }
   syntax.read_number(edit scanner, what, 1, high)
 }

@@ -63,3 +63,27 @@ expect parse("FETCH 7 10000 100000")
 test "a fetch that could make no progress, or is over a limit, is refused" {
   expect parse("FETCH 1 {each("0", "1 0", "-1", "10001", "1 100001", "1 1 1")}") fails :syntax(_, _)
 }
+
+test "a FETCH may end with FULL in either case, after any of its numbers" {
+  (numbers, page_size, allowance) = each(("7", 100, 10_000), ("7 5", 5, 10_000), ("7 5 9", 5, 9))
+  expect parse("FETCH {numbers}{each(" FULL", " full ", "\t Full")}")
+    == :fetch(Fetch { cursor: 7, page_size, allowance, is_full: true })
+}
+
+test "FULL is refused anywhere else, twice, or as part of another word" {
+  rest = each(
+    "FULL 1",
+    "1 FULL 1",
+    "1 1 FULL 1",
+    "1 1 1 1 FULL",
+    "1 FULL full",
+    "1 FULLY",
+    "1 FULL;",
+    "1FULL",
+    "1 1 1FULL",
+  )
+  expect parse("FETCH {rest}") fails :syntax(_, _)
+}
+
+expect parse("CLOSE 1 FULL") fails :syntax(_, _)
+expect problem_with("FETCH 1 ALL") == "ERR syntax at column 9: expected a page size from 1 to 10000"

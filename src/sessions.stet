@@ -46,7 +46,10 @@ fn Session.run(edit self, line: [u8], edit connection: listener.Connection) -> T
       graph = database.state()
       "OK {json.encode(graph.node(graph.id_of(key)))}"
     }
-    :get_edge(id) => "OK {json.encode(database.state().keyed_edge(id))}"
+    :get_edge(id) => {
+      edge = database.state().keyed_edge(id) else fail Refusal.missing_edge(id)
+      "OK {json.encode(edge)}"
+    }
     :open(pattern) => "OK {@cursors.open(pattern)}"
     :fetch(fetch) => @cursors.fetch(fetch, edit connection)
     :close(id) => {
