@@ -4,7 +4,7 @@ import json { Json }
 import tasks
 import server/listener
 import server/saved_state
-import ./elements { EdgeId, KeyedEdge, Node }
+import ./elements { EdgeId, KeyedEdge }
 import ./graphs { Graph, database }
 import ./patterns { Pattern }
 import ./refusal { Refusal }
@@ -54,11 +54,8 @@ pub fn Cursors.close(edit self, id: CursorId) {
   if @traversals.swap_remove(id) is none { fail Refusal.missing_cursor(id) }
 }
 
-// A path as clients see it.
+// A path as clients see it, without FULL.
 data KeyedPath is Json { nodes: List<Text>, edges: List<EdgeId> }
-
-// A path as FULL shows it.
-data FullPath is Json { nodes: List<Node>, edges: List<NumberedEdge> }
 
 // What GET gives for an edge, with its number in front.
 data NumberedEdge is Json { number: EdgeId, edge: Flat<KeyedEdge> }
@@ -143,31 +140,55 @@ fn run_slices(
   while reply.paths < fetch.page_size
       and reply.work < fetch.allowance
       and not traversal.is_finished() {
-    if not tasks.yield_now() { fail listener.EndReason.aborted }
-    if reply.unsent.size >= send_size { connection.send(replace(edit reply.unsent, "")) }
-    reply.add_slice(edit traversal, fetch)
+    reply.pause(edit connection)
+    reply.add_slice(edit traversal, fetch, edit connection)
   }
 
   reply
 }
 
-fn Reply.add_slice(edit self, edit traversal: Traversal, fetch: Fetch) {
+// Lets other sessions run, and sends what has been written if there's enough of it.
+fn Reply.pause(edit self, edit connection: listener.Connection) {
+  if not tasks.yield_now() { fail listener.EndReason.aborted }
+  if @unsent.size >= send_size { connection.send(replace(edit @unsent, "")) }
+}
+
+fn Reply.add_slice(
+  edit self,
+  edit traversal: Traversal,
+  fetch: Fetch,
+  edit connection: listener.Connection,
+) {
   proved require @paths < fetch.page_size and @work < fetch.allowance
   claim @paths <= fetch.page_size and @work <= fetch.allowance
-  claim @paths == old @paths + Reply.add_path.calls.size
-  claim @work == old @work + Traversal.step.calls.size
-  claim (@work > old @work or traversal.is_finished()) and @work <= old @work + work_per_slice
-  claim (old @written).is_prefix_of(@written)
-    and traversal.has_gone_on_from(old traversal, @written[(old @written).size..])
+  claim if succeeds { @paths == old @paths + Reply.add_path.calls.size }
+  claim if succeeds { @work == old @work + Traversal.step.calls.size }
+  claim if succeeds {
+    (@work > old @work or traversal.is_finished()) and @work <= old @work + work_per_slice
+  }
+
+  claim if succeeds {
+    (old @written).is_prefix_of(@written)
+      and traversal.has_gone_on_from(old traversal, @written[(old @written).size..])
+  }
 
   page = traversal.fetch(fetch.page_size - @paths, min(fetch.allowance - @work, work_per_slice))
-  for trail in page.trails { @add_path(traversal.search.graph, trail, fetch.is_full) }
+  for trail in page.trails {
+    @add_path(traversal.search.graph, trail, fetch.is_full, edit connection)
+  }
+
   @work += page.work
 }
 
-fn Reply.add_path(edit self, graph: Graph, trail: Trail, is_full: Bool) {
+fn Reply.add_path(
+  edit self,
+  graph: Graph,
+  trail: Trail,
+  is_full: Bool,
+  edit connection: listener.Connection,
+) {
   if is_full {
-    @add_full_line(graph, trail)
+    @add_full_line(graph, trail, edit connection)
   } else {
     path = KeyedPath { nodes: trail.nodes.map(id => graph.key_of(id)), edges: trail.edges }
     @unsent.add("PATH {json.encode(path)}\n")
@@ -177,11 +198,27 @@ fn Reply.add_path(edit self, graph: Graph, trail: Trail, is_full: Bool) {
   @written = proof_only(@written + [trail])
 }
 
-fn Reply.add_full_line(edit self, graph: Graph, trail: Trail) {
-  path = FullPath {
-    nodes: trail.nodes.map(id => graph.node(id)),
-    edges: trail.edges.map(id => numbered_edge(graph, id)),
-  }
+// One such line can be over 10 MB, so it's written a node or an edge at a time, with pauses.
+fn Reply.add_full_line(
+  edit self,
+  graph: Graph,
+  trail: Trail,
+  edit connection: listener.Connection,
+) {
+  @unsent.add(`PATH {"nodes":[`)
+  for i, id in trail.nodes { @add_item(i, graph.node(id), edit connection) }
+  @unsent.add(`],"edges":[`)
+  for i, id in trail.edges { @add_item(i, numbered_edge(graph, id), edit connection) }
+  @unsent.add("]}\n")
+}
 
-  @unsent.add("PATH {json.encode(path)}\n")
+fn Reply.add_item<T: Json>(
+  edit self,
+  position: Int,
+  item: T,
+  edit connection: listener.Connection,
+) {
+  if position > 0 { @unsent.push(',') }
+  json.encode_to(item, edit @unsent)
+  if @unsent.size >= send_size { @pause(edit connection) }
 }

@@ -725,6 +725,57 @@ test "a full path shows what has since been replaced or deleted as it was at the
   })
 }
 
+fn long_text(i: Int) -> Text { "{i}".pad_end(60_000, '.') }
+
+// Commits n0 to n100, each with a long string and an edge to the next. Returns the full path
+// through them all, which is far more than a connection holds unread.
+fn add_long_chain() -> Text {
+  nodes = List.filled_by(101, i => "NODE (#n{i} \{text: \"{long_text(i)}\"})")
+  edges = List.filled_by(100, i => "EDGE (#n{i})-[:R]->(#n{i + 1})")
+  for batch in (nodes + edges).chunks(10) {
+    expect commit("writer", batch.map(line => line[..])) == "OK"
+  }
+
+  node_objects = List.filled_by(101, i => {
+    "\{\"key\":\"n{i}\",\"labels\":[],\"properties\":\{\"text\":\"{long_text(i)}\"}}"
+  })
+
+  edge_objects = List.filled_by(100, i => {
+    "\{\"number\":{i},\"from\":\"n{i}\",\"to\":\"n{i + 1}\",\"label\":\"R\",\"properties\":\{}}"
+  })
+
+  full_path(node_objects.map(node => node[..]), edge_objects.map(edge => edge[..]))
+}
+
+test "a full path is one line, however long" {
+  with_server(() => {
+    path = add_long_chain()
+    expect send("reader", "MATCH (#n0)-[*100]->()") == "OK 1"
+    expect send("reader", "FETCH 1 FULL") == "{path}\nDONE 1 102"
+  })
+}
+
+test "a commit in the middle of one full path doesn't show in it" {
+  with_server(() => {
+    path = add_long_chain()
+    expect send("reader", "MATCH (#n0)-[*100]->()") == "OK 1"
+
+    // The reader's own slow commit starts its fetch once it has stopped reading. The full
+    // connection then holds that fetch partway through its line, while the writer commits.
+    set_disk_fault(:slow(1s))
+    requests = "BEGIN\nNODE (#own)\nCOMMIT\nGET 99\nFETCH 1 FULL\nGET 99"
+    expect send("reader", requests) == "OK\nOK"
+    set_disk_fault(:ok)
+    wait(5s)
+    expect commit("writer", ["REPLACE (#n99)", `REPLACE 98 {x: 1}`, "DELETE #n100 DETACH"]) == "OK"
+
+    // The two GETs show that the commit came after the fetch began, and before it ended.
+    before = `OK {"from":"n99","to":"n100","label":"R","properties":{}}`
+    expect write_bytes("reader", "", 10s).bytes()
+      == "OK\n{before}\n{path}\nDONE 1 102\nERR missing there is no edge 99\n"
+  })
+}
+
 // ## Connections
 
 test "a line that isn't a command closes the connection, and a mistake in a command doesn't" {

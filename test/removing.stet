@@ -1,26 +1,15 @@
 // Runs the built server through large deletions and long runs of updates, and watches its memory.
 import exec
-import io
 import server/listener { Connection }
 import ./support/clients {
-  commit, expect_paths, expect_reply, read_line, start_server, with_client,
+  commit, commit_in_batches, expect_paths, expect_reply, memory_kb, on_empty_server, read_line,
+  with_client,
 }
 
 fn main() {
   on_empty_server(_ => with_client(client => detach_a_hub(edit client)))
   on_empty_server(_ => with_client(client => detach_heavy_edges(edit client)))
   on_empty_server(server => with_client(client => update_all_day(edit client, server)))
-}
-
-fn on_empty_server<E: Copy>(check: fn(exec.Child) fails E) {
-  server = start_server()
-  check(server)
-  if exec.stop(server, :term, 30s) is not :exited(0) { panic("it didn't stop cleanly") }
-  io.remove_tree("data")
-}
-
-fn commit_in_batches(edit client: Connection, lines: [Text], batch_size: Size) {
-  for batch in lines.chunks(batch_size) { commit(edit client, batch) }
 }
 
 fn detach_a_hub(edit client: Connection) {
@@ -65,19 +54,13 @@ fn update_all_day(edit client: Connection, server: exec.Child) {
 
     expect_reply(edit client, "CLOSE {2 * round - 1}", "OK")
     expect_reply(edit client, "FETCH {2 * round}", "DONE 0 0")
-    if round == 10 { early_memory = resident_kb(server) }
+    if round == 10 { early_memory = memory_kb(server, "VmRSS") }
   }
 
-  growth = resident_kb(server) - early_memory
+  growth = memory_kb(server, "VmRSS") - early_memory
   if growth >= 40_000 { panic("the server grew by {growth} KB") }
 }
 
 fn node_lines(verb: Str, round: Int) -> List<Text> {
   List.filled_by(1_000, i => "{verb} (#n{i} \{text: \"{"{round}-{i}-".pad_end(1_000, 'x')}\"})")
-}
-
-fn resident_kb(server: exec.Child) -> Int {
-  status = io.read_text("/proc/{Exec.pid(server)}/status")
-  line = status.lines().first_where(line => line.starts_with("VmRSS:")) else panic("no VmRSS")
-  line.words().get(1)?.to_int() else panic("VmRSS has no number")
 }

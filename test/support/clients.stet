@@ -2,6 +2,7 @@
 //
 // The test runner puts the program's path in PROGRAM, and a free port in PORT.
 import exec
+import io
 import net
 import settings
 import server/listener { Connection }
@@ -15,6 +16,20 @@ pub fn start_server() -> exec.Child {
     else panic("the server didn't start")
   if Exec.stream(server, :output)?.next() is none { panic("the server didn't start") }
   server
+}
+
+pub fn on_empty_server<E: Copy>(check: fn(exec.Child) fails E) {
+  server = start_server()
+  check(server)
+  if exec.stop(server, :term, 30s) is not :exited(0) { panic("it didn't stop cleanly") }
+  io.remove_tree("data")
+}
+
+// `field` is VmRSS for what the server holds now, or VmHWM for the most that it has ever held.
+pub fn memory_kb(server: exec.Child, field: Str) -> Int {
+  status = io.read_text("/proc/{Exec.pid(server)}/status")
+  line = status.lines().first_where(line => line.starts_with("{field}:")) else panic("no {field}")
+  line.words().get(1)?.to_int() else panic("{field} has no number")
 }
 
 pub fn with_client<E: Copy>(talk: fn(edit Connection) fails E) {
@@ -35,6 +50,10 @@ pub fn commit(edit client: Connection, lines: [Text]) {
   expect_reply(edit client, "BEGIN", "OK")
   for line in lines { expect_reply(edit client, line, "OK") }
   expect_reply(edit client, "COMMIT", "OK")
+}
+
+pub fn commit_in_batches(edit client: Connection, lines: [Text], batch_size: Size) {
+  for batch in lines.chunks(batch_size) { commit(edit client, batch) }
 }
 
 // Fetches all of cursor 1, which has to give this many paths, each once.
