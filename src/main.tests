@@ -725,6 +725,51 @@ test "a full path shows what has since been replaced or deleted as it was at the
   })
 }
 
+// Fetches a page of this cursor on two connections, one of which mostly asks for FULL. Returns
+// whether it's the last.
+fn compare_page(cursor: Int, query: model.Query, edit rng: random.Rng) -> Bool {
+  most = [4, 40, 400][rng.below(3)]  // The larger limits take several slices.
+  request = "FETCH {cursor} {1 + rng.below(most)} {1 + rng.below(2 * most)}"
+  plain = send("plain", request)
+  var lines = plain.lines()
+  ending = lines.pop() else panic("the fetch got no reply")
+  expect ending.starts_with("MORE") or ending.starts_with("DONE")
+  if rng.below(4) == 0 {
+    expect send("mixed", request) == plain
+  } else {
+    paths = lines.map(line => query.full_lines.get(line) else panic("the model has no {line}"))
+    expect send("mixed", "{request} FULL") == (paths + [Text(ending)]).join("\n")
+  }
+
+  ending.starts_with("DONE")
+}
+
+test "through any commits, FULL gives the same pages, with the slow model's nodes and edges" (
+  seed: u64,
+) {
+  var rng = random.new(seed)
+  rounds = model.random_rounds(edit rng, each(model.Style.all))
+  with_server(() => {
+    var queries = List<model.Query>(), unfinished = List<Int>()
+    for round in rounds {
+      expect commit("writer", round.lines.map(line => line[..])).starts_with(round.reply)
+      for query in round.queries {
+        queries.push(query)
+        unfinished.push(queries.size)
+        for connection in ["plain", "mixed"] {
+          expect send(connection, "MATCH {query.pattern}") == "OK {queries.size}"
+        }
+      }
+
+      unfinished.retain(id => rng.below(2) == 0 or not compare_page(id, queries[id - 1], edit rng))
+    }
+
+    for id in unfinished {
+      while not compare_page(id, queries[id - 1], edit rng) {}
+    }
+  })
+}
+
 fn long_text(i: Int) -> Text { "{i}".pad_end(60_000, '.') }
 
 // Commits n0 to n100, each with a long string and an edge to the next. Returns the full path

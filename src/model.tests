@@ -403,7 +403,8 @@ test "a path is returned by the first unit of work that finds it" (seed: u64) {
 // ## Cases for main.tests to send to the server
 
 // A pattern, and the PATH lines that it should give once just the first transaction is committed.
-pub data Query { pattern: Text, paths: List<Text> }
+// `full_lines` has what FULL should give in place of each.
+pub data Query { pattern: Text, paths: List<Text>, full_lines: Map<Text, Text> }
 pub data Script { transactions: List<Text>, queries: List<Query> }
 
 fn path_line(route: Route) -> Text {
@@ -415,8 +416,39 @@ fn path_line(route: Route) -> Text {
   "PATH \{\"nodes\":[{keys.join(",")}],\"edges\":[{ids.join(",")}]}"
 }
 
+fn Element.properties_field(self) -> Text {
+  members = @properties.map(((name, datum)) => "\"{name}\":{datum.spelling()}")
+  "\"properties\":\{{members.join(",")}}"
+}
+
+fn World.node_object(self, id: Int) -> Text {
+  var labels = List<Text>()
+  for label in @node(id).labels { labels.push_unique("\"{label}\"") }
+  "\{\"key\":\"n{id}\",\"labels\":[{labels.join(",")}],{@node(id).properties_field()}}"
+}
+
+fn World.link_object(self, id: Int) -> Text {
+  Link { from, to, element } = @link(id)
+  ends = "\"from\":\"n{from}\",\"to\":\"n{to}\""
+  "\{\"number\":{id},{ends},\"label\":\"{element.labels[0]}\",{element.properties_field()}}"
+}
+
+fn World.full_line(self, route: Route) -> Text {
+  var nodes = List<Text>(), links = List<Text>()
+  for i, id in route {
+    if i % 2 == 0 { nodes.push(@node_object(id)) } else { links.push(@link_object(id)) }
+  }
+
+  "PATH \{\"nodes\":[{nodes.join(",")}],\"edges\":[{links.join(",")}]}"
+}
+
 fn World.query(self, question: Question) -> Query {
-  Query { pattern: question.spelling(), paths: @answer(question).map(path_line).sorted() }
+  routes = @answer(question)
+  Query {
+    pattern: question.spelling(),
+    paths: routes.map(path_line).sorted(),
+    full_lines: Map.of(routes, route => (path_line(route), @full_line(route))),
+  }
 }
 
 pub fn random_script(edit rng: Rng, style: Style) -> Script {
