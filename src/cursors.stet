@@ -4,7 +4,7 @@ import json { Json }
 import tasks
 import server/listener
 import server/saved_state
-import ./elements { EdgeId, KeyedEdge }
+import ./elements { EdgeId, KeyedEdge, Node }
 import ./graphs { Graph, database }
 import ./patterns { Pattern }
 import ./refusal { Refusal }
@@ -61,6 +61,8 @@ data KeyedPath is Json { nodes: List<Text>, edges: List<EdgeId> }
 data NumberedEdge is Json { number: EdgeId, edge: Flat<KeyedEdge> }
 
 fn numbered_edge(graph: Graph, number: EdgeId) -> NumberedEdge {
+  claim result.number == number and graph.shows_edge(number, result.edge.value)
+
   edge = graph.keyed_edge(number) else panic("the id came from this graph")
   NumberedEdge { number, edge: Flat(edge) }
 }
@@ -71,6 +73,36 @@ data Reply {
   work: Size = 0,
   unsent: Text = "",
   written: ProofOnly<List<Trail>> = proof_only([]),
+}
+
+// It has gone from `start` to `end`, and stopped as soon as it reached a limit or finished.
+spec fn Reply.is_page(
+  self,
+  start: Traversal,
+  end: Traversal,
+  page_size: Int,
+  allowance: Int,
+) -> Bool {
+  end.has_run_from(start, page_size, @work, @written)
+    and @paths == @written.size
+    and @work <= allowance
+    and (@paths == page_size or @work == allowance or end.is_finished())
+}
+
+// A cursor and the two limits allow just one page, which leaves the cursor in just one place.
+pub proof fn limits_decide_the_page(
+  start: Traversal,
+  page_size: Int,
+  allowance: Int,
+  one: Reply,
+  one_end: Traversal,
+  other: Reply,
+  other_end: Traversal,
+) {
+  require one.is_page(start, one_end, page_size, allowance)
+  require other.is_page(start, other_end, page_size, allowance)
+  claim one.written == other.written and one.paths == other.paths and one.work == other.work
+  claim identical(one_end, other_end)
 }
 
 // Sends all but the last part of the reply, which it returns.
@@ -102,6 +134,16 @@ pub fn Cursors.fetch(edit self, fetch: Fetch, edit connection: listener.Connecti
       traversal.has_gone_on_from(paused, reply.written)
     }
   }
+
+  // **FULL changes only how the paths are written.** The page is the same with it or without it.
+  claim if succeeds and (old @traversals).get(fetch.cursor) is some(paused) {
+    any run_slices(traversal, _, _) returned reply {
+      reply.is_page(paused, traversal, fetch.page_size, fetch.allowance)
+    }
+  }
+
+  // It shows nothing from a later version of the graph.
+  claim never uses saved_state.Database.state
 
   // An open cursor is never refused, and no other cursor moves.
   claim (fails Refusal) == not (old @traversals).has(fetch.cursor)
@@ -135,13 +177,31 @@ fn run_slices(
   }
 
   claim if succeeds { traversal.has_gone_on_from(old traversal, result.written) }
+  claim if succeeds {
+    result.is_page(old traversal, traversal, fetch.page_size, fetch.allowance)
+  }
 
   var reply = Reply {}
   while reply.paths < fetch.page_size
       and reply.work < fetch.allowance
       and not traversal.is_finished() {
+    invariant reply.paths == reply.written.size
+      and traversal.has_run_from(old traversal, fetch.page_size, reply.work, reply.written)
+
     reply.pause(edit connection)
+    spec paused = traversal
+    spec before = reply
     reply.add_slice(edit traversal, fetch, edit connection)
+    proof traversals.runs_join(
+      old traversal,
+      paused,
+      traversal,
+      fetch.page_size,
+      before.work,
+      reply.work - before.work,
+      before.written,
+      reply.written[before.written.size..],
+    )
   }
 
   reply
@@ -170,6 +230,17 @@ fn Reply.add_slice(
   claim if succeeds {
     (old @written).is_prefix_of(@written)
       and traversal.has_gone_on_from(old traversal, @written[(old @written).size..])
+  }
+
+  claim if succeeds {
+    added = @written[(old @written).size..]
+    @paths == old @paths + added.size
+      and traversal.has_run_from(
+        old traversal,
+        fetch.page_size - old @paths,
+        @work - old @work,
+        added,
+      )
   }
 
   page = traversal.fetch(fetch.page_size - @paths, min(fetch.allowance - @work, work_per_slice))
@@ -205,6 +276,24 @@ fn Reply.add_full_line(
   trail: Trail,
   edit connection: listener.Connection,
 ) {
+  // **Each node and edge is written whole,** in the path's order, as this graph has it.
+  claim before Reply.add_item<Node>(_, i, node, _) {
+    i == Reply.add_item<Node>.calls.size
+      and i < trail.nodes.size
+      and identical(some(node), graph.node_row(trail.nodes[i]))
+  }
+
+  claim before Reply.add_item<NumberedEdge>(_, i, item, _) {
+    i == Reply.add_item<NumberedEdge>.calls.size
+      and trail.edges.get(i) == item.number
+      and graph.shows_edge(item.number, item.edge.value)
+  }
+
+  claim if succeeds {
+    Reply.add_item<Node>.calls.size == trail.nodes.size
+      and Reply.add_item<NumberedEdge>.calls.size == trail.edges.size
+  }
+
   @unsent.add(`PATH {"nodes":[`)
   for i, id in trail.nodes { @add_item(i, graph.node(id), edit connection) }
   @unsent.add(`],"edges":[`)

@@ -187,6 +187,15 @@ spec fn Graph.has_key(self, id: NodeId, key: Str) -> Bool {
   @node_row(id) is some(node) and node.key == key
 }
 
+// It has the keys of the edge's own ends, its label and all of its properties.
+pub spec fn Graph.shows_edge(self, id: EdgeId, shown: KeyedEdge) -> Bool {
+  @edge_row(id) is some(edge)
+    and @has_key(edge.from, shown.from)
+    and @has_key(edge.to, shown.to)
+    and shown.label == edge.label
+    and identical(shown.properties, edge.properties)
+}
+
 pub spec fn Graph.node_passes(self, id: NodeId, test: NodeTest) -> Bool {
   @node_row(id) is some(node) and test.is_met_by(node)
 }
@@ -224,14 +233,20 @@ pub fn Graph.find_node(self, key: Str) -> NodeId? {
 pub fn Graph.id_of(self, key: Str) -> NodeId { @find_node(key) else fail Refusal.missing_node(key) }
 
 pub fn Graph.node(self, id: NodeId) -> Node {
+  claim identical(some(result), @node_row(id))
+
   @nodes.get(id) else panic("the id came from this graph")
 }
 
 pub fn Graph.key_of(self, id: NodeId) -> Text {
+  claim @has_key(id, result)
+
   @nodes.read(id, node => node.key) else panic("the id came from this graph")
 }
 
 pub fn Graph.keyed_edge(self, id: EdgeId) -> KeyedEdge? {
+  claim if result is some(shown) { @shows_edge(id, shown) } else { @edge_row(id) is none }
+
   Edge { from, to, label, properties } = try @edges.get(id)
   KeyedEdge { from: @key_of(from), to: @key_of(to), label, properties }
 }

@@ -35,3 +35,43 @@ pub proof fn pausing_changes_nothing(start: Traversal, first: Size, second: Size
 
   if second > 0 { pausing_changes_nothing(start, first, second - 1) }
 }
+
+// After this much work, the page isn't full and the traversal hasn't finished.
+spec fn goes_on_after(start: Traversal, page_size: Int, work: Int) -> Bool {
+  found_by_work(start, work).size < page_size and not after_work(start, work).is_finished()
+}
+
+// This much work from `start` leads here and finds these trails, with no reason to stop on the way.
+pub spec fn Traversal.has_run_from(
+  self,
+  start: Traversal,
+  page_size: Int,
+  work: Int,
+  trails: [Trail],
+) -> Bool {
+  work >= 0
+    and identical(self, after_work(start, work))
+    and trails == found_by_work(start, work)
+    and every earlier in 0..work { goes_on_after(start, page_size, earlier) }
+}
+
+pub proof fn runs_join(
+  start: Traversal,
+  paused: Traversal,
+  end: Traversal,
+  page_size: Int,
+  first: Size,
+  second: Size,
+  found: [Trail],
+  more: [Trail],
+) {
+  require paused.has_run_from(start, page_size, first, found)
+  require end.has_run_from(paused, page_size - found.size, second, more)
+  claim end.has_run_from(start, page_size, first + second, found + more)
+
+  pausing_changes_nothing(start, first, second)
+  prove every work in first..first + second { goes_on_after(start, page_size, work) } by {
+    pausing_changes_nothing(start, first, work - first)
+    prove goes_on_after(paused, page_size - found.size, work - first)
+  }
+}

@@ -96,12 +96,14 @@ pub fn Traversal.fetch(edit self, page_size: Size, allowance: Size) -> Page {
   // Its result depends only on how much work it did, and not on which limit stopped it.
   claim identical(self, after_work(old self, result.work))
   claim result.trails == found_by_work(old self, result.work)
+  claim @has_run_from(old self, page_size, result.work, result.trails)
 
   var trails = List<Trail>(), work: Size = 0
   while trails.size < page_size and work < allowance and not @is_finished() {
     // So far it has done just what this many single steps would, which paging.stet builds on.
     invariant identical(self, after_work(old self, work))
       and trails == found_by_work(old self, work)
+    invariant every earlier in 0..work { goes_on_after(old self, page_size, earlier) }
 
     if @step() is some(trail) { trails.push(trail) }
     work += 1
