@@ -72,6 +72,5 @@ pub proof fn runs_join(
   pausing_changes_nothing(start, first, second)
   prove every work in first..first + second { goes_on_after(start, page_size, work) } by {
     pausing_changes_nothing(start, first, work - first)
-    prove goes_on_after(paused, page_size - found.size, work - first)
   }
 }

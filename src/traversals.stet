@@ -103,7 +103,6 @@ pub fn Traversal.fetch(edit self, page_size: Size, allowance: Size) -> Page {
     // So far it has done just what this many single steps would, which paging.stet builds on.
     invariant identical(self, after_work(old self, work))
       and trails == found_by_work(old self, work)
-    invariant every earlier in 0..work { goes_on_after(old self, page_size, earlier) }
 
     if @step() is some(trail) { trails.push(trail) }
     work += 1
