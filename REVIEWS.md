@@ -1,5 +1,44 @@
 # Reviews
 
+## 2027-01-06, a second review, at e4f7292
+Three more bugs, all in large deletions. No path was wrong, and no confirmed commit was lost. The code hasn't changed since the review below, so its bugs and questions are still open.
+
+### Bugs
+The first two use this graph. Commit `#hub` and `#n0` to `#n999`, and then `EDGE (#n0)-[:R]->(#hub)` and so on, as many times for each node, 10,000 to a transaction.
+
+**1. A large DETACH just after a restart is refused, after minutes, though nobody else is committing.**
+
+With two or three million edges, restart the server, and at once send `BEGIN`, `DELETE #hub DETACH` and `COMMIT`.
+
+- **Right:** `OK`. README.md says that a DETACH "has no limit on its edges", and NOTES.md that it removes them "however many there are". Memory (`STET_MEMORY=8G`) and disk had room.
+- **Seen:** `ERR unavailable` in all four tries: after 155 s with two million edges, and after 302 to 340 s with three million, once with no other session connected. The log says that "other writers that were waiting went first".
+- With three million it was accepted when sent a second time, when sent 90 s after the restart, and with no restart. That took 330 to 340 s, where deleting the same edges by number, 10,000 to a transaction, takes 41 s in all. The machine was running other trials too.
+
+**2. A DETACH needs over three times the memory that README.md says, and fails where there should be room.**
+
+With a million edges, restart with `STET_MEMORY=1G`. The server holds 247 MB. Commit `DELETE #hub DETACH`.
+
+- **Right:** `OK`. README.md says that a million edges take "about as much memory again as they hold", which comes to half of this limit. NOTES.md allows a large deletion to fail only "when memory is nearly full".
+- **Seen:** the connection is reset after 15 s, with no reply, and the hub is still there. Limits of 512, 640 and 768 MB fail too. With 1.5 GB it's accepted, and the server peaks at 1,090 MB. With three million edges it goes from 718 MB to 3,200 MB.
+
+**3. After nine tenths of the graph is deleted, its memory can't be used for larger nodes until a restart.**
+
+With `STET_MEMORY=256M`, commit `NODE (#n0)` to `NODE (#n799999)`. Delete those whose number isn't a multiple of ten, 1,000 to a transaction. Then add nodes such as `NODE (#d0 {text: "…"})`, with 1,000 bytes of text, 100 to a transaction, until one is refused. Open no cursor.
+
+- **Right:** about 129,000 fit. NOTES.md says that "the memory of what a commit removed can be used again", and that memory follows "the size of the graph, and not the length of its history".
+- **Seen:** the deletions take the server only from 193 MB to 179 MB. After 24,400 new nodes, COMMIT gets `ERR unavailable`, and the log says "memory is full". A minute later just 100 more fit. After a restart the same graph takes 59 MB, and the count goes on to 128,900.
+- Deleting nine tenths of a graph's edges at random does the same. New nodes of the same size as the deleted ones do fit.
+
+### For the owner to decide
+- **Should a slow client lose its cursors in less than ten minutes?** NOTES.md lists why a connection is closed, and leaves out two reasons. One client read a page of 10,000 full paths, of 1 KB each, at a steady one a second. It was reset after 150 of them, though at two a second it wasn't. Another paused for 35 s in the middle of a line, and was closed with no reply.
+- **Should one session's idle cursor be able to cut off the writers?** README.md and NOTES.md allow it. With a limit of 256 MB, 90,000 nodes of 1 KB and one cursor open, another session replaced those nodes with smaller ones, 100 to a transaction. Its connection was reset with no reply, and so were its next two. The cursor's own session went on.
+
+### Tried, and found right
+- 600 patterns and 2.5 million full paths against a model, on graphs of tens of thousands of nodes and edges. They grew and lost 30 to 100% of their nodes under open cursors, with transactions that failed at their last line, and 20 restarts. Scans of nodes used just the units that NOTES.md says.
+- Every Unicode character in a string, raw and escaped, saved, searched for and shown after a kill. Strings that look like patterns, surrogates or HTTP. Transactions at and just over both limits.
+- A hundred sessions that each commit 10,000 lines at once, commits beside 100 long fetches, 10,000 DETACHes in one transaction, and reads during a large DETACH or another session's flood of requests.
+- 76 rounds of filling memory, restarting and deleting, a write that fails at a limit on file size that's then lifted, a kill during a rewrite of the files, and the ten idle minutes.
+
 ## 2027-01-06, at 409a1f8
 Two bugs, both at large sizes. No path, snapshot or full path was ever wrong.
 
