@@ -1,5 +1,44 @@
 # Reviews
 
+## 2027-01-07, a third review, at 3d6534f
+Two more bugs, both near the memory limit. No path was wrong, and no confirmed commit was lost. The code hasn't changed since the reviews below, so their bugs and questions are still open.
+
+### Bugs
+**1. After a clean restart on data that it confirmed, the server says that it's listening and answers nobody.**
+
+With `STET_MEMORY=256M` and no cursor, commit these, 100 to a transaction:
+
+    NODE (#s0)                          up to #s189999
+    EDGE (#s0)-[:R]->(#s1)              from each to the next, and from the last to #s0
+    NODE (#n0 {t: "000…"})              up to #n168999, each with 250 zeros
+    REPLACE (#n0 {t: "9f3…"})           each of those, with 250 random hex digits
+
+Every COMMIT gets `OK`, and `GET #n0` works. Stop the server with SIGTERM, start it with the same limit, and send `GET #n0`.
+
+- **Right:** the node, as before the restart. README.md says that a confirmed transaction survives, and NOTES.md that "when memory is nearly full, small deletions still work". A REPLACE that didn't fit could have been refused, as a NODE is.
+- **Seen:** in all four tries it prints `listening on …`, and a client connects, but gets no reply in 15 s and isn't closed. On a similar graph a client waited eight minutes. The process keeps running, and logs "task stopped: Memory". Another restart does the same, and no command can be sent to make room.
+- With `STET_MEMORY=300M` it answers, and the node is there. The margin is narrow: with 2,000 fewer REPLACEs, GET worked in both tries, though in one a single DELETE was reset.
+
+**2. A deletion whose connection is closed for lack of memory can be saved all the same.**
+
+With `STET_MEMORY=128M`, commit `#n0` to `#n99999`, 500 to a transaction, as in `NODE (#n0:A {a: 140891, b: 596853, t: "xxx…"})`. `a` and `b` are random numbers below a million, and `t` has 250 x's. Then delete them in a random order, 500 to a transaction. Before the first transaction and every second one after it, have another session send `MATCH ()` and keep the cursor.
+
+- **Right:** `OK`, or `ERR uncertain`, or else the nodes are still there. NOTES.md says that a large deletion "may need memory that isn't there, which closes its connection and saves nothing".
+- **Seen:** in all six tries, the twelfth COMMIT's connection is reset with no reply, and all 500 of its nodes are gone, after a restart too. The next five COMMITs are reset in just the same way, and save nothing.
+
+### For the owner to decide
+- **Should one session's idle cursors be able to shut out readers too?** The second review asks this of writers. On bug 2's graph, delete 10 nodes to a transaction, and open a cursor before every hundredth. After about 6,150 nodes, with seven cursors open, the writer is reset. In four of six tries a new client's `GET 0` then got no reply in 8 s, and in one it was reset. The server answered again once the cursors' session had left.
+- **Is one connection for each 8 MB of the memory limit enough?** With `STET_MEMORY=256M` and an empty graph, the 33rd client gets `ERR unavailable the server is full`, while the server holds 5 MB. With 1 GB it's the 129th. Neither README.md nor NOTES.md gives a limit on connections.
+
+### Tried, and found right
+- Sixteen sessions racing to move one token, by DELETE or DETACH, with 30,000 commits accepted and 230,000 refused. Each move had one winner, every cursor saw one token, and a GET agreed with each COMMIT's reply.
+- Data from the release before REPLACE and DELETE, built from its commit, opened by each release in turn after kills and stops.
+- SIGTERM, SIGINT and SIGHUP at 22 moments of a DETACH of 300,000 edges, with three commits behind it. Each `OK` was saved, and no `ERR unavailable` was.
+- Over two million nodes and as many edges passing through a graph of 10,000 nodes. Memory, files and search times stayed level.
+- Restarting after filling memory by adding alone, with 19 shapes of data, and deleting a node with thousands of properties from a full server.
+- MATCH on a million nodes with the most tests and hops allowed, 10,000 edges between the widest nodes, large commits beside 50 long fetches, and 100 commits of 140,000 properties at once.
+- The longest names with the longest indexed strings, and a data folder that has other files in it, is inside another, or is a file.
+
 ## 2027-01-06, a second review, at e4f7292
 Three more bugs, all in large deletions. No path was wrong, and no confirmed commit was lost. The code hasn't changed since the review below, so its bugs and questions are still open.
 
