@@ -1,7 +1,7 @@
 # Notes
 
 ## Open questions about the spec
-- Should a full path show a node or an edge that has been replaced or deleted since the MATCH as it was then? The ticket asks for "the object that GET gives", and GET shows the latest graph. But a deleted one has no such object, and a replaced one may no longer fit the pattern. So for now it's what GET gave when the cursor was opened, which keeps rules 3, 8 and 9.
+None.
 
 ## Rules that must always hold
 1. I get every path that matches my pattern exactly once, and no other, whatever page size or work allowance I ask for.
