@@ -1,3 +1,4 @@
+import random { Rng }
 import ./fixtures { graph_of, traversal_of }
 
 // Returns all of the matches in order, each as its keys and edge numbers, as in "a0b1c".
@@ -139,4 +140,73 @@ test "a page is soon filled when its paths pass several nodes that the search co
   var traversal = traversal_of(graph, "()-[*0..40]->(:Library)-[*0..40]->(:Bug)")
   page = traversal.fetch(5, 1_000)
   expect page.trails.size == 5 and page.work <= 15
+}
+
+// One side of a hub, which has many arms of one or two edges. Only the marked ones match.
+data Side {
+  label: Text,
+  is_marked: List<Bool>,
+  is_long: Bool,
+  marks_edges: Bool,  // An arm's mark is on its last edge, or else on its last node.
+  is_directed: Bool,
+}
+
+fn random_side(edit rng: Rng, label: Str) -> Side {
+  one_in = [1, 2, 10, 10, 50, 10_000][rng.below(6)]
+  Side {
+    label,
+    is_marked: List.filled_by([3, 150, 150][rng.below(3)], _ => rng.below(one_in) == 0),
+    is_long: rng.below(3) == 0,
+    marks_edges: rng.below(2) == 0,
+    is_directed: rng.below(2) == 0,
+  }
+}
+
+fn Side.commands(self) -> Text {
+  var commands = ""
+  for i, is_marked in @is_marked {
+    var inner: Text = "hub"
+    if @is_long {
+      inner = "{@label}{i}.inner"
+      commands.add("NODE (#{inner})\nEDGE (#hub)-[:{@label}]->(#{inner})\n")
+    }
+
+    mark = "\{{@label}: {is_marked}}"
+    commands.add("NODE (#{@label}{i} {mark})\nEDGE (#{inner})-[:{@label} {mark}]->(#{@label}{i})\n")
+  }
+
+  commands
+}
+
+// Its part of a pattern, to go on the left or the right of the hub.
+fn Side.spelling(self, is_left: Bool) -> Text {
+  mark = "\{{@label}: true}"
+  before = if @is_directed and is_left { "<-" } else { "-" }
+  after = if @is_directed and not is_left { "->" } else { "-" }
+  var parts: List<Text> = if @is_long { ["{before}[:{@label}]{after}", "()"] } else { [] }
+  parts.push("{before}[:{@label} {if @marks_edges { mark[..] } else { "" }}]{after}")
+  parts.push("({if @marks_edges { "" } else { mark[..] }})")
+  if is_left { parts.reverse() }
+  parts.join("")
+}
+
+// A search starts from the hub if it's named, and otherwise from a node or an edge on either side.
+test "the work of a search through a hub follows its edges plus its paths, either way round" (
+  seed: u64,
+) {
+  set_time_limit(120s)
+  var rng = random.new(seed)
+  (one, other) = (random_side(edit rng, "A"), random_side(edit rng, "B"))
+  graph = graph_of("NODE (#hub)\n{one.commands()}{other.commands()}")
+  paths =
+    one.is_marked.count(is_marked => is_marked) * other.is_marked.count(is_marked => is_marked)
+  allowance = 3 * graph.count(:edge) + 2 * paths
+  for middle in ["(#hub)", "()"] {
+    for (left, right) in [(one, other), (other, one)] {
+      pattern = "{left.spelling(is_left: true)}{middle}{right.spelling(is_left: false)}"
+      var traversal = traversal_of(graph, pattern)
+      page = traversal.fetch(paths + 1, allowance)
+      expect (pattern, page.trails.size, traversal.is_finished()) == (pattern, paths, true)
+    }
+  }
 }
