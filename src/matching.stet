@@ -55,7 +55,8 @@ pub fn start(graph: Graph, pattern: Pattern, node: NodeId) -> Progress? {
   arrive(graph, pattern, [Position { hop: 0, taken: 0 }], node)
 }
 
-// The progress after following an edge from `near` to `far`, or none if that fits in no way.
+// The progress after following an edge from `near` to `far`, or none if that fits in no way, or
+// only in ways that can neither end there nor go on.
 pub fn Progress.after(
   self,
   graph: Graph,
@@ -77,7 +78,9 @@ pub fn Progress.after(
 
   positions = @positions_after(graph, pattern, near, edge)
   proof step_is_right(graph, pattern, self, positions, near, edge)
-  if positions.is_empty() { none } else { arrive(graph, pattern, positions, far) }
+  if positions.is_empty() { return none }
+  arrived = arrive(graph, pattern, positions, far)
+  if arrived.is_stuck(pattern) { none } else { arrived }
 }
 
 fn Progress.positions_after(
@@ -157,6 +160,15 @@ fn arrive(
 fn Progress.can_extend(self, pattern: Pattern, hop: Size) -> Bool {
   @positions.any(position => position.hop == hop and position.taken < pattern.hops[hop].max)
 }
+
+fn Progress.is_stuck(self, pattern: Pattern) -> Bool {
+  @positions.all(position => {
+    pattern.hops.get(position.hop) is some(hop) and position.taken >= max(hop.max, 1)
+  })
+}
+
+// In how many ways the path fits.
+pub fn Progress.size(self) -> Size { @positions.size }
 
 fn Progress.is_at_node(self, pattern: Pattern, node: Size) -> Bool {
   @positions.any(

@@ -3,9 +3,11 @@
 // the client likes.
 //
 // From each starting point it matches the plan's forward half, and for each of those matches it
-// goes back to the starting point and matches the backward half.
+// goes back to the starting point and matches the backward half. So it comes to some nodes again
+// and again, and remembers their dead ends so as not to try those each time.
 part proofs/searches
 
+import ./dead_ends { Branch, DeadEnds, Spot }
 import ./elements { EdgeId, NodeId }
 import ./graphs { Graph, IdRange }
 import ./matching { Goal, Progress }
@@ -30,7 +32,24 @@ fn half(plan: Plan, phase: Phase) -> read Pattern {
 }
 
 // A trail that fits so far. The edges at its growing end are tried in the order of their ids.
-data Frame { phase: Phase, trail: Trail, progress: Progress, untried: IdRange }
+data Frame {
+  phase: Phase,
+  trail: Trail,
+  progress: Progress,
+  untried: IdRange,
+  way_in: Branch? = none,  // what else is a dead end, if this frame turns out to be one
+}
+
+fn Frame.spot(self) -> Spot {
+  Spot { end: @phase.end, node: @trail.node_at(@phase.end), progress: @progress }
+}
+
+// Its untried edges up to this one, if they're worth remembering. A search comes to a trail with no
+// edges just once, unless it's probing.
+fn Frame.branch_through(self, edge: EdgeId) -> Branch? {
+  if @trail.edges.is_empty() and @phase is not :probe { return none }
+  Branch { spot: @spot(), edges: IdRange { start: @untried.start, end: edge + 1 } }
+}
 
 pub type Search {
   // A commit makes a new version, which shares what it didn't touch with this one. So no commit
@@ -40,6 +59,7 @@ pub type Search {
   pub readonly starts: Scan,
   frames: List<Frame> = [],
   probed_start: NodeId? = none,  // the latest starting point whose probe succeeded
+  dead_ends: DeadEnds = DeadEnds(),
 }
   claim probes_are_on_top(@frames)
   claim @starts.kind is :node or @plan.forward.needs_an_edge()
@@ -117,8 +137,8 @@ pub fn Search.try_next(edit self) -> Trail? {
     }
 
     node = frame.trail.node_at(frame.phase.end)
-    candidate =
-      frame.progress.first_candidate(@graph, half(@plan, frame.phase), node, frame.untried)
+    ids = IdRange { ..frame.untried, start: @dead_ends.skip(frame.spot(), frame.untried.start) }
+    candidate = frame.progress.first_candidate(@graph, half(@plan, frame.phase), node, ids)
     proof candidate_comes_first(self, frame, candidate)
     if candidate is some(edge) { return @try_edge(edge) }
     @backtrack()
@@ -135,9 +155,32 @@ fn Search.backtrack(edit self) {
   }
 
   proof backtracking_loses_nothing(self)
-  if @frames.pop() is some(frame) and frame.phase is :probe and frame.trail.edges.is_empty() {
+  frame = @frames.pop() else return
+  if frame.phase is :probe and frame.trail.edges.is_empty() {
     @frames.retain(other => other.trail.origin_node() != frame.trail.origin_node())
   }
+
+  if frame.way_in is some(branch)
+      and not frame.progress.is_match(half(@plan, frame.phase))
+      and @dead_ends.skip(frame.spot(), 0) >= frame.untried.start {
+    @add_dead_end(branch)
+  }
+}
+
+fn Search.add_dead_end(edit self, branch: Branch) {
+  @dead_ends.add(branch)
+  if @dead_ends.needs_sweep() { @dead_ends.sweep(@spots_in_use()) }
+}
+
+// The spots on the stack, and the one where each match of the forward half will turn back.
+fn Search.spots_in_use(self) -> List<Spot> {
+  var spots = @frames.map(frame => frame.spot())
+  if @frames.last()?.trail.origin_node() is some(node)
+      and matching.start(@graph, @plan.backward, node) is some(progress) {
+    spots.push(Spot { end: :first, node, progress })
+  }
+
+  spots
 }
 
 fn Search.try_next_start(edit self) -> Trail? {
@@ -188,28 +231,31 @@ fn Search.try_edge(edit self, edge: EdgeId) -> Trail? {
   }
 
   top = @frames.size - 1
-  next = @follow(@frames[top], edge)
+  (next, dead_end) = @follow(@frames[top], edge)
   proof trying_an_edge_keeps_count(self, edge, next)
   @frames[top].untried.start = edge + 1
+  if dead_end is some(branch) { @add_dead_end(branch) }
   @enter(try next)
 }
 
-// The frame after following an edge from this one, or none if that can't lead to a match.
-fn Search.follow(self, frame: Frame, edge: EdgeId) -> Frame? {
+// The frame after following an edge from this one, or none if that can't lead to a match. If it
+// couldn't for any other trail either, this also returns the dead end.
+fn Search.follow(self, frame: Frame, edge: EdgeId) -> (Frame?, Branch?) {
   proved require @graph.touches(edge, frame.trail.node_at(frame.phase.end))
   proved require if @graph.is_searchable() { frame.is_sound(@plan, @graph) }
-  claim if result is some(next) { next.is_child_of(frame) }
-  claim if @graph.is_searchable() { @takes_over(frame, edge, result) }
+  claim if result.0 is some(next) { next.is_child_of(frame) }
+  claim if @graph.is_searchable() { @takes_over(frame, edge, result.0) }
 
   Frame { phase, trail, progress, .. } = frame
   near = trail.node_at(phase.end)
   (from, to) = @graph.ends_of(edge)
   far = if from == near { to } else { from }
+  way_in = frame.branch_through(edge)
+  after = progress.after(@graph, half(@plan, phase), near, edge, far) else return (none, way_in)
   proof used_edge_leads_nowhere(self, frame, edge)
-  longer = try trail.extended(phase.end, edge, far)
-  after = progress.after(@graph, half(@plan, phase), near, edge, far)
+  longer = trail.extended(phase.end, edge, far) else return (none, none)
   proof child_takes_over(self, frame, edge, far, longer, after)
-  Frame { phase, trail: longer, progress: try after, untried: @graph.edge_ids() }
+  (Frame { phase, trail: longer, progress: after, untried: @graph.edge_ids(), way_in }, none)
 }
 
 // Puts a frame on the stack, and returns its trail if that matches the whole pattern.

@@ -210,3 +210,19 @@ test "the work of a search through a hub follows its edges plus its paths, eithe
     }
   }
 }
+
+test "a search remembers the dead ends where it turns back, while it forgets those further out" {
+  side = Side {
+    label: "A",
+    is_marked: List.filled_by(4_000, i => i % 200 == 0),
+    is_long: true,
+    marks_edges: false,
+    is_directed: true,
+  }
+
+  other = Side { ..side, label: "B" }
+  graph = graph_of("NODE (#hub)\n{side.commands()}{other.commands()}")
+  pattern = "{side.spelling(is_left: true)}(#hub){other.spelling(is_left: false)}"
+  var traversal = traversal_of(graph, pattern)
+  expect traversal.fetch(1_000, 17_000).trails.size == 400 and traversal.is_finished()
+}
