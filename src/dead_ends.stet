@@ -24,8 +24,16 @@ pub type DeadEnds { runs: Map<Spot, List<IdRange>> = Map(), new_bytes: Int = 0 }
 
 pub fn DeadEnds.new() -> DeadEnds { DeadEnds {} }
 
+pub spec fn DeadEnds.has(self, spot: Spot, edge: EdgeId) -> Bool {
+  @runs.get(spot) is some(runs) and any run in runs { run.has(edge) }
+}
+
 // The first id from `from` on that isn't known to be a dead end.
 pub fn DeadEnds.skip(self, spot: Spot, from: Int) -> Int {
+  claim from <= result and every edge: EdgeId {
+    if from <= edge < result { @has(spot, edge) }
+  }
+
   runs = @runs.get(spot) else return from
   run = runs.get(runs.partition_point(run => run.end <= from)) else return from
   if run.start <= from < run.end { run.end } else { from }
@@ -33,10 +41,18 @@ pub fn DeadEnds.skip(self, spot: Spot, from: Int) -> Int {
 
 // A search tries a spot's edges in order, so this only adds to the end of what's known.
 pub fn DeadEnds.add(edit self, branch: Branch) {
-  Branch { spot, edges } = branch
-  edit runs = @runs.get_or_insert(spot, [])
+  claim every spot: Spot {
+    every edge: EdgeId {
+      if @has(spot, edge) {
+        (old self).has(spot, edge) or (spot == branch.spot and branch.edges.has(edge))
+      }
+    }
+  }
+
+  edges = branch.edges
+  edit runs = @runs.get_or_insert(branch.spot, [])
   if runs.is_empty() {
-    @new_bytes += bytes_per_spot + bytes_per_item * spot.progress.size()
+    @new_bytes += bytes_per_spot + bytes_per_item * branch.spot.progress.size()
   }
 
   if edit runs.last() is some(last) and edges.start <= last.end {
@@ -52,6 +68,12 @@ pub fn DeadEnds.needs_sweep(self) -> Bool { @new_bytes >= bytes_between_sweeps }
 
 // Forgets all but these spots.
 pub fn DeadEnds.sweep(edit self, kept: [Spot]) {
+  claim every spot: Spot {
+    every edge: EdgeId {
+      if @has(spot, edge) { (old self).has(spot, edge) }
+    }
+  }
+
   @runs.retain((spot, _) => kept.has(spot))
   @new_bytes = 0
 }

@@ -5,7 +5,7 @@
 // From each starting point it matches the plan's forward half, and for each of those matches it
 // goes back to the starting point and matches the backward half. So it comes to some nodes again
 // and again, and remembers their dead ends so as not to try those each time.
-part proofs/searches
+part proofs/dead_ends, proofs/searches
 
 import ./dead_ends { Branch, DeadEnds, Spot }
 import ./elements { EdgeId, NodeId }
@@ -66,6 +66,11 @@ pub type Search {
   claim if @graph.is_searchable() {
     every frame in @frames { frame.is_sound(@plan, @graph) }
   }
+  claim if @graph.is_searchable() {
+    every frame in @frames { frame.knows_its_way_in(@plan, @graph) }
+  }
+  // **What it passes over as a dead end can't lead to a match.**
+  claim if @graph.is_searchable() { are_dead(@dead_ends, @plan, @graph) }
 
 // How many times the search has found this trail from this origin, as `try_next` claims.
 pub spec fn Search.times_found(self, target: Trail) -> Int { @times_due(target) - @pending(target) }
@@ -139,6 +144,7 @@ pub fn Search.try_next(edit self) -> Trail? {
     node = frame.trail.node_at(frame.phase.end)
     ids = IdRange { ..frame.untried, start: @dead_ends.skip(frame.spot(), frame.untried.start) }
     candidate = frame.progress.first_candidate(@graph, half(@plan, frame.phase), node, ids)
+    proof passes_over_dead_ends(self, frame, ids, candidate)
     proof candidate_comes_first(self, frame, candidate)
     if candidate is some(edge) { return @try_edge(edge) }
     @backtrack()
@@ -149,6 +155,7 @@ pub fn Search.try_next(edit self) -> Trail? {
 
 fn Search.backtrack(edit self) {
   proved require @is_between_steps() and @frames.last() is some(frame) and @comes_first(frame, none)
+  proved require @frames.last() is some(frame) and @is_dead_before(frame, frame.untried.end)
   claim @is_between_steps()
   claim if @graph.is_searchable() {
     every target: Trail { @pending(target) == (old self).pending(target) }
@@ -163,11 +170,15 @@ fn Search.backtrack(edit self) {
   if frame.way_in is some(branch)
       and not frame.progress.is_match(half(@plan, frame.phase))
       and @dead_ends.skip(frame.spot(), 0) >= frame.untried.start {
+    proof way_in_is_dead(self, frame, branch)
     @add_dead_end(branch)
   }
 }
 
 fn Search.add_dead_end(edit self, branch: Branch) {
+  proved require if @graph.is_searchable() { is_dead(branch, @plan, @graph) }
+  claim identical(self, Search { ..old self, dead_ends: @dead_ends })
+
   @dead_ends.add(branch)
   if @dead_ends.needs_sweep() { @dead_ends.sweep(@spots_in_use()) }
 }
@@ -225,6 +236,7 @@ fn Search.try_edge(edit self, edge: EdgeId) -> Trail? {
     and frame.untried.has(edge)
     and @graph.touches(edge, frame.trail.node_at(frame.phase.end))
     and @comes_first(frame, edge)
+    and @is_dead_before(frame, edge)
   claim @is_between_steps() and @has_reported(result)
   claim if @graph.is_searchable() {
     every target: Trail { @gain(old self, result, target) == 0 }
@@ -243,6 +255,12 @@ fn Search.try_edge(edit self, edge: EdgeId) -> Trail? {
 fn Search.follow(self, frame: Frame, edge: EdgeId) -> (Frame?, Branch?) {
   proved require @graph.touches(edge, frame.trail.node_at(frame.phase.end))
   proved require if @graph.is_searchable() { frame.is_sound(@plan, @graph) }
+  proved require @is_dead_before(frame, edge)
+  claim if @graph.is_searchable() and result.0 is some(next) {
+    next.knows_its_way_in(@plan, @graph)
+  }
+
+  claim if @graph.is_searchable() and result.1 is some(branch) { is_dead(branch, @plan, @graph) }
   claim if result.0 is some(next) { next.is_child_of(frame) }
   claim if @graph.is_searchable() { @takes_over(frame, edge, result.0) }
 
@@ -251,18 +269,23 @@ fn Search.follow(self, frame: Frame, edge: EdgeId) -> (Frame?, Branch?) {
   (from, to) = @graph.ends_of(edge)
   far = if from == near { to } else { from }
   way_in = frame.branch_through(edge)
-  after = progress.after(@graph, half(@plan, phase), near, edge, far) else return (none, way_in)
+  stepped = progress.after(@graph, half(@plan, phase), near, edge, far)
+  proof step_shows_dead_end(self, frame, edge, far, stepped)
+  after = stepped else return (none, way_in)
   proof used_edge_leads_nowhere(self, frame, edge)
   longer = trail.extended(phase.end, edge, far) else return (none, none)
-  proof child_takes_over(self, frame, edge, far, longer, after)
-  (Frame { phase, trail: longer, progress: after, untried: @graph.edge_ids(), way_in }, none)
+  child = Frame { phase, trail: longer, progress: after, untried: @graph.edge_ids(), way_in }
+  proof child_takes_over(self, frame, edge, far, child)
+  (child, none)
 }
 
 // Puts a frame on the stack, and returns its trail if that matches the whole pattern.
 fn Search.enter(edit self, take frame: Frame) -> Trail? {
   proved require frame.is_deeper_probe() or (has_no_probe(@frames) and frame.phase is not :probe)
   proved require if @graph.is_searchable() {
-    frame.is_sound(@plan, @graph) and probes_hold_with(@frames, frame, @plan, @graph)
+    frame.is_sound(@plan, @graph)
+      and frame.knows_its_way_in(@plan, @graph)
+      and probes_hold_with(@frames, frame, @plan, @graph)
   }
 
   claim @is_between_steps() and @has_reported(result)

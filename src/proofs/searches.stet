@@ -245,18 +245,7 @@ spec fn Search.comes_first(self, frame: Frame, candidate: EdgeId?) -> Bool {
 }
 
 proof fn candidate_comes_first(search: Search, frame: Frame, candidate: EdgeId?) {
-  spec pattern = frame.phase.pattern_in(search.plan)
-
-  require every goal: Goal {
-    every at in 0..goal.to {
-      if goal.visits(search.graph, pattern, at, frame.trail.node_at(frame.phase.end))
-          and frame.progress.can_reach(pattern, goal, at)
-          and frame.untried.has(goal.path.edges[at]) {
-        candidate is some(id) and id <= goal.path.edges[at]
-      }
-    }
-  }
-
+  require search.is_dead_before(frame, candidate else frame.untried.end)
   claim search.comes_first(frame, candidate)
 
   prove every target: Trail {
@@ -264,7 +253,7 @@ proof fn candidate_comes_first(search: Search, frame: Frame, candidate: EdgeId?)
       candidate is some(first) and frame.next_edge_of(target) is some(edge) and first <= edge
     }
   } by {
-    frame_is_at_goal(search, frame, target)
+    next_edge_can_match(search, frame, target)
   }
 }
 
@@ -403,30 +392,13 @@ proof fn used_edge_leads_nowhere(search: Search, frame: Frame, edge: EdgeId) {
   claim if frame.trail.edges.has(edge) { search.takes_over(frame, edge, none) }
 }
 
-spec fn Search.child(self, phase: Phase, trail: Trail, after: Progress?) -> Frame? {
-  progress = after else return none
-  Frame { phase, trail, progress, untried: @graph.edge_ids() }
-}
-
-proof fn child_takes_over(
-  search: Search,
-  frame: Frame,
-  edge: EdgeId,
-  far: NodeId,
-  longer: Trail,
-  after: Progress?,
-) {
-  spec plan = search.plan
-  spec graph = search.graph
-  spec pattern = frame.phase.pattern_in(plan)
-  spec near = frame.trail.node_at(frame.phase.end)
-  spec child = search.child(frame.phase, longer, after)
-
-  require not search.graph.is_searchable() or frame.is_sound(plan, graph)
-  require graph.joins(edge, near, far), longer.extends(frame.trail, frame.phase.end, edge, far)
-  require every goal: Goal {
+// This is how the frame's half fits once it has followed the edge to `far`.
+spec fn Search.steps_to(self, frame: Frame, edge: EdgeId, far: NodeId, after: Progress?) -> Bool {
+  pattern = frame.phase.pattern_in(@plan)
+  near = frame.trail.node_at(frame.phase.end)
+  @graph.joins(edge, near, far) and every goal: Goal {
     every at in 0..goal.to {
-      if goal.visits(graph, pattern, at, near)
+      if goal.visits(@graph, pattern, at, near)
           and goal.path.edges[at] == edge
           and goal.path.nodes[at + 1] == far {
         frame.progress.can_reach(pattern, goal, at)
@@ -434,27 +406,35 @@ proof fn child_takes_over(
       }
     }
   }
+}
+
+proof fn child_takes_over(search: Search, frame: Frame, edge: EdgeId, far: NodeId, child: Frame) {
+  spec plan = search.plan
+  spec graph = search.graph
+
+  require not search.graph.is_searchable() or frame.is_sound(plan, graph)
+  require child.phase == frame.phase, child.untried == graph.edge_ids()
+  require child.trail.extends(frame.trail, frame.phase.end, edge, far)
+  require search.steps_to(frame, edge, far, child.progress)
 
   claim if search.graph.is_searchable() { search.takes_over(frame, edge, child) }
 
   if search.graph.is_searchable() {
     prove every target: Trail {
-      (child is some(next) and next.can_become(plan, graph, target))
+      child.can_become(plan, graph, target)
         == (frame.can_become(plan, graph, target) and frame.next_edge_of(target) == edge)
     } by {
       // The longer trail is part of the target just if this edge is the target's next.
-      trails.longer_part(frame.trail, longer, target, frame.phase.end, edge, far)
+      trails.longer_part(frame.trail, child.trail, target, frame.phase.end, edge, far)
       if target.exists_in(graph) and frame.trail.is_part_of(target) {
         frame_is_at_goal(search, frame, target)
       }
     }
 
-    if child is some(next) {
-      prove every target: Trail {
-        next.covers(plan, graph, target) == next.can_become(plan, graph, target)
-      } by {
-        fresh_frame(search, next, target)
-      }
+    prove every target: Trail {
+      child.covers(plan, graph, target) == child.can_become(plan, graph, target)
+    } by {
+      fresh_frame(search, child, target)
     }
   }
 }
