@@ -9,19 +9,27 @@ import server/listener { Connection }
 
 fn port() -> net.Port { settings.port("PORT") else panic("PORT isn't set") }
 
-pub fn start_server() -> exec.Child {
+pub fn launch(options: exec.Start) -> exec.Child {
   program = Env.get("PROGRAM") else panic("PROGRAM isn't set")
   command = exec.any_program(program, ["--port", "{port()}"])
-  :started(server) = exec.start(command, exec.Start { output: :pipe, error: :inherit })
-    else panic("the server didn't start")
+  :started(server) = exec.start(command, options) else panic("the server didn't start")
+  server
+}
+
+pub fn start_server() -> exec.Child {
+  server = launch(exec.Start { output: :pipe, error: :inherit })
   if Exec.stream(server, :output)?.next() is none { panic("the server didn't start") }
   server
+}
+
+pub fn stop_server(server: exec.Child) {
+  if exec.stop(server, :term, 30s) is not :exited(0) { panic("it didn't stop cleanly") }
 }
 
 pub fn on_empty_server<E: Copy>(check: fn(exec.Child) fails E) {
   server = start_server()
   check(server)
-  if exec.stop(server, :term, 30s) is not :exited(0) { panic("it didn't stop cleanly") }
+  stop_server(server)
   io.remove_tree("data")
 }
 
