@@ -9,6 +9,7 @@ import tasks
 import server/listener
 import server/saved_state
 import ./graphs { database }
+import ./memory
 import ./shrinking
 import ./talk
 import ./transactions { Transaction, Turnstile }
@@ -34,6 +35,13 @@ fn run_listener(port: net.Port) {
   if not has_listened { tasks.quit(1) }
 }
 
+fn quit_for_lack_of_memory() {
+  needed = memory.megabytes_to_serve()
+  database.close()
+  Log.line("not enough memory for the saved graph, so set STET_MEMORY to more than {needed}M")
+  tasks.quit(1)
+}
+
 fn main() {
   system.private_file_modes()  // so that this machine's other users can't read what it saves
   options = cli.read<Options>("graph-cursors")
@@ -43,6 +51,7 @@ fn main() {
   store_options = saved_state.Options { max_change_bytes: system.no_limit }
   with saved_state.Store = database.open_in(folder, store_options),
       Turnstile = semaphore.Semaphore.new(1) {
+    if not memory.has_room_to_serve() { quit_for_lack_of_memory() }
     database.upkeep().run(() => run_listener(options.port))
   }
 }

@@ -1,5 +1,6 @@
 // These tests run the real main on a simulated network, disk and clock.
 import random
+import runtime
 import tasks
 import server/scenarios {
   becomes_true, checkpoint, count_files_containing, kill, power_loss, close, send_sigterm,
@@ -123,6 +124,20 @@ test "a transaction that the disk has no room for leaves nothing" {
     expect not exists("#b")
     set_disk_fault(:ok)
     expect commit("writer", ["NODE (#b)"]) == "OK"
+  })
+}
+
+test "when memory is full, a transaction is saved only if it does nothing but delete" {
+  with_server(() => {
+    expect commit("writer", [`NODE (#a {x: 1})`, "NODE (#b)", "EDGE (#a)-[:R]->(#a)"]) == "OK"
+    runtime.simulate_memory_shortage(true)
+    for line in [`REPLACE (#a {x: 2})`, `REPLACE 0 {}`, "NODE (#c)", "EDGE (#a)-[:R]->(#a)"] {
+      expect commit("writer", ["DELETE #b", line]).starts_with("ERR unavailable")
+    }
+
+    expect commit("writer", ["DELETE #b", "DELETE 0"]) == "OK"
+    runtime.simulate_memory_shortage(false)
+    expect commit("writer", [`REPLACE (#a {x: 2})`]) == "OK"
   })
 }
 

@@ -5,6 +5,7 @@ import tasks
 import server/rules
 import server/saved_state
 import ./graphs { Change, database }
+import ./memory
 import ./refusal { Refusal }
 
 // Other writers wait while a commit is applied, so these keep it short.
@@ -58,6 +59,12 @@ pub fn Transaction.commit(self) {
 }
 
 fn Transaction.save(self) {
+  only_deletes = @changes.all(change => change is :delete_node(_, _) | :delete_edge(_))
+  if not only_deletes and not memory.has_room_to_write(@bytes) {
+    Log.line("can't save a transaction: memory is full, so only deletions are taken")
+    fail Refusal.not_saved
+  }
+
   database.change(rules.no_caller(), (graph, _) => graph.apply_all(@changes)) catch error.Error(e) {
     Log.line("can't save a transaction: {e}")
     fail if e.had_no_effect() { Refusal.not_saved } else { Refusal.maybe_saved }
