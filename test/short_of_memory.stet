@@ -6,11 +6,28 @@ import server/listener { Connection }
 import ./support/clients { commit_in_batches, expect_reply, read_line, stop_server, with_client }
 import ./support/limits { try_to_commit }
 
-data Trial { megabytes: Int, nodes: Size, batch_size: Size }
+table Removal | before: Str   | after: Str {
+  delete      | "DELETE #n"   | ""
+  detach      | "DELETE #n"   | " DETACH"
+  replace     | "REPLACE (#n" | ")"
+}
+
+data Trial { megabytes: Int, nodes: Size, batch_size: Size, removal: Removal = :delete }
 
 fn main() {
   var rng = random.new(1)
+  for _ in 0..12 { run(random_trial(edit rng), edit rng) }
   run(Trial { megabytes: 128, nodes: 100_000, batch_size: 500 }, edit rng)
+}
+
+fn random_trial(edit rng: Rng) -> Trial {
+  megabytes = 40 + rng.below(25)
+  Trial {
+    megabytes,
+    nodes: megabytes * (600 + rng.below(150)),
+    batch_size: 150 + rng.below(350),
+    removal: Removal.all[rng.below(Removal.all.size)],
+  }
 }
 
 fn run(trial: Trial, edit rng: Rng) {
@@ -56,7 +73,12 @@ fn commit_until_refused(trial: Trial, order: [Int]) -> List<Text> {
         expect_reply(edit idler, "MATCH ()", "OK {replies.size / 2 + 1}")
       }
 
-      replies.push(try_to_commit(edit writer, batch.map(node => "DELETE #n{node}")))
+      replies.push(
+        try_to_commit(
+          edit writer,
+          batch.map(node => "{trial.removal.before}{node}{trial.removal.after}"),
+        )
+      )
       if replies.last() != "OK" { return }
     }
 
@@ -68,5 +90,5 @@ fn commit_until_refused(trial: Trial, order: [Int]) -> List<Text> {
 
 fn is_changed(edit reader: Connection, node: Int) -> Bool {
   reader.send("GET #n{node}\n")
-  read_line(edit reader).starts_with("ERR missing")
+  not read_line(edit reader).contains("xxx")
 }
