@@ -14,6 +14,7 @@ None.
 8. `FULL` changes only how my paths are written. I get the same paths, in the same order and the same pages, with it or without it.
 9. Every node and edge in a full path comes with all of its labels and properties.
 10. What the server confirmed, it serves after a restart with the same memory limit.
+11. Lack of memory never leaves my transaction saved without `OK` or `ERR uncertain`.
 
 ## Other rules that a user would notice
 - Two matches are the same path when they have the same nodes and edges in the same order. So a path that fits a pattern in several ways is returned once, and a path and its reverse are two paths.
@@ -46,7 +47,7 @@ None.
 - The saved files are rewritten once the graph has lost over half of its nodes and edges, and over 1,000. Until then, or until they've grown or eight hours have passed, a restart still reads what was deleted or replaced.
 - Once the graph and what cursors keep of it take 75% of the memory limit, a transaction that adds data gets `ERR unavailable`. From 78%, so does any that has a NODE, an EDGE or a REPLACE, even one that would free memory.
 - If the saved graph and 2 MB come to over 90% of the memory limit, the server doesn't listen. It says what limit it needs, exits with 1 and loses nothing.
-- When memory is nearly full, small deletions still work. A large one may need memory that isn't there, which closes its connection and saves nothing.
+- When memory is nearly full, small deletions still work. A commit that needs memory that isn't there gets `ERR unavailable`, or `ERR uncertain` if its save had begun. If it only closes the connection, it saved nothing.
 - A FETCH doesn't stop when its client has gone, since a client may close its sending side and still read. One that has nothing to send uses up its allowance.
 - New clients aren't made to wait while the server is busy. Long fetches share its one core, and all slow down together.
 - Verbs, `DETACH` and `FULL` can be in either case, and everything else is case-sensitive.

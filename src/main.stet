@@ -3,11 +3,13 @@
 // A graph server with its own line-based protocol. README.md lists the commands.
 import cli
 import net
+import queue
 import semaphore
 import system
 import tasks
 import server/listener
 import server/saved_state
+import ./committers
 import ./graphs { database }
 import ./memory
 import ./shrinking
@@ -22,6 +24,13 @@ data Options is cli.Cli {
   data: cli.File?,  // the folder that holds the graph (data by default)
 }
 
+fn work_in_background() {
+  tasks.all(
+    () => committers.run(talk.options.effective_max_connections()),
+    shrinking.rewrite_when_halved,
+  )
+}
+
 fn run_listener(port: net.Port) {
   has_listened = listener.serve(
     "127.0.0.1",
@@ -30,7 +39,7 @@ fn run_listener(port: net.Port) {
     number => Console.line("listening on 127.0.0.1:{number}"),
     connection => talk.handle_connection(edit connection),
     talk.send_goodbye,
-    background: shrinking.rewrite_when_halved,
+    background: work_in_background,
   )
   if not has_listened { tasks.quit(1) }
 }
@@ -50,6 +59,7 @@ fn main() {
   // A transaction's lines are limited, but one DETACH may remove any number of edges.
   store_options = saved_state.Options { max_change_bytes: system.no_limit }
   with saved_state.Store = database.open_in(folder, store_options),
+      committers.Jobs = queue.Queue<committers.Job>.new(system.no_limit),
       Turnstile = semaphore.Semaphore.new(1) {
     if not memory.has_room_to_serve() { quit_for_lack_of_memory() }
     database.upkeep().run(() => run_listener(options.port))

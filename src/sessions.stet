@@ -1,6 +1,7 @@
 // What one client has in progress, and what each of its requests does.
 import json
 import server/listener
+import ./committers
 import ./cursors { Cursors }
 import ./graphs { database }
 import ./protocol
@@ -11,9 +12,9 @@ pub type Session { transaction: Transaction? = none, cursors: Cursors = Cursors(
 
 pub fn Session.new() -> Session { Session {} }
 
-// Carries out one line, and returns the reply, or what is left of it once a long page has been
-// sent.
-pub fn Session.respond(edit self, line: [u8], edit connection: listener.Connection) -> Text {
+// Carries out one line, and returns what's left to send of its reply. A COMMIT sends all of its
+// own, and a FETCH most of a long page.
+pub fn Session.respond(edit self, line: [u8], edit connection: listener.Connection) -> Text? {
   @run(line, edit connection) catch Refusal(refusal) {
     is_part = protocol.verb_of(line) is some(:begin | :node | :edge | :replace | :delete)
     if is_part and edit @transaction is some(transaction) { transaction.spoil() }
@@ -21,7 +22,7 @@ pub fn Session.respond(edit self, line: [u8], edit connection: listener.Connecti
   }
 }
 
-fn Session.run(edit self, line: [u8], edit connection: listener.Connection) -> Text {
+fn Session.run(edit self, line: [u8], edit connection: listener.Connection) -> Text? {
   match protocol.parse(line) {
     :begin => {
       if @transaction is not none { fail Refusal.in_transaction }
@@ -34,9 +35,8 @@ fn Session.run(edit self, line: [u8], edit connection: listener.Connection) -> T
       "OK"
     }
     :commit => {
-      connection.flush()  // Replies to earlier requests needn't wait for the disk.
-      @end_transaction().commit()
-      "OK"
+      committers.commit_and_reply(@end_transaction(), edit connection)
+      none
     }
     :rollback => {
       _ = @end_transaction()

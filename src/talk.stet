@@ -25,7 +25,7 @@ pub fn handle_connection(edit connection: listener.Connection) {
       refusal.reply()
     }
 
-    connection.send("{reply}\n")
+    if reply is some(text) { connection.send("{text}\n") }
   }
 }
 

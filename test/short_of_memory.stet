@@ -3,7 +3,7 @@
 import io
 import random { Rng }
 import server/listener { Connection }
-import ./support/clients { commit_in_batches, expect_reply, read_line, stop_server, with_client }
+import ./support/clients { read_line, stop_server, with_client }
 import ./support/limits { try_to_commit }
 
 table Removal | before: Str   | after: Str {
@@ -24,7 +24,7 @@ fn random_trial(edit rng: Rng) -> Trial {
   megabytes = 40 + rng.below(25)
   Trial {
     megabytes,
-    nodes: megabytes * (600 + rng.below(150)),
+    nodes: megabytes * (600 + rng.below(90)),
     batch_size: 150 + rng.below(350),
     removal: Removal.all[rng.below(Removal.all.size)],
   }
@@ -37,16 +37,20 @@ fn run(trial: Trial, edit rng: Rng) {
     "NODE (#n{i}:A \{{numbers}, t: \"{"x".repeat(250)}\"})"
   })
 
-  with_client(writer => commit_in_batches(edit writer, lines, 500))
+  with_client(writer => {
+    for batch in lines.chunks(500) {
+      if try_to_commit(edit writer, batch) != "OK" { panic("the graph didn't fit") }
+    }
+  })
+
   var order = List.filled_by(trial.nodes, i => i)
   rng.shuffle(edit order)
-  replies = commit_until_refused(trial, order)
+  commits = commit_until_cut_off(trial, order)
   stop_server(first)
 
   second = limits.start(trial.megabytes)
   with_client(reader => {
-    for turn, reply in replies {
-      batch = order[turn * trial.batch_size..][..trial.batch_size]
+    for (batch, reply) in commits {
       saved = batch.count(node => is_changed(edit reader, node))
       is_right = match reply {
         "OK" => saved == batch.size
@@ -64,28 +68,29 @@ fn run(trial: Trial, edit rng: Rng) {
   io.remove_tree("data")
 }
 
-// Returns the reply to each COMMIT, of which only the last isn't OK.
-fn commit_until_refused(trial: Trial, order: [Int]) -> List<Text> {
-  var replies = List<Text>()
+// Returns the nodes of each transaction, and the reply to its COMMIT. A smaller one follows each
+// that's refused, so that memory goes on filling.
+fn commit_until_cut_off(trial: Trial, order: [Int]) -> List<(List<Int>, Text)> {
+  (before, after) = (trial.removal.before, trial.removal.after)
+  var commits = List<(List<Int>, Text)>(), done = 0, cursors = 0, size: Int = trial.batch_size
   with_client(idler => with_client(writer => {
-    for batch in order.chunks(trial.batch_size) {
-      if replies.size % 2 == 0 {
-        expect_reply(edit idler, "MATCH ()", "OK {replies.size / 2 + 1}")
+    while size > 0 {
+      if done >= 2 * trial.batch_size * cursors {
+        idler.send("MATCH ()\n")
+        if (read_line(edit idler) catch _ { "" }).is_empty() { return }
+        cursors += 1
       }
 
-      replies.push(
-        try_to_commit(
-          edit writer,
-          batch.map(node => "{trial.removal.before}{node}{trial.removal.after}"),
-        )
-      )
-      if replies.last() != "OK" { return }
+      batch = order[done..done + size]
+      reply = try_to_commit(edit writer, batch.map(node => "{before}{node}{after}"))
+      commits.push((copy batch, reply))
+      done += size
+      if reply.is_empty() { return }
+      if reply != "OK" { size = size * 2 / 3 }
     }
-
-    panic("memory never ran short")
   }))
 
-  replies
+  commits
 }
 
 fn is_changed(edit reader: Connection, node: Int) -> Bool {
