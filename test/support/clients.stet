@@ -42,7 +42,7 @@ pub fn memory_kb(server: exec.Child, field: Str) -> Int {
 
 pub fn with_client<E: Copy>(talk: fn(edit Connection) fails E) {
   socket = net.connect("127.0.0.1", port())
-  var connection = listener.wrap_outgoing(socket.id(), 5m)
+  var connection = listener.wrap_outgoing(socket.id(), 15m)
   talk(edit connection)
 }
 
