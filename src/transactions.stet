@@ -59,14 +59,23 @@ pub fn Transaction.commit(self) {
 }
 
 fn Transaction.save(self) {
+  // **A transaction is never refused for taking long.**
+  claim every Transaction.change_store failed problem {
+    if problem is error.Error(e) and e.cause is :slow and e.had_no_effect() { succeeds }
+  }
+
   only_deletes = @changes.all(change => change is :delete_node(_, _) | :delete_edge(_))
   if not only_deletes and not memory.has_room_to_write(@bytes) {
     Log.line("can't save a transaction: memory is full, so only deletions are taken")
     fail Refusal.not_saved
   }
 
-  database.change(rules.no_caller(), (graph, _) => graph.apply_all(@changes)) catch error.Error(e) {
+  @change_store() catch error.Error(e) {
     Log.line("can't save a transaction: {e}")
     fail if e.had_no_effect() { Refusal.not_saved } else { Refusal.maybe_saved }
   }
+}
+
+fn Transaction.change_store(self) {
+  database.change(rules.no_caller(), (graph, _) => graph.apply_all(@changes))
 }
