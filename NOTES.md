@@ -14,7 +14,7 @@ None.
 8. `FULL` changes only how my paths are written. I get the same paths, in the same order and the same pages, with it or without it.
 9. Every node and edge in a full path comes with all of its labels and properties.
 10. What the server confirmed, it serves after a restart with the same memory limit.
-11. Lack of memory never leaves my transaction saved without `OK` or `ERR uncertain`.
+11. My valid transaction is never refused for taking long, and lack of memory never leaves it saved without `OK` or `ERR uncertain`.
 
 ## Other rules that a user would notice
 - Two matches are the same path when they have the same nodes and edges in the same order. So a path that fits a pattern in several ways is returned once, and a path and its reverse are two paths.
@@ -25,7 +25,8 @@ None.
 - A refused BEGIN, NODE, EDGE, REPLACE or DELETE spoils the open transaction, so that its COMMIT saves nothing. Other refusals don't.
 - At COMMIT a transaction's lines take effect in order, each on the latest committed graph as the earlier lines left it. The first to fail gives the reply: `exists` for a repeated key, `missing` for a node or an edge that isn't there, and `attached` for a plain DELETE of a node that still has an edge. Of two sessions that replace the same thing, the later commit wins.
 - REPLACE gives a node exactly its new labels and properties, and the node keeps its edges. It gives an edge exactly its new properties, and the edge keeps its number, label and ends.
-- `DELETE #key DETACH` removes every edge at the node, in either direction, however many there are. It counts as one line, and other commits wait until it's saved.
+- `DELETE #key DETACH` removes every edge at the node, in either direction, however many there are. It counts as one line.
+- Other commits wait until a large transaction is saved, which can take minutes, but reads don't. Its size is what it adds and removes, and not the length of its lines.
 - A deleted node's key is free again, even in the same transaction, and a new node with that key has nothing of the old one.
 - COMMIT ends the transaction, even if it's refused. But a COMMIT or a ROLLBACK that gets `ERR syntax` does nothing, and can be sent again.
 - Edges are numbered from 0, in the order of their commits. A number is never given out again, even if its edge was added and deleted in one transaction.

@@ -1,5 +1,5 @@
 // The saved graph, and the rules that every change to it has to follow.
-part changes
+part changes, weights
 
 import server/saved_state
 import server/store

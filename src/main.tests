@@ -606,6 +606,23 @@ test "sessions that race to link, replace and delete a node leave no edge withou
   })
 }
 
+test "a slow transaction and small ones that race with it are all saved" {
+  set_time_limit(120s)
+  with_server(() => {
+    wide = "NODE (#wide \{{List.filled_by(2_001, i => "p{i}: 0").join(", ")}})"
+    expect commit("writer", [wide[..]]) == "OK"
+
+    // Each of these lines is expected to remove all of the node's keys.
+    slow = List.filled(100, "REPLACE (#wide)"[..])
+    replies = simulate(only: [], () => tasks.map_index(3, i => {
+      if i == 1 { commit("writer-1", slow) } else { commit("writer-{i}", ["NODE (#own-{i})"]) }
+    }))
+
+    expect replies == ["OK", "OK", "OK"] and exists("#own-0") and exists("#own-2")
+    expect send("reader", "GET #wide") == `OK {"key":"wide","labels":[],"properties":{}}`
+  })
+}
+
 test "whatever fails, a transaction that removes things is saved whole or not at all" {
   with_partners(() => {
     changes = ["DELETE #dam DETACH", "REPLACE (#acme)", `REPLACE 0 {}`]

@@ -12,9 +12,9 @@ import ./refusal { Refusal }
 const max_changes = 10_000
 const max_bytes = 1 << 20
 
-// The store gives up on a change that runs for long while others wait for it, and a DETACH may take
-// any time. So one holds this until it's saved, and other commits wait here and not in the store.
-// They only pass through, so that they can still share a sync.
+// The store gives up on a change that runs for long while others wait for it, and a deletion may
+// take any time. So a slow one holds this until it's saved, and other commits wait here and not in
+// the store. They only pass through, so that they can still share a sync.
 pub shared port Turnstile = semaphore.Semaphore
 
 pub type Transaction {
@@ -40,26 +40,41 @@ pub fn Transaction.spoil(edit self) { @is_spoiled = true }
 
 // Saves all of the changes or none, and returns once they're on disk.
 pub fn Transaction.commit(self) {
-  // **A transaction is one change to the store,** and is confirmed only if that change was.
-  claim saved_state.Database.change.calls.size <= 1
-  claim if succeeds { saved_state.Database.change returned _ }
+  // **A transaction is one change to the store,** and is confirmed only if that change was. It's
+  // tried again only if every earlier try saved nothing.
+  claim before Transaction.change_store(_) {
+    not Transaction.change_store returned _
+      and every Transaction.change_store failed problem {
+        problem is error.Error(e) and e.had_no_effect()
+      }
+  }
+
+  claim if succeeds { Transaction.change_store returned _ }
   claim if @is_spoiled { saved_state.Database.change never called }
+
+  // **It's never refused for taking long,** but only if a try is, or if it's canceled.
+  claim if fails {
+    @is_spoiled or Transaction.try_to_save failed _ or semaphore.with_permit failed _
+  }
 
   if @is_spoiled { fail Refusal.spoiled }
   {
-    if @changes.any(change => change is :delete_node(_, true)) {
-      semaphore.with_permit(Turnstile, () => @save())
-    } else {
+    if not database.state().is_slow_to_apply(@changes) {
       semaphore.with_permit(Turnstile, () => {})
-      @save()
+      if @try_to_save() { return }
     }
+
+    // The store's own upkeep doesn't pass through the turnstile, so it may still cost a try.
+    semaphore.with_permit(Turnstile, () => {
+      while not @try_to_save() {}
+    })
   } catch tasks.CancelReason(_) {
     fail Refusal.not_saved
   }
 }
 
-fn Transaction.save(self) {
-  // **A transaction is never refused for taking long.**
+// Returns false if the store gave up on it for taking long.
+fn Transaction.try_to_save(self) -> Bool {
   claim every Transaction.change_store failed problem {
     if problem is error.Error(e) and e.cause is :slow and e.had_no_effect() { succeeds }
   }
@@ -71,11 +86,17 @@ fn Transaction.save(self) {
   }
 
   @change_store() catch error.Error(e) {
+    if e.cause is :slow and e.had_no_effect() { return false }
     Log.line("can't save a transaction: {e}")
     fail if e.had_no_effect() { Refusal.not_saved } else { Refusal.maybe_saved }
   }
+
+  true
 }
 
 fn Transaction.change_store(self) {
+  claim saved_state.Database.change.calls.size <= 1
+  claim succeeds == saved_state.Database.change returned _
+
   database.change(rules.no_caller(), (graph, _) => graph.apply_all(@changes))
 }
