@@ -26,7 +26,7 @@ None.
 - At COMMIT a transaction's lines take effect in order, each on the latest committed graph as the earlier lines left it. The first to fail gives the reply: `exists` for a repeated key, `missing` for a node or an edge that isn't there, and `attached` for a plain DELETE of a node that still has an edge. Of two sessions that replace the same thing, the later commit wins.
 - REPLACE gives a node exactly its new labels and properties, and the node keeps its edges. It gives an edge exactly its new properties, and the edge keeps its number, label and ends.
 - `DELETE #key DETACH` removes every edge at the node, in either direction, however many there are. It counts as one line.
-- Other commits wait until a large transaction is saved, which can take minutes, but reads don't. Its size is what it adds and removes, and not the length of its lines.
+- Other commits wait until a large transaction is saved, which can take minutes, but reads don't. Its size is what it adds and removes, and not the length of its lines. It doesn't begin until the server has been up for two seconds.
 - A deleted node's key is free again, even in the same transaction, and a new node with that key has nothing of the old one.
 - COMMIT ends the transaction, even if it's refused. But a COMMIT or a ROLLBACK that gets `ERR syntax` does nothing, and can be sent again.
 - Edges are numbered from 0, in the order of their commits. A number is never given out again, even if its edge was added and deleted in one transaction.

@@ -47,15 +47,16 @@ pub fn commit_and_reply(take transaction: Transaction, edit connection: listener
 
 // Works for this many sessions, until it's canceled.
 pub fn run(sessions: Int) {
+  started = Clock.monotonic()
   tasks.each_index(min(sessions, max_committers), _ => {
     while queue.pop(jobs) is :ok(job) {
-      if not job.session.has_ended() { job.answer() }
+      if not job.session.has_ended() { job.answer(started) }
     }
   })
 }
 
-fn Job.answer(self) {
-  reply = tasks.cancel_on_wake(@canceled, () => @outcome())?.reply() else "OK"
+fn Job.answer(self, server_started: MonotonicTime) {
+  reply = tasks.cancel_on_wake(@canceled, () => @outcome(server_started))?.reply() else "OK"
 
   // The client mustn't take a later reply for this one.
   if Net.write(@socket, "{reply}\n") is not :sent { Net.shutdown(@socket) }
@@ -63,8 +64,8 @@ fn Job.answer(self) {
 }
 
 // The commit itself has to be stoppable, or a large one could take the whole process down.
-fn Job.outcome(self) -> Refusal? {
-  tasks.isolated(count_frozen: false, () => @transaction.commit()) catch e {
+fn Job.outcome(self, server_started: MonotonicTime) -> Refusal? {
+  tasks.isolated(count_frozen: false, () => @transaction.commit(server_started)) catch e {
     return match e {
       Refusal(refusal) => refusal
       tasks.StopReport(stop) => if stop.had_side_effect { :maybe_saved } else { :not_saved }

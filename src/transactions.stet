@@ -17,6 +17,10 @@ const max_bytes = 1 << 20
 // the store. They only pass through, so that they can still share a sync.
 pub shared port Turnstile = semaphore.Semaphore
 
+// The store makes a change of its own a second after it starts. A slow commit lets that go first,
+// or else its first try would be wasted.
+const time_to_settle = 2s
+
 pub type Transaction {
   changes: List<Change> = [],
   bytes: Size = 0,  // the size of the lines that the changes came in
@@ -39,7 +43,7 @@ pub fn Transaction.add(edit self, take change: Change, line_size: Size) {
 pub fn Transaction.spoil(edit self) { @is_spoiled = true }
 
 // Saves all of the changes or none, and returns once they're on disk.
-pub fn Transaction.commit(self) {
+pub fn Transaction.commit(self, server_started: MonotonicTime) {
   // **A transaction is one change to the store,** and is confirmed only if that change was. It's
   // tried again only if every earlier try saved nothing.
   claim before Transaction.change_store(_) {
@@ -63,6 +67,8 @@ pub fn Transaction.commit(self) {
       semaphore.with_permit(Turnstile, () => {})
       if @try_to_save() { return }
     }
+
+    _ = tasks.sleep(server_started + time_to_settle - Clock.monotonic())
 
     // The store's own upkeep doesn't pass through the turnstile, so it may still cost a try.
     semaphore.with_permit(Turnstile, () => {
