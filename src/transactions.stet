@@ -8,7 +8,7 @@ import ./graphs { Change, database }
 import ./memory
 import ./refusal { Refusal }
 
-// Other writers wait while a commit is applied, so these keep it short.
+// These limit what a session holds, but not how long its commit takes.
 const max_changes = 10_000
 const max_bytes = 1 << 20
 
@@ -54,9 +54,10 @@ pub fn Transaction.commit(self, server_started: MonotonicTime) {
   }
 
   claim if succeeds { Transaction.change_store returned _ }
+  claim never uses saved_state.Database.change except [Transaction.change_store]
   claim if @is_spoiled { saved_state.Database.change never called }
 
-  // **It's never refused for taking long,** but only if a try is, or if it's canceled.
+  // **It's never refused for taking long.** A try that took too long doesn't count as failed.
   claim if fails {
     @is_spoiled or Transaction.try_to_save failed _ or semaphore.with_permit failed _
   }
@@ -69,14 +70,17 @@ pub fn Transaction.commit(self, server_started: MonotonicTime) {
     }
 
     _ = tasks.sleep(server_started + time_to_settle - Clock.monotonic())
-
-    // The store's own upkeep doesn't pass through the turnstile, so it may still cost a try.
-    semaphore.with_permit(Turnstile, () => {
-      while not @try_to_save() {}
-    })
+    semaphore.with_permit(Turnstile, () => @save_however_long())
   } catch tasks.CancelReason(_) {
     fail Refusal.not_saved
   }
+}
+
+// The store's own upkeep doesn't pass through the turnstile, so it may still cost a try.
+fn Transaction.save_however_long(self) {
+  claim fails == Transaction.try_to_save failed _
+
+  while not @try_to_save() {}
 }
 
 // Returns false if the store gave up on it for taking long.
