@@ -1,4 +1,5 @@
 # Reviews
+Each review is as it was written. Five of their bugs have since been mended: the slow two-hop search, the two refused deletions, the silent restart and the deletion that was saved with no reply. The owner has accepted the rest, and README.md gives the limits that hold today.
 
 ## 2027-01-07, a third review, at 3d6534f
 Two more bugs, both near the memory limit. No path was wrong, and no confirmed commit was lost. The code hasn't changed since the reviews below, so their bugs and questions are still open.
