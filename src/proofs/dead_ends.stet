@@ -96,7 +96,6 @@ proof fn goal_can_match(spot: Spot, goal: Goal, at: Int, plan: Plan, graph: Grap
 
   if at < goal.to {
     paths.sees_edge(graph, goal.path, at, Hop { direction: :either })
-    prove can_match_by(spot, goal.path.edges[at], plan, graph)
   }
 }
 
@@ -122,8 +121,6 @@ proof fn step_shows_dead_end(
       }
     } by {
       if matches_from(spot, goal, at, plan, graph) and goal.path.edges[at] == edge {
-        paths.sees_edge(graph, goal.path, at, Hop { direction: :either })
-        prove goal.path.nodes[at + 1] == far
         if after is some(progress) {
           goal_can_match(Spot { end: spot.end, node: far, progress }, goal, at + 1, plan, graph)
         }
