@@ -4,9 +4,8 @@
 // Run it in an empty folder, with the built program's path in PROGRAM and a free port in PORT.
 import random
 import tasks
-import ../test/support/clients {
-  commit, commit_in_batches, expect_reply, on_empty_server, read_line, with_client,
-}
+import ../test/support/clients { commit, commit_in_batches, expect_reply, read_line, with_client }
+import ../test/support/servers { on_empty_server }
 
 const items = 10_000
 

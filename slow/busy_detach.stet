@@ -1,9 +1,9 @@
 // Detaches a million edges, which takes tens of seconds, while another session keeps committing.
 //
 // Run it in an empty folder, with the built program's path in PROGRAM and a free port in PORT.
-import exec
 import tasks
-import ../test/support/clients { commit, expect_reply, start_server, with_client }
+import ../test/support/clients { commit, expect_reply, with_client }
+import ../test/support/servers { start_server, stop_server }
 
 fn main() {
   server = start_server()
@@ -28,5 +28,5 @@ fn main() {
     expect_reply(edit client, "FETCH 1", "DONE 0 0")
   })
 
-  if exec.stop(server, :term, 30s) is not :exited(0) { panic("it didn't stop cleanly") }
+  stop_server(server)
 }

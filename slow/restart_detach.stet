@@ -1,22 +1,22 @@
 // Detaches two million edges, which takes minutes, as soon as the server has restarted.
 //
 // Run it in an empty folder, with the built program's path in PROGRAM and a free port in PORT.
-import ../test/support/clients { commit, expect_reply, stop_server, with_client }
-import ../test/support/limits { try_to_commit }
+import ../test/support/clients { commit, expect_reply, with_client }
+import ../test/support/servers { start_server, stop_server }
 
 fn main() {
-  first = limits.start(8_192)
+  first = start_server(megabytes: 8_192)
   with_client(client => {
     commit(edit client, [Text("NODE (#hub)")] + List.filled_by(1_000, i => "NODE (#n{i})"))
     for batch in 0..200 {
       edges = List.filled_by(10_000, i => "EDGE (#n{5 * batch + i / 2_000})-[:R]->(#hub)")
-      if try_to_commit(edit client, edges) != "OK" { panic("the edges weren't saved") }
+      commit(edit client, edges)
     }
   })
 
   stop_server(first)
 
-  second = limits.start(8_192)
+  second = start_server(megabytes: 8_192)
   with_client(client => {
     commit(edit client, ["DELETE #hub DETACH"])
     expect_reply(edit client, "GET #hub", "ERR missing there is no node #hub")

@@ -3,8 +3,9 @@
 import io
 import random { Rng }
 import tasks
-import ./support/clients { commit, stop_server, with_client }
-import ./support/limits { ask, random_digits, try_to_commit }
+import ./support/clients { ask, commit, commit_while_confirmed, with_client }
+import ./support/samples { random_digits }
+import ./support/servers { start_server, stop_server, try_to_start_server }
 
 // Each transaction carries about this many bytes of values.
 const batch_bytes = 20_000
@@ -47,26 +48,14 @@ fn Shape.churn_lines(self, churn: Churn, i: Int, text: Str) -> List<Text> {
   }
 }
 
-// Commits a batch for each of these numbers, until one isn't confirmed. Returns how many were.
-fn commit_while_confirmed(batches: Int, lines_for: fn(Int) -> List<Text>) -> Int {
-  var confirmed = 0
-  with_client(client => {
-    while confirmed < batches and try_to_commit(edit client, lines_for(confirmed)) == "OK" {
-      confirmed += 1
-    }
-  })
-
-  confirmed
-}
-
 fn fill_and_restart(megabytes: Int, shape: Shape, churn: Churn, writers: Size) {
-  first = limits.start(megabytes)
+  first = start_server(megabytes)
   with_client(client => commit(edit client, ["NODE (#a)", "NODE (#spare)"]))
   size = shape.batch_size()
   zeros = "0".repeat(shape.text_size)
   batches = commit_while_confirmed(Int.max_value(), batch => {
     List.filled_by(size, i => shape.add_line(batch * size + i, zeros))
-  })
+  }).confirmed
 
   // The first batch is left as it was.
   churned = tasks.map_index(writers, writer => {
@@ -79,18 +68,18 @@ fn fill_and_restart(megabytes: Int, shape: Shape, churn: Churn, writers: Size) {
     })
   })
 
-  if churned.sum() == 0 { panic("a full graph took no change at all") }
+  if churned.sum(streak => streak.confirmed) == 0 { panic("a full graph took no change at all") }
   names = List.filled_by(20, i => shape.name_of(i * size * (batches - 1) / 19))
   replies = names.map(name => ask("GET {name}"))
   stop_server(first)
 
   for lower in megabytes - 12..megabytes by 3 {
-    server = limits.try_to_start(lower) else continue
+    server = try_to_start_server(lower) else continue
     if ask("GET {names[0]}") != replies[0] { panic("it gave another answer with {lower} MB") }
     stop_server(server)
   }
 
-  second = limits.start(megabytes)
+  second = start_server(megabytes)
   if names.map(name => ask("GET {name}")) != replies { panic("a restart changed the graph") }
   with_client(client => commit(edit client, ["DELETE #spare"]))
   stop_server(second)

@@ -1,9 +1,8 @@
 // Runs the built server with its longest full paths, and watches its memory.
 import tasks
 import server/listener { Connection }
-import ./support/clients {
-  commit_in_batches, expect_reply, memory_kb, on_empty_server, read_line, with_client,
-}
+import ./support/clients { commit_in_batches, expect_reply, read_line, with_client }
+import ./support/servers { memory_kb, on_empty_server }
 
 const last_edges = 20  // These are parallel, so that one slice finds a path with each unit of work.
 

@@ -2,9 +2,9 @@
 import exec
 import server/listener { Connection }
 import ./support/clients {
-  commit, commit_in_batches, expect_paths, expect_reply, memory_kb, on_empty_server, read_line,
-  with_client,
+  commit, commit_in_batches, expect_paths, expect_reply, read_line, with_client,
 }
+import ./support/servers { memory_kb, on_empty_server }
 
 fn main() {
   on_empty_server(_ => with_client(client => detach_a_hub(edit client)))

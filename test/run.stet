@@ -1,9 +1,8 @@
 // Runs the built server with its largest transactions and pages, many readers, and a kill.
 import exec
 import tasks
-import ./support/clients {
-  commit, expect_paths, expect_reply, read_line, start_server, with_client,
-}
+import ./support/clients { commit, expect_paths, expect_reply, read_line, with_client }
+import ./support/servers { start_server, stop_server }
 
 const ring_size = 10_000  // as many lines as a transaction can have
 
@@ -52,7 +51,7 @@ fn main() {
     if not read_line(edit client).starts_with("MORE 10000 ") { panic("the page wasn't full") }
   })
 
-  if exec.stop(second_server, :term, 10s) is not :exited(0) { panic("it didn't stop cleanly") }
+  stop_server(second_server, time_limit: 10s)
 }
 
 fn ring_edges(stride: Int) -> List<Text> {

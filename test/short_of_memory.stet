@@ -3,8 +3,8 @@
 import io
 import random { Rng }
 import server/listener { Connection }
-import ./support/clients { read_line, stop_server, with_client }
-import ./support/limits { try_to_commit }
+import ./support/clients { commit_in_batches, read_line, try_to_commit, with_client }
+import ./support/servers { start_server, stop_server }
 
 table Removal | before: Str   | after: Str {
   delete      | "DELETE #n"   | ""
@@ -31,24 +31,20 @@ fn random_trial(edit rng: Rng) -> Trial {
 }
 
 fn run(trial: Trial, edit rng: Rng) {
-  first = limits.start(trial.megabytes)
+  first = start_server(trial.megabytes)
   lines = List.filled_by(trial.nodes, i => {
     numbers = "a: {rng.below(1_000_000)}, b: {rng.below(1_000_000)}"
     "NODE (#n{i}:A \{{numbers}, t: \"{"x".repeat(250)}\"})"
   })
 
-  with_client(writer => {
-    for batch in lines.chunks(500) {
-      if try_to_commit(edit writer, batch) != "OK" { panic("the graph didn't fit") }
-    }
-  })
+  with_client(writer => commit_in_batches(edit writer, lines, 500))
 
   var order = List.filled_by(trial.nodes, i => i)
   rng.shuffle(edit order)
   commits = commit_until_cut_off(trial, order)
   stop_server(first)
 
-  second = limits.start(trial.megabytes)
+  second = start_server(trial.megabytes)
   with_client(reader => {
     for (batch, reply) in commits {
       saved = batch.count(node => is_changed(edit reader, node))

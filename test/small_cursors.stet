@@ -1,9 +1,8 @@
 // Takes the built server's cursors through a great many paths and dead ends, and watches its
 // memory.
 import server/listener { Connection }
-import ./support/clients {
-  commit_in_batches, expect_reply, memory_kb, on_empty_server, read_line, with_client,
-}
+import ./support/clients { commit_in_batches, expect_reply, read_line, with_client }
+import ./support/servers { memory_kb, on_empty_server }
 
 const size = 20_000
 const cursors = 8

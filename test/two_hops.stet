@@ -1,8 +1,7 @@
 // Runs two-hop patterns through a node with 25,000 edges, written both ways, and counts their work.
 import server/listener { Connection }
-import ./support/clients {
-  commit, commit_in_batches, expect_reply, on_empty_server, read_line, with_client,
-}
+import ./support/clients { commit, commit_in_batches, expect_reply, read_line, with_client }
+import ./support/servers { on_empty_server }
 
 const staff = 20_000
 const products = 5_000

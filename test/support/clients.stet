@@ -1,47 +1,10 @@
-// Starts the built server and talks to it, for the scripts in test/.
-//
-// The test runner puts the program's path in PROGRAM, and a free port in PORT.
-import exec
-import io
+// Talks to the built server, for the scripts in test/ and slow/.
 import net
-import settings
 import server/listener { Connection }
-
-fn port() -> net.Port { settings.port("PORT") else panic("PORT isn't set") }
-
-pub fn launch(options: exec.Start) -> exec.Child {
-  program = Env.get("PROGRAM") else panic("PROGRAM isn't set")
-  command = exec.any_program(program, ["--port", "{port()}"])
-  :started(server) = exec.start(command, options) else panic("the server didn't start")
-  server
-}
-
-pub fn start_server() -> exec.Child {
-  server = launch(exec.Start { output: :pipe, error: :inherit })
-  if Exec.stream(server, :output)?.next() is none { panic("the server didn't start") }
-  server
-}
-
-pub fn stop_server(server: exec.Child) {
-  if exec.stop(server, :term, 30s) is not :exited(0) { panic("it didn't stop cleanly") }
-}
-
-pub fn on_empty_server<E: Copy>(check: fn(exec.Child) fails E) {
-  server = start_server()
-  check(server)
-  stop_server(server)
-  io.remove_tree("data")
-}
-
-// `field` is VmRSS for what the server holds now, or VmHWM for the most that it has ever held.
-pub fn memory_kb(server: exec.Child, field: Str) -> Int {
-  status = io.read_text("/proc/{Exec.pid(server)}/status")
-  line = status.lines().first_where(line => line.starts_with("{field}:")) else panic("no {field}")
-  line.words().get(1)?.to_int() else panic("{field} has no number")
-}
+import ./servers
 
 pub fn with_client<E: Copy>(talk: fn(edit Connection) fails E) {
-  socket = net.connect("127.0.0.1", port())
+  socket = net.connect("127.0.0.1", servers.port())
   var connection = listener.wrap_outgoing(socket.id(), 15m)
   talk(edit connection)
 }
@@ -54,15 +17,63 @@ pub fn expect_reply(edit client: Connection, request: Str, expected: Str) {
   if reply != expected { panic("{request} got {reply}") }
 }
 
+// The reply to one request on a new connection.
+pub fn ask(request: Str) -> Text {
+  var reply = ""
+  with_client(client => {
+    client.idle_timeout = 20s
+    client.send("{request}\n")
+    reply = read_line(edit client) catch _ { panic("{request} got no reply") }
+  })
+
+  reply
+}
+
+// ## Committing
+
+// Returns the reply to its COMMIT.
+fn send_transaction(edit client: Connection, lines: [Text]) -> Text {
+  client.send("BEGIN\n{lines.join("\n")}\n")
+  for _ in 0..=lines.size {
+    reply = read_line(edit client)
+    if reply != "OK" { panic("a line of a transaction got {reply}") }
+  }
+
+  client.send("COMMIT\n")
+  read_line(edit client)
+}
+
 pub fn commit(edit client: Connection, lines: [Text]) {
-  expect_reply(edit client, "BEGIN", "OK")
-  for line in lines { expect_reply(edit client, line, "OK") }
-  expect_reply(edit client, "COMMIT", "OK")
+  reply = send_transaction(edit client, lines)
+  if reply != "OK" { panic("a COMMIT got {reply}") }
 }
 
 pub fn commit_in_batches(edit client: Connection, lines: [Text], batch_size: Size) {
   for batch in lines.chunks(batch_size) { commit(edit client, batch) }
 }
+
+// Returns the reply to its COMMIT, or "" if the connection ended first.
+pub fn try_to_commit(edit client: Connection, lines: [Text]) -> Text {
+  send_transaction(edit client, lines) catch listener.EndReason(_) { "" }
+}
+
+// How many transactions were confirmed, and what the next one got if it wasn't.
+pub data Streak { confirmed: Int, ended_by: Text? }
+
+// Commits the lines for each number below `count` on a new connection, until one isn't confirmed.
+pub fn commit_while_confirmed(count: Int, lines_for: fn(Int) -> List<Text>) -> Streak {
+  var streak = Streak { confirmed: 0, ended_by: none }
+  with_client(client => {
+    while streak.confirmed < count and streak.ended_by is none {
+      reply = try_to_commit(edit client, lines_for(streak.confirmed))
+      if reply == "OK" { streak.confirmed += 1 } else { streak.ended_by = reply }
+    }
+  })
+
+  streak
+}
+
+// ## Fetching
 
 // Fetches all of cursor 1, which has to give this many paths, each once.
 pub fn expect_paths(edit client: Connection, limits: Str, expected: Int) {
