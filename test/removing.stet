@@ -2,7 +2,7 @@
 import exec
 import server/listener { Connection }
 import ./support/clients {
-  commit, commit_in_batches, expect_paths, expect_reply, read_line, with_client,
+  commit, commit_in_batches, expect_path_count, expect_reply, read_line, with_client,
 }
 import ./support/servers { memory_kb, on_empty_server }
 
@@ -20,7 +20,7 @@ fn detach_a_hub(edit client: Connection) {
 
   expect_reply(edit client, "MATCH (#hub)-[]->()", "OK 1")
   commit(edit client, ["DELETE #hub DETACH"])
-  expect_paths(edit client, "10000 100000", spokes)
+  expect_path_count(edit client, "10000 100000", spokes)
 
   commit(edit client, ["EDGE (#s1)-[:R]->(#s2)"])
   expect_reply(edit client, "MATCH ()-[]->()", "OK 2")

@@ -1,7 +1,7 @@
 // Takes the built server's cursors through a great many paths and dead ends, and watches its
 // memory.
 import server/listener { Connection }
-import ./support/clients { commit_in_batches, expect_reply, read_line, with_client }
+import ./support/clients { commit_in_batches, expect_reply, fetch_exactly, with_client }
 import ./support/servers { memory_kb, on_empty_server }
 
 const size = 20_000
@@ -20,7 +20,7 @@ fn main() {
       }
 
       expect_reply(edit client, "MATCH {pattern}", "OK {cursor}")
-      for _ in 0..4 { fetch_full_page(edit client, cursor) }
+      for _ in 0..4 { _ = fetch_exactly(edit client, cursor, 10_000) }
     }
 
     // Keeping their paths, or all of their dead ends, would take megabytes for each.
@@ -34,10 +34,4 @@ fn add_graph(edit client: Connection) {
   var lines = List.filled_by(size, i => "NODE (#n{i}{if i % 2 == 0 { ":Even" } else { "" }})")
   for i in 0..3 * size { lines.push("EDGE (#n{i / 3})-[:R]->(#n{(i + 1) % size})") }
   commit_in_batches(edit client, lines, 100)
-}
-
-fn fetch_full_page(edit client: Connection, cursor: Int) {
-  client.send("FETCH {cursor} 10000 100000\n")
-  for _ in 0..10_000 { _ = read_line(edit client) }
-  if not read_line(edit client).starts_with("MORE 10000 ") { panic("the page wasn't full") }
 }

@@ -1,6 +1,8 @@
 // Runs two-hop patterns through a node with 25,000 edges, written both ways, and counts their work.
 import server/listener { Connection }
-import ./support/clients { commit, commit_in_batches, expect_reply, read_line, with_client }
+import ./support/clients {
+  commit, commit_in_batches, expect_reply, fetch_exactly, fetch_rest, with_client,
+}
 import ./support/servers { on_empty_server }
 
 const staff = 20_000
@@ -45,24 +47,10 @@ fn paths_between(bosses: [Int], product_count: Size, is_reversed: Bool = false) 
   }))
 }
 
-// Fetches the rest of cursor 1, which has to give just these paths, for little work.
+// The rest of cursor 1 has to be just these paths, for little work.
 fn expect_rest(edit client: Connection, limits: Str, expected: [Text]) {
-  var paths = List<Text>(), work = 0
-  client.send("FETCH 1 {limits}\n")
-  loop {
-    line = read_line(edit client)
-    if line.starts_with("PATH") {
-      paths.push(line)
-      continue
-    }
-
-    work += line.words().get(2)?.to_int() else panic("a fetch got {line}")
-    if work > most_work { panic("{paths.size} paths have taken {work} units") }
-    if line.starts_with("DONE") { break }
-    client.send("FETCH 1 {limits}\n")
-  }
-
-  if paths.sorted() != expected.sorted() { panic("the {paths.size} paths aren't the right ones") }
+  paths = fetch_rest(edit client, limits, most_work)
+  if paths != Set.of(expected) { panic("the {paths.size} paths aren't the right ones") }
 }
 
 fn expect_search(pattern: Str, limits: Str, expected: [Text]) {
@@ -104,10 +92,7 @@ fn recall_products(edit writer: Connection) {
 
   with_client(reader => {
     expect_reply(edit reader, "MATCH (:Boss)-[:WORKS_AT]->(#acme)-[:SELLS]->(:Recalled)", "OK 1")
-    reader.send("FETCH 1 150 100000\n")
-    var first_page = Set<Text>()
-    for _ in 0..150 { first_page.add(read_line(edit reader)) }
-    if not read_line(edit reader).starts_with("MORE 150 ") { panic("the page wasn't full") }
+    first_page = Set.of(fetch_exactly(edit reader, 1, 150))
 
     commit(edit writer, ["DELETE #e7 DETACH", "REPLACE (#e500:Person:Boss)"])
     rest = paths_between(bosses, 100).filter(line => not first_page.has(line))

@@ -1,5 +1,6 @@
 // Talks to the built server, for the scripts in test/ and slow/.
 import net
+import system
 import server/listener { Connection }
 import ./servers
 
@@ -75,19 +76,49 @@ pub fn commit_while_confirmed(count: Int, lines_for: fn(Int) -> List<Text>) -> S
 
 // ## Fetching
 
-// Fetches all of cursor 1, which has to give this many paths, each once.
-pub fn expect_paths(edit client: Connection, limits: Str, expected: Int) {
-  var paths = Set<Text>()
-  client.send("FETCH 1 {limits}\n")
-  loop {
+data Page { paths: List<Text>, work: Int, is_last: Bool }
+
+fn fetch_page(edit client: Connection, cursor: Int, limits: Str) -> Page {
+  client.send("FETCH {cursor} {limits}\n")
+  var paths = List<Text>(), line = read_line(edit client)
+  while line.starts_with("PATH ") {
+    paths.push(line)
     line = read_line(edit client)
-    match line.cut(' ').0 {
-      "PATH" => if not paths.add(line) { panic("a path came twice") }
-      "MORE" => client.send("FETCH 1 {limits}\n")
-      "DONE" => break
-      else => panic("a fetch got {line}")
-    }
   }
 
-  if paths.size != expected { panic("there were {paths.size} paths, and not {expected}") }
+  [ending, count, units] = line.words().list() else panic("a fetch got {line}")
+  if ending is not "MORE" | "DONE" or count != "{paths.size}" { panic("a fetch got {line}") }
+  work = units.to_int() else panic("a fetch got {line}")
+  Page { paths, work, is_last: ending == "DONE" }
+}
+
+// Fetches a page that has to have exactly this many paths, and not be the cursor's last.
+pub fn fetch_exactly(edit client: Connection, cursor: Int, size: Size) -> List<Text> {
+  page = fetch_page(edit client, cursor, "{size} 100000")
+  if page.paths.size != size or page.is_last { panic("the page wasn't filled") }
+  page.paths
+}
+
+// Fetches the rest of cursor 1, which has to give no path twice, and keep to `most_work` in all.
+pub fn fetch_rest(
+  edit client: Connection,
+  limits: Str,
+  most_work: Int = system.no_limit,
+) -> Set<Text> {
+  var paths = Set<Text>(), work = 0
+  loop {
+    page = fetch_page(edit client, 1, limits)
+    for path in page.paths {
+      if not paths.add(path) { panic("a path came twice") }
+    }
+
+    work += page.work
+    if work > most_work { panic("{paths.size} paths have taken {work} units") }
+    if page.is_last { return paths }
+  }
+}
+
+pub fn expect_path_count(edit client: Connection, limits: Str, expected: Int) {
+  count = fetch_rest(edit client, limits).size
+  if count != expected { panic("there were {count} paths, and not {expected}") }
 }

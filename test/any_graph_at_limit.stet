@@ -68,7 +68,10 @@ fn fill_and_restart(megabytes: Int, shape: Shape, churn: Churn, writers: Size) {
     })
   })
 
-  if churned.sum(streak => streak.confirmed) == 0 { panic("a full graph took no change at all") }
+  if churned.sum(streak => streak.confirmed) == 0 {
+    panic("a graph at the limit took no change at all")
+  }
+
   names = List.filled_by(20, i => shape.name_of(i * size * (batches - 1) / 19))
   replies = names.map(name => ask("GET {name}"))
   stop_server(first)
