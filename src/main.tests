@@ -19,7 +19,7 @@ fn send(connection: Str, request: Str) -> Text {
 }
 
 // Sends a whole transaction without waiting for replies, and returns the reply to its COMMIT.
-fn commit(connection: Str, changes: [Str]) -> Text {
+fn commit(connection: Str, changes: [Text]) -> Text {
   request = "BEGIN\n{changes.map(line => "{line}\n").join("")}COMMIT\n"
 
   // On a slow disk, that reply comes well after the others.
@@ -34,6 +34,27 @@ fn exists(element: Str) -> Bool {
   reply = send("reader", "GET {element}")
   if not reply.starts_with("OK") and not reply.starts_with("ERR missing") { panic("no answer") }
   reply.starts_with("OK")
+}
+
+// Whether a COMMIT's reply agrees with what happened. Only these two replies promise anything.
+fn is_truthful(reply: Str, was_saved: Bool) -> Bool {
+  if was_saved { not reply.starts_with("ERR unavailable") } else { reply != "OK" }
+}
+
+// Calls `interrupt` in the middle of the reader's `fetch`, whose reply has to be more than a
+// connection holds unread. `get` is sent just before that fetch and just after it, so its replies
+// can show that the interruption came between them. Returns all three replies.
+fn interrupt_fetch(fetch: Str, get: Str, interrupt: fn()) -> Text {
+  // The reader's own commit waits for the disk, so its fetch starts once it has stopped reading.
+  // The unread reply then holds that fetch partway.
+  set_disk_fault(:slow(1s))
+  expect send("reader", "BEGIN\nNODE (#own)\nCOMMIT\n{get}\n{fetch}\n{get}") == "OK\nOK"
+  set_disk_fault(:ok)
+  wait(5s)
+  interrupt()
+
+  replies = write_bytes("reader", "", 10s).bytes().utf8_lossy()
+  replies.strip_prefix("OK\n") else panic("the reader's own commit wasn't confirmed")
 }
 
 // ## Transactions
@@ -164,8 +185,7 @@ test "whatever fails, a transaction is saved whole or not at all, and a confirme
 
     was_saved = exists("#a")
     expect exists("#b") == was_saved and exists("0") == was_saved
-    if reply == "OK" { expect was_saved }
-    if reply.starts_with("ERR unavailable") { expect not was_saved }
+    expect is_truthful(reply, was_saved)
   })
 }
 
@@ -178,7 +198,7 @@ fn add_star(spokes: Size) {
     lines += ["NODE (#s{i} \{rank: {i}})", "EDGE (#hub)-[:R]->(#s{i})"]
   }
 
-  if commit("writer", lines.map(line => line[..])) != "OK" { panic("the star wasn't saved") }
+  if commit("writer", lines) != "OK" { panic("the star wasn't saved") }
 }
 
 fn spoke(i: Int) -> Text { "PATH \{\"nodes\":[\"hub\",\"s{i}\"],\"edges\":[{i}]}" }
@@ -260,7 +280,7 @@ test "cursors that take turns with a writer each give the slow model's paths" (s
   var rng = random.new(seed)
   script = model.random_script(edit rng, each(model.Style.all))
   with_server(() => {
-    expect commit("writer", script.transactions[0].lines()) == "OK"
+    expect commit("writer", script.transactions[0]) == "OK"
     for i, query in script.queries {
       expect send("reader", "MATCH {query.pattern}") == "OK {i + 1}"
     }
@@ -269,7 +289,7 @@ test "cursors that take turns with a writer each give the slow model's paths" (s
     var unfinished = List.filled_by(found.size, i => i)
     while rng.choice(unfinished) is some(i) {
       if committed < script.transactions.size and rng.below(3) == 0 {
-        expect commit("writer", script.transactions[committed].lines()) == "OK"
+        expect commit("writer", script.transactions[committed]) == "OK"
         committed += 1
       }
 
@@ -297,7 +317,7 @@ fn add_long_spokes(first: Int, end: Int) {
     lines += ["NODE (#{key} {rank})", "EDGE (#hub)-[:R {rank}]->(#{key})"]
   }
 
-  if commit("writer", lines.map(line => line[..])) != "OK" { panic("the spokes weren't saved") }
+  if commit("writer", lines) != "OK" { panic("the spokes weren't saved") }
 }
 
 test "a commit in the middle of one long fetch doesn't show in it" {
@@ -326,21 +346,13 @@ test "a commit in the middle of one long fetch doesn't show in it" {
     undisturbed = send("reader", "FETCH 1 10000 100000")
     expect undisturbed.size > 250_000 and undisturbed.contains("DONE")
 
-    // The reader's own slow commit starts its fetch once it has stopped reading. The full
-    // connection then holds that fetch between two slices, while the writer commits.
-    set_disk_fault(:slow(1s))
-    requests = "BEGIN\nNODE (#own)\nCOMMIT\nGET 2100\nFETCH 2 10000 100000\nGET 2100"
-    expect send("reader", requests) == "OK\nOK"
-    set_disk_fault(:ok)
-    wait(5s)
-    add_long_spokes(2_000, 2_100)
-    if removes {
-      expect commit("writer", removals.map(line => line[..])) == "OK"
-    }
+    replies = interrupt_fetch("FETCH 2 10000 100000", "GET 2100", () => {
+      add_long_spokes(2_000, 2_100)
+      if removes { expect commit("writer", removals) == "OK" }
+    })
 
-    // The two GETs show that the commit came after the fetch began, and before it ended.
-    (rest, last_line) = write_bytes("reader", "", 10s).bytes().trim_end().cut_last('\n')
-    expect rest == "OK\nERR missing there is no edge 2100\n{undisturbed}"
+    (rest, last_line) = replies.trim_end().cut_last('\n')
+    expect rest == "ERR missing there is no edge 2100\n{undisturbed}"
     expect last_line is some(line) and line.starts_with("OK \{")
   })
 }
@@ -349,7 +361,7 @@ test "readers that race with writers see whole transactions, each once" {
   with_server(() => {
     add_star(1)
     results = simulate(only: [], () => tasks.map_index(3, i => {
-      edges = ["EDGE (#hub)-[:R]->(#s0)", "EDGE (#s0)-[:R]->(#hub)"]
+      edges: List<Text> = ["EDGE (#hub)-[:R]->(#s0)", "EDGE (#s0)-[:R]->(#hub)"]
       expect send("client-{i}", "BEGIN\n{edges.join("\n")}\nCOMMIT\nMATCH ()-[]->()")
         .ends_with("OK\nOK 1")
       expect commit("client-{i}", edges) == "OK"
@@ -405,7 +417,7 @@ fn paths_in_order(pattern: Str) -> List<Text> {
 
 test "REPLACE leaves just the new labels and properties, and they survive a power failure" {
   with_partners(() => {
-    changes = [`REPLACE (#dam:Project:Closed {budget: 50})`, `REPLACE 0 {until: 2026}`]
+    changes: List<Text> = [`REPLACE (#dam:Project:Closed {budget: 50})`, `REPLACE 0 {until: 2026}`]
     expect commit("writer", changes) == "OK"
     if each(false, true) {
       power_loss()
@@ -486,7 +498,11 @@ test "the first line to fail gives the reply, and a node with an edge isn't dele
 
 test "DETACH takes every edge at a node, and a new node with its key has nothing of the old one" {
   with_partners(() => {
-    changes = ["EDGE (#dam)-[:OWNS]->(#dam)", "DELETE #dam DETACH", "NODE (#dam:Project)"]
+    changes: List<Text> = [
+      "EDGE (#dam)-[:OWNS]->(#dam)",
+      "DELETE #dam DETACH",
+      "NODE (#dam:Project)",
+    ]
     expect commit("writer", changes) == "OK"
     kill()
     start([])
@@ -550,7 +566,7 @@ test "through any commits, a cursor gives the slow model's paths in an unchanged
     var readings = List<Reading>()
     for round in rounds {
       writer = if rng.below(4) == 0 { "reader" } else { "writer" }
-      expect commit(writer, round.lines.map(line => line[..])).starts_with(round.reply)
+      expect commit(writer, round.lines).starts_with(round.reply)
       for query in round.queries {
         cursor = readings.size + 1
         expect send("reader", "MATCH {query.pattern}") == "OK {cursor}"
@@ -583,7 +599,7 @@ test "through any commits, a cursor gives the slow model's paths in an unchanged
 
 test "sessions that race to link, replace and delete a node leave no edge without its ends" {
   with_partners(() => {
-    transactions: List<List<Str>> = [
+    transactions: List<List<Text>> = [
       ["EDGE (#acme)-[:OWNS]->(#mill)"],
       ["DELETE 2", "DELETE #mill"],
       ["DELETE #mill DETACH", "NODE (#mill:New)"],
@@ -610,10 +626,10 @@ test "a slow transaction and small ones that race with it are all saved" {
   set_time_limit(120s)
   with_server(() => {
     wide = "NODE (#wide \{{List.filled_by(2_001, i => "p{i}: 0").join(", ")}})"
-    expect commit("writer", [wide[..]]) == "OK"
+    expect commit("writer", [wide]) == "OK"
 
     // Each of these lines is expected to remove all of the node's keys.
-    slow = List.filled(100, "REPLACE (#wide)"[..])
+    slow = List.filled(100, Text("REPLACE (#wide)"))
     replies = simulate(only: [], () => tasks.map_index(3, i => {
       if i == 1 { commit("writer-1", slow) } else { commit("writer-{i}", ["NODE (#own-{i})"]) }
     }))
@@ -625,7 +641,7 @@ test "a slow transaction and small ones that race with it are all saved" {
 
 test "whatever fails, a transaction that removes things is saved whole or not at all" {
   with_partners(() => {
-    changes = ["DELETE #dam DETACH", "REPLACE (#acme)", `REPLACE 0 {}`]
+    changes: List<Text> = ["DELETE #dam DETACH", "REPLACE (#acme)", `REPLACE 0 {}`]
     reply = simulate(() => commit("writer", changes))
     wait(1m)  // A save whose writer was cut off may still be under way.
     power_loss()
@@ -635,8 +651,7 @@ test "whatever fails, a transaction that removes things is saved whole or not at
     expect exists("1") != was_saved and exists("2") != was_saved
     expect send("reader", "GET #acme").contains("Company") != was_saved
     expect send("reader", "GET 0").contains("since") != was_saved
-    if reply == "OK" { expect was_saved }
-    if reply.starts_with("ERR unavailable") { expect not was_saved }
+    expect is_truthful(reply, was_saved)
 
     expect commit("after", ["EDGE (#acme)-[:OWNS]->(#mill)"]) == "OK"
     expect send("reader", "GET 3").contains("OWNS")
@@ -648,7 +663,7 @@ test "once most of the graph has been deleted, a restart doesn't have to read it
     add_star(1_000)
     expect count_files_containing("s999") > 0
     removals = List.filled_by(999, i => "DELETE #s{i + 1} DETACH")
-    expect commit("writer", removals.map(line => line[..])) == "OK"
+    expect commit("writer", removals) == "OK"
     expect becomes_true(1s, () => count_files_containing("s999") == 0)
 
     power_loss()
@@ -661,8 +676,8 @@ test "once most of the graph has been deleted, a restart doesn't have to read it
 test "whatever fails while the files are rewritten, a deletion is saved whole or not at all" {
   set_time_limit(120s)
   with_server(() => {
-    edges = List.filled(1_100, "EDGE (#hub)-[:R]->(#s0)"[..])
-    expect commit("writer", ["NODE (#hub)", "NODE (#s0)"] + edges) == "OK"
+    edges = List.filled(1_100, Text("EDGE (#hub)-[:R]->(#s0)"))
+    expect commit("writer", [Text("NODE (#hub)"), "NODE (#s0)"] + edges) == "OK"
     reply = simulate(() => commit("writer", ["DELETE #hub DETACH"]))
     wait(1m)  // A save whose writer was cut off may still be under way.
     power_loss()
@@ -670,8 +685,7 @@ test "whatever fails while the files are rewritten, a deletion is saved whole or
 
     was_saved = not exists("#hub")
     expect exists("#s0") and exists("0") != was_saved and exists("1099") != was_saved
-    if reply == "OK" { expect was_saved }
-    if reply.starts_with("ERR unavailable") { expect not was_saved }
+    expect is_truthful(reply, was_saved)
     expect commit("after", ["EDGE (#s0)-[:R]->(#s0)"]) == "OK" and exists("1100")
   })
 }
@@ -687,7 +701,7 @@ const acme_to_bolt =
 
 const bolt_to_dam = `{"number":1,"from":"bolt","to":"dam","label":"PARTNER","properties":{}}`
 
-fn full_path(nodes: [Str], edges: [Str]) -> Text {
+fn full_path(nodes: [Text], edges: [Text]) -> Text {
   "PATH \{\"nodes\":[{nodes.join(",")}],\"edges\":[{edges.join(",")}]}"
 }
 
@@ -784,7 +798,7 @@ test "through any commits, FULL gives the same pages, with the slow model's node
   with_server(() => {
     var queries = List<model.Query>(), unfinished = List<Int>()
     for round in rounds {
-      expect commit("writer", round.lines.map(line => line[..])).starts_with(round.reply)
+      expect commit("writer", round.lines).starts_with(round.reply)
       for query in round.queries {
         queries.push(query)
         unfinished.push(queries.size)
@@ -809,9 +823,7 @@ fn long_text(i: Int) -> Text { "{i}".pad_end(60_000, '.') }
 fn add_long_chain() -> Text {
   nodes = List.filled_by(101, i => "NODE (#n{i} \{text: \"{long_text(i)}\"})")
   edges = List.filled_by(100, i => "EDGE (#n{i})-[:R]->(#n{i + 1})")
-  for batch in (nodes + edges).chunks(10) {
-    expect commit("writer", batch.map(line => line[..])) == "OK"
-  }
+  for batch in (nodes + edges).chunks(10) { expect commit("writer", batch) == "OK" }
 
   node_objects = List.filled_by(101, i => {
     "\{\"key\":\"n{i}\",\"labels\":[],\"properties\":\{\"text\":\"{long_text(i)}\"}}"
@@ -821,7 +833,7 @@ fn add_long_chain() -> Text {
     "\{\"number\":{i},\"from\":\"n{i}\",\"to\":\"n{i + 1}\",\"label\":\"R\",\"properties\":\{}}"
   })
 
-  full_path(node_objects.map(node => node[..]), edge_objects.map(edge => edge[..]))
+  full_path(node_objects, edge_objects)
 }
 
 test "a full path is one line, however long" {
@@ -837,19 +849,13 @@ test "a commit in the middle of one full path doesn't show in it" {
     path = add_long_chain()
     expect send("reader", "MATCH (#n0)-[*100]->()") == "OK 1"
 
-    // The reader's own slow commit starts its fetch once it has stopped reading. The full
-    // connection then holds that fetch partway through its line, while the writer commits.
-    set_disk_fault(:slow(1s))
-    requests = "BEGIN\nNODE (#own)\nCOMMIT\nGET 99\nFETCH 1 FULL\nGET 99"
-    expect send("reader", requests) == "OK\nOK"
-    set_disk_fault(:ok)
-    wait(5s)
-    expect commit("writer", ["REPLACE (#n99)", `REPLACE 98 {x: 1}`, "DELETE #n100 DETACH"]) == "OK"
+    replies = interrupt_fetch("FETCH 1 FULL", "GET 99", () => {
+      changes: List<Text> = ["REPLACE (#n99)", `REPLACE 98 {x: 1}`, "DELETE #n100 DETACH"]
+      expect commit("writer", changes) == "OK"
+    })
 
-    // The two GETs show that the commit came after the fetch began, and before it ended.
     before = `OK {"from":"n99","to":"n100","label":"R","properties":{}}`
-    expect write_bytes("reader", "", 10s).bytes()
-      == "OK\n{before}\n{path}\nDONE 1 102\nERR missing there is no edge 99\n"
+    expect replies == "{before}\n{path}\nDONE 1 102\nERR missing there is no edge 99\n"
   })
 }
 

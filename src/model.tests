@@ -405,7 +405,7 @@ test "a path is returned by the first unit of work that finds it" (seed: u64) {
 // A pattern, and the PATH lines that it should give once just the first transaction is committed.
 // `full_lines` has what FULL should give in place of each.
 pub data Query { pattern: Text, paths: List<Text>, full_lines: Map<Text, Text> }
-pub data Script { transactions: List<Text>, queries: List<Query> }
+pub data Script { transactions: List<List<Text>>, queries: List<Query> }
 
 fn path_line(route: Route) -> Text {
   var keys = List<Text>(), ids = List<Text>()
@@ -456,11 +456,11 @@ pub fn random_script(edit rng: Rng, style: Style) -> Script {
   world.grow(edit rng, style)
   queries = List.filled_by(8, _ => world.query(random_question(edit rng, style)))
 
-  var transactions: List<Text> = [world.commands()]
+  var transactions: List<List<Text>> = [world.history]
   for _ in 0..4 {
     earlier = world
     world.grow(edit rng, style)
-    transactions.push(world.history[earlier.history.size..].join("\n"))
+    transactions.push(copy world.history[earlier.history.size..])
   }
 
   Script { transactions, queries }
