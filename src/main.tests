@@ -278,18 +278,19 @@ fn fetch_page(cursor: Int, page_size: Int, allowance: Int, edit paths: List<Text
 
 test "cursors that take turns with a writer each give the slow model's paths" (seed: u64) {
   var rng = random.new(seed)
-  script = model.random_script(edit rng, each(model.Style.all))
+  rounds = model.random_rounds(edit rng, each(model.Style.all), model.growth)
+  queries = rounds[0].queries
   with_server(() => {
-    expect commit("writer", script.transactions[0]) == "OK"
-    for i, query in script.queries {
+    expect commit("writer", rounds[0].lines) == "OK"
+    for i, query in queries {
       expect send("reader", "MATCH {query.pattern}") == "OK {i + 1}"
     }
 
-    var found = script.queries.map(_ => List<Text>()), committed = 1
+    var found = queries.map(_ => List<Text>()), committed = 1
     var unfinished = List.filled_by(found.size, i => i)
     while rng.choice(unfinished) is some(i) {
-      if committed < script.transactions.size and rng.below(3) == 0 {
-        expect commit("writer", script.transactions[committed]) == "OK"
+      if committed < rounds.size and rng.below(3) == 0 {
+        expect commit("writer", rounds[committed].lines) == "OK"
         committed += 1
       }
 
@@ -299,7 +300,7 @@ test "cursors that take turns with a writer each give the slow model's paths" (s
       if is_done { unfinished.retain(other => other != i) }
     }
 
-    for i, query in script.queries {
+    for i, query in queries {
       expect (query.pattern, found[i].sorted()) == (query.pattern, query.paths)
     }
   })
@@ -561,7 +562,7 @@ test "through any commits, a cursor gives the slow model's paths in an unchanged
   seed: u64,
 ) {
   var rng = random.new(seed)
-  rounds = model.random_rounds(edit rng, each(model.Style.all))
+  rounds = model.random_rounds(edit rng, each(model.Style.all), model.churn)
   with_server(() => {
     var readings = List<Reading>()
     for round in rounds {
@@ -794,7 +795,7 @@ test "through any commits, FULL gives the same pages, with the slow model's node
   seed: u64,
 ) {
   var rng = random.new(seed)
-  rounds = model.random_rounds(edit rng, each(model.Style.all))
+  rounds = model.random_rounds(edit rng, each(model.Style.all), model.churn)
   with_server(() => {
     var queries = List<model.Query>(), unfinished = List<Int>()
     for round in rounds {

@@ -400,12 +400,11 @@ test "a path is returned by the first unit of work that finds it" (seed: u64) {
   }
 }
 
-// ## Cases for main.tests to send to the server
+// ## Cases for the scenes to send to the server
 
-// A pattern, and the PATH lines that it should give once just the first transaction is committed.
-// `full_lines` has what FULL should give in place of each.
+// A pattern, and the PATH lines that it should give. `full_lines` has what FULL should give in
+// place of each.
 pub data Query { pattern: Text, paths: List<Text>, full_lines: Map<Text, Text> }
-pub data Script { transactions: List<List<Text>>, queries: List<Query> }
 
 fn path_line(route: Route) -> Text {
   var keys = List<Text>(), ids = List<Text>()
@@ -451,46 +450,48 @@ fn World.query(self, question: Question) -> Query {
   }
 }
 
-pub fn random_script(edit rng: Rng, style: Style) -> Script {
-  var world = World {}
-  world.grow(edit rng, style)
-  queries = List.filled_by(8, _ => world.query(random_question(edit rng, style)))
-
-  var transactions: List<List<Text>> = [world.history]
-  for _ in 0..4 {
-    earlier = world
-    world.grow(edit rng, style)
-    transactions.push(copy world.history[earlier.history.size..])
-  }
-
-  Script { transactions, queries }
-}
-
 // A transaction, how the reply to its COMMIT begins, and what a new cursor should then give.
 pub data Round { lines: List<Text>, reply: Text, queries: List<Query> }
 
-pub fn random_rounds(edit rng: Rng, style: Style) -> List<Round> {
-  var world = World {}, rounds = List<Round>()
-  for number in 0..8 {
-    var draft = World { ..world, history: [] }, reply: Text = "OK"
-    if number == 0 { draft.grow(edit rng, style) }
-    for _ in 0..=rng.below(12) {
-      line = draft.random_line(edit rng, style)
-      if draft.refusal(line) is some(code) {
-        if rng.below(8) > 0 { continue }
-        draft.history.push(line.spelling())
-        if reply == "OK" { reply = "ERR {code}" }
-      } else if line is not :link(_) or draft.link_ids().size < 7 {  // The model lists every path.
-        draft.apply(line)
-      }
-    }
+// What to draw for a round. To churn is to draw lines of every kind, some of which may be refused.
+pub data Recipe { grows: Bool = false, churns: Bool = false, queries: Size = 0 }
 
+// All of the queries come first, since the graph soon has too many paths for the model to list.
+pub const growth: List<Recipe> =
+  [Recipe { grows: true, queries: 8 }] + List.filled(4, Recipe { grows: true })
+
+pub const churn: List<Recipe> = [Recipe { grows: true, churns: true, queries: 3 }]
+  + List.filled(7, Recipe { churns: true, queries: 3 })
+
+pub fn random_rounds(edit rng: Rng, style: Style, recipes: [Recipe]) -> List<Round> {
+  var world = World {}, rounds = List<Round>()
+  for recipe in recipes {
+    var draft = World { ..world, history: [] }, reply: Text = "OK"
+    if recipe.grows { draft.grow(edit rng, style) }
+    if recipe.churns { reply = draft.churn(edit rng, style) }
     if reply == "OK" { world = draft }
-    queries = List.filled_by(3, _ => world.query(random_question(edit rng, style)))
+    queries = List.filled_by(recipe.queries, _ => world.query(random_question(edit rng, style)))
     rounds.push(Round { lines: draft.history, reply, queries })
   }
 
   rounds
+}
+
+// Adds random lines to a transaction, and returns how the reply to its COMMIT begins.
+fn World.churn(edit self, edit rng: Rng, style: Style) -> Text {
+  var reply: Text = "OK"
+  for _ in 0..=rng.below(12) {
+    line = @random_line(edit rng, style)
+    if @refusal(line) is some(code) {
+      if rng.below(8) > 0 { continue }
+      @history.push(line.spelling())
+      if reply == "OK" { reply = "ERR {code}" }
+    } else if line is not :link(_) or @link_ids().size < 7 {  // The model lists every path.
+      @apply(line)
+    }
+  }
+
+  reply
 }
 
 // ## The most selective part
