@@ -1,6 +1,6 @@
 // Helpers that several modules' tests share.
 import scan
-import ./graphs { Graph }
+import ./graphs { Change, Graph }
 import ./pattern_syntax
 import ./patterns { Pattern }
 import ./protocol
@@ -17,13 +17,14 @@ pub fn traversal_of(graph: Graph, pattern: Text) -> Traversal {
   Traversal(Frozen.of(copy graph), pattern_of(pattern))
 }
 
+pub fn change_of(line: Str) -> Change {
+  :change(change) = protocol.parse(line) else panic("expected a line of a transaction")
+  change
+}
+
 // Builds a graph from the lines of a transaction.
 pub fn graph_of(commands: Text) -> Graph {
   var graph = Graph()
-  for line in commands.lines() {
-    :change(change) = protocol.parse(line) else panic("expected a line of a transaction")
-    graph.apply(change)
-  }
-
+  for line in commands.lines() { graph.apply(change_of(line)) }
   graph
 }

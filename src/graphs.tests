@@ -1,7 +1,6 @@
 // The first of these break each rule in `Graph.rules` on purpose, which no command does.
 import ./elements { Value }
-import ./fixtures { graph_of }
-import ./protocol
+import ./fixtures { change_of, graph_of }
 
 const two_nodes = "NODE (#a)\nNODE (#b)\nEDGE (#a)-[:R]->(#b)"
 
@@ -73,13 +72,6 @@ test "a graph that was saved before deletion existed goes on from its last numbe
 
 // ## Slow transactions
 
-fn changes_of(lines: [Text]) -> List<Change> {
-  lines.map(line => {
-    :change(change) = protocol.parse(line) else panic("expected a line of a transaction")
-    change
-  })
-}
-
 test "a transaction is slow if it removes many keys, however short its lines are" {
   wide = "\{{List.filled_by(5_000, i => "p{i}: 0").join(", ")}}"
   graph = graph_of("NODE (#wide {wide})\nNODE (#end)\nEDGE (#wide)-[:R {wide}]->(#end)")
@@ -90,17 +82,17 @@ test "a transaction is slow if it removes many keys, however short its lines are
     `REPLACE 0 {}`,
     "DELETE #end DETACH",
   ] {
-    expect not graph.is_slow_to_apply(changes_of([Text(line)]))
-    expect graph.is_slow_to_apply(changes_of(List.filled(50, Text(line))))
+    expect not graph.is_slow_to_apply([change_of(line)])
+    expect graph.is_slow_to_apply(List.filled(50, change_of(line)))
   }
 }
 
 test "one DETACH can be slow, but the longest transaction of small lines isn't" {
-  edge: Text = each("EDGE (#hub)-[:R]->(#end)", "EDGE (#end)-[:R]->(#hub)")
+  edge = each("EDGE (#hub)-[:R]->(#end)", "EDGE (#end)-[:R]->(#hub)")
   var graph = graph_of("NODE (#hub)\nNODE (#end)")
-  edges = changes_of(List.filled(10_000, edge))
+  edges = List.filled(10_000, change_of(edge))
   for _ in 0..4 { graph.apply_all(edges) }
   expect not graph.is_slow_to_apply(edges)
-  expect not graph.is_slow_to_apply(changes_of(List.filled_by(10_000, i => "DELETE {i}")))
-  expect graph.is_slow_to_apply(changes_of(["DELETE #hub DETACH"]))
+  expect not graph.is_slow_to_apply(List.filled_by(10_000, i => change_of("DELETE {i}")))
+  expect graph.is_slow_to_apply([change_of("DELETE #hub DETACH")])
 }
