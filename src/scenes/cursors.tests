@@ -1,7 +1,7 @@
 // How a cursor gives its pages, and which version of the graph it sees.
 import server/scenarios
 import ./client { commit, fetch_all, fetch_page, interrupt_fetch, paths_of, send, with_server }
-import ./samples { add_star, lone, path_to_mill, projects, spoke, with_partners }
+import ./samples { add_star, lone, path_to_mill, projects, spoke, with_fork, with_partners }
 
 with scenarios
 
@@ -53,6 +53,21 @@ test "a long page keeps exactly to its size and its allowance" {
   })
 }
 
+test "a dead end is charged just once, whatever the allowance" {
+  pattern = "(#a)-[]->()-[]->(:End)"
+  first = `PATH {"nodes":["a","b","d"],"edges":[0,3]}`
+  second = `PATH {"nodes":["a","b","d"],"edges":[1,3]}`
+  with_fork(() => {
+    expect send("reader", "MATCH {pattern}") == "OK 1"
+    expect send("reader", "FETCH 1") == "{first}\n{second}\nDONE 2 7"
+
+    expect send("reader", "MATCH {pattern}") == "OK 2"
+    expect send("reader", "FETCH 2 10 3") == "MORE 0 3"
+    expect send("reader", "FETCH 2 10 3") == "{first}\n{second}\nMORE 2 3"
+    expect send("reader", "FETCH 2 10 3") == "DONE 0 1"
+  })
+}
+
 test "a session's cursors are its own, and it can have only so many" {
   with_server(() => {
     for id in 1..=32 { expect send("owner", "MATCH ()") == "OK {id}" }
@@ -75,6 +90,16 @@ test "a cursor doesn't see what's committed after MATCH, and a later cursor does
     expect commit("writer", ["EDGE (#hub)-[:R]->(#s1)", "EDGE (#s1)-[:R]->(#s0)"]) == "OK"
     expect fetch_all("early", "1") == [spoke(1)]
     expect fetch_all("late", "1") == [spoke(0), spoke(1), spoke(2)]
+  })
+}
+
+test "a session's reads don't see its open transaction, and its cursors outlast it" {
+  with_fork(() => {
+    expect send("client", "BEGIN\nDELETE #d DETACH\nMATCH (#d)<-[]-()") == "OK\nOK\nOK 1"
+    expect send("client", "GET #d") == `OK {"key":"d","labels":["End"],"properties":{}}`
+    expect send("client", "ROLLBACK") == "OK"
+    path = `PATH {"nodes":["d","b"],"edges":[3]}`
+    expect send("client", "FETCH 1") == "{path}\nDONE 1 3"
   })
 }
 

@@ -1,10 +1,18 @@
 // Sessions that commit at the same time.
 import tasks
-import server/scenarios
+import server/scenarios { checkpoint, kill, start, write_bytes }
 import ./client { commit, exists, fetch_all, paths_of, send, with_server }
 import ./samples { add_star, projects, with_partners }
 
 with scenarios
+
+// Commits a node with many properties, and returns lines that clear it. They're quick to carry out,
+// but count as large, since each is expected to remove all of the node's keys.
+fn prepare_large_transaction() -> List<Text> {
+  wide = "NODE (#wide \{{List.filled_by(2_001, i => "p{i}: 0").join(", ")}})"
+  expect commit("writer", [wide]) == "OK"
+  List.filled(100, Text("REPLACE (#wide)"))
+}
 
 test "when two sessions commit the same key at once, only one is saved" {
   with_server(() => {
@@ -69,20 +77,31 @@ test "sessions that race to link, replace and delete a node leave no edge withou
   })
 }
 
-test "a slow transaction and small ones that race with it are all saved" {
+test "a large transaction and small ones that race with it are all saved" {
   set_time_limit(120s)
   with_server(() => {
-    wide = "NODE (#wide \{{List.filled_by(2_001, i => "p{i}: 0").join(", ")}})"
-    expect commit("writer", [wide]) == "OK"
-
-    // Each of these lines is expected to remove all of the node's keys.
-    slow = List.filled(100, Text("REPLACE (#wide)"))
+    large = prepare_large_transaction()
     replies = simulate(only: [], () => tasks.map_index(3, i => {
-      if i == 1 { commit("writer-1", slow) } else { commit("writer-{i}", ["NODE (#own-{i})"]) }
+      if i == 1 { commit("writer-1", large) } else { commit("writer-{i}", ["NODE (#own-{i})"]) }
     }))
 
     expect replies == ["OK", "OK", "OK"] and exists("#own-0") and exists("#own-2")
     expect send("reader", "GET #wide") == `OK {"key":"wide","labels":[],"properties":{}}`
+  })
+}
+
+test "a large transaction waits out the server's first two seconds, and a small one doesn't" {
+  with_server(() => {
+    large = prepare_large_transaction()
+    kill()
+    start([])
+    started = checkpoint().at
+    expect send("large", "BEGIN\n{large.join("\n")}\nCOMMIT").lines().size == 1 + large.size
+    expect commit("small", ["NODE (#own)"]) == "OK"
+    expect checkpoint().at - started < 1_000
+
+    expect write_bytes("large", "", 10s).bytes() == "OK\n"
+    expect 2_000 <= checkpoint().at - started < 2_500
   })
 }
 

@@ -37,3 +37,22 @@ pub fn with_partners(scenario: fn()) {
 pub const projects = `(#acme)-[:PARTNER*2..4]-(:Project {budget >= 100})`
 
 pub const path_to_mill = `PATH {"nodes":["acme","bolt","dam","mill"],"edges":[0,1,2]}`
+
+// ## A fork
+
+// Two edges lead from a to b. From there, edge 2 leads to c, and edge 3 to the only End.
+pub fn with_fork(scenario: fn()) {
+  with_server(() => {
+    expect commit("writer", [
+      "NODE (#a)",
+      "NODE (#b)",
+      "NODE (#c)",
+      "NODE (#d:End)",
+      "EDGE (#a)-[:R]->(#b)",
+      "EDGE (#a)-[:R]->(#b)",
+      "EDGE (#b)-[:R]->(#c)",
+      "EDGE (#b)-[:R]->(#d)",
+    ]) == "OK"
+    scenario()
+  })
+}

@@ -61,6 +61,16 @@ test "REPLACE and DELETE need a transaction, and spoil it if they're refused" {
   })
 }
 
+test "a line over a transaction's limit spoils it" {
+  with_server(() => {
+    lines = List.filled_by(10_000, i => "NODE (#x{i})")
+    expect send("writer", "BEGIN\n{lines.join("\n")}").lines() == List.filled(10_001, "OK"[..])
+    expect send("writer", "NODE (#x10000)").starts_with("ERR limit")
+    expect send("writer", "COMMIT").starts_with("ERR aborted")
+    expect not exists("#x0")
+  })
+}
+
 test "a COMMIT ends its transaction even if it's refused, unless it's mistyped" {
   with_server(() => {
     expect send("writer", "BEGIN\nNODE (#a)") == "OK\nOK"
