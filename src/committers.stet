@@ -5,10 +5,13 @@
 // waiting, or the tasks that main starts. So a committer is one of those.
 import net
 import queue
+import semaphore
 import tasks
 import server/listener
+import ./commits
 import ./refusal { Refusal }
 import ./transactions { Transaction }
+import ./turnstile { Stopwatch, Turnstile, Uptime }
 
 // This many commits can share one sync. Any others wait for a committer.
 const max_committers = 256
@@ -47,16 +50,17 @@ pub fn commit_and_reply(take transaction: Transaction, edit connection: listener
 
 // Works for this many sessions, until it's canceled.
 pub fn run(sessions: Int) {
-  started = Clock.monotonic()
-  tasks.each_index(min(sessions, max_committers), _ => {
-    while queue.pop(jobs) is :ok(job) {
-      if not job.session.has_ended() { job.answer(started) }
-    }
-  })
+  with Turnstile = semaphore.Semaphore.new(1), Uptime = Stopwatch() {
+    tasks.each_index(min(sessions, max_committers), _ => {
+      while queue.pop(jobs) is :ok(job) {
+        if not job.session.has_ended() { job.answer() }
+      }
+    })
+  }
 }
 
-fn Job.answer(self, server_started: MonotonicTime) {
-  reply = tasks.cancel_on_wake(@canceled, () => @outcome(server_started))?.reply() else "OK"
+fn Job.answer(self) {
+  reply = tasks.cancel_on_wake(@canceled, () => commit_for_reply(@transaction))
 
   // The client mustn't take a later reply for this one.
   if Net.write(@socket, "{reply}\n") is not :sent { Net.shutdown(@socket) }
@@ -64,13 +68,15 @@ fn Job.answer(self, server_started: MonotonicTime) {
 }
 
 // The commit itself has to be stoppable, or a large one could take the whole process down.
-fn Job.outcome(self, server_started: MonotonicTime) -> Refusal? {
-  tasks.isolated(count_frozen: false, () => @transaction.commit(server_started)) catch e {
-    return match e {
-      Refusal(refusal) => refusal
+fn commit_for_reply(transaction: Transaction) -> Text {
+  tasks.isolated(count_frozen: false, () => commits.commit(transaction)) catch e {
+    refusal: Refusal = match e {
+      Refusal(given) => given
       tasks.StopReport(stop) => if stop.had_side_effect { :maybe_saved } else { :not_saved }
     }
+
+    return refusal.reply()
   }
 
-  none
+  "OK"
 }

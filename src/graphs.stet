@@ -1,5 +1,5 @@
 // The saved graph, and the rules that every change to it has to follow.
-part changes, weights
+part changes, large_transactions
 
 import server/saved_state
 import server/store

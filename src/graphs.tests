@@ -70,9 +70,9 @@ test "a graph that was saved before deletion existed goes on from its last numbe
   expect graph.edges.all().keys() == [1]
 }
 
-// ## Slow transactions
+// ## Large transactions
 
-test "a transaction is slow if it removes many keys, however short its lines are" {
+test "a transaction is large if it removes many keys, however short its lines are" {
   wide = "\{{List.filled_by(5_000, i => "p{i}: 0").join(", ")}}"
   graph = graph_of("NODE (#wide {wide})\nNODE (#end)\nEDGE (#wide)-[:R {wide}]->(#end)")
   for line in [
@@ -82,17 +82,17 @@ test "a transaction is slow if it removes many keys, however short its lines are
     `REPLACE 0 {}`,
     "DELETE #end DETACH",
   ] {
-    expect not graph.is_slow_to_apply([change_of(line)])
-    expect graph.is_slow_to_apply(List.filled(50, change_of(line)))
+    expect not graph.is_large([change_of(line)])
+    expect graph.is_large(List.filled(50, change_of(line)))
   }
 }
 
-test "one DETACH can be slow, but the longest transaction of small lines isn't" {
+test "one DETACH can be large, but the longest transaction of small lines isn't" {
   edge = each("EDGE (#hub)-[:R]->(#end)", "EDGE (#end)-[:R]->(#hub)")
   var graph = graph_of("NODE (#hub)\nNODE (#end)")
   edges = List.filled(10_000, change_of(edge))
   for _ in 0..4 { graph.apply_all(edges) }
-  expect not graph.is_slow_to_apply(edges)
-  expect not graph.is_slow_to_apply(List.filled_by(10_000, i => change_of("DELETE {i}")))
-  expect graph.is_slow_to_apply([change_of("DELETE #hub DETACH")])
+  expect not graph.is_large(edges)
+  expect not graph.is_large(List.filled_by(10_000, i => change_of("DELETE {i}")))
+  expect graph.is_large([change_of("DELETE #hub DETACH")])
 }

@@ -4,20 +4,19 @@
 import cli
 import net
 import queue
-import semaphore
 import system
 import tasks
 import server/listener
 import server/saved_state
+import ./commits
 import ./committers
 import ./graphs { database }
 import ./memory
 import ./shrinking
 import ./talk
-import ./transactions { Transaction, Turnstile }
 
 // Nothing but a COMMIT changes the graph.
-claim never uses saved_state.Database.change except [Transaction.commit]
+claim never uses saved_state.Database.change except [commits.commit]
 
 data Options is cli.Cli {
   port: net.Port,   // where to listen, on this machine
@@ -59,8 +58,7 @@ fn main() {
   // A transaction's lines are limited, but one DETACH may remove any number of edges.
   store_options = saved_state.Options { max_change_bytes: system.no_limit }
   with saved_state.Store = database.open_in(folder, store_options),
-      committers.Jobs = queue.Queue<committers.Job>.new(system.no_limit),
-      Turnstile = semaphore.Semaphore.new(1) {
+      committers.Jobs = queue.Queue<committers.Job>.new(system.no_limit) {
     if not memory.has_room_to_serve() { quit_for_lack_of_memory() }
     database.upkeep().run(() => run_listener(options.port))
   }

@@ -1,5 +1,5 @@
-// Tells beforehand whether a transaction will keep the store busy for long. Its time follows the
-// index keys that it adds and removes, and one short line can remove millions of those.
+// Forecasts whether a transaction is large, which means that it will keep the store busy for long.
+// Its time follows the index keys that it adds and removes, and one short line can remove millions.
 part of graphs
 
 // The store takes a second or two over this many.
@@ -9,7 +9,7 @@ const many_keys = 200_000
 const node_keys = 2
 const edge_keys = 6
 
-pub fn Graph.is_slow_to_apply(self, changes: [Change]) -> Bool {
+pub fn Graph.is_large(self, changes: [Change]) -> Bool {
   var keys = 0
   changes.any(change => {
     keys += keys_added(change) + @keys_removed(change)
