@@ -18,6 +18,10 @@ NodeIndexes is store.Indexes<NodeId, Node> {
   }
 }
 
+// How many keys the store holds for a node: its row's, and those from the `add_keys` above. The
+// forecast of large transactions goes by this, so change the two together.
+fn count_node_keys(node: Node) -> Int { 2 + node.labels.size + node.properties.size }
+
 const any_label = ""  // No real label is empty.
 
 // An edge is found from each of its ends, both with its label and with `any_label`.
@@ -48,6 +52,12 @@ EdgeIndexes is store.Indexes<EdgeId, Edge> {
     for term in terms_of(id, [edge.label], edge.properties) { @terms.add(term) }
   }
 }
+
+// Its row's, two at each end, and its label's.
+const keys_of_bare_edge = 6
+
+// As for a node, this has to agree with the `add_keys` above.
+fn count_edge_keys(properties: Properties) -> Int { keys_of_bare_edge + properties.size }
 
 pub type Graph {
   nodes: store.Table<NodeId, Node, store.InMemory, NodeIndexes> = store.Table(),

@@ -72,6 +72,20 @@ test "a graph that was saved before deletion existed goes on from its last numbe
 
 // ## Large transactions
 
+test "the forecast counts just the keys that the store holds for a node and an edge" {
+  (labels, properties) = each(("", ""), (":A:B", `{x: 1, y: "two", z: true}`))
+  graph = graph_of("NODE (#a{labels} {properties})\nEDGE (#a)-[:R {properties}]->(#a)")
+  expect graph.keys_at_node("a", with_edges: false)
+    == graph.nodes.size()
+      + graph.nodes.all_by(it => it.key).count()
+      + graph.nodes.all_by(it => it.terms).count()
+  expect graph.keys_of_edge(0)
+    == graph.edges.size()
+      + graph.edges.all_by(it => it.outgoing).count()
+      + graph.edges.all_by(it => it.incoming).count()
+      + graph.edges.all_by(it => it.terms).count()
+}
+
 test "a transaction is large if it removes many keys, however short its lines are" {
   wide = "\{{List.filled_by(5_000, i => "p{i}: 0").join(", ")}}"
   graph = graph_of("NODE (#wide {wide})\nNODE (#end)\nEDGE (#wide)-[:R {wide}]->(#end)")

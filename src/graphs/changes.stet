@@ -111,11 +111,7 @@ fn Graph.delete_node(edit self, id: NodeId) {
   claim if succeeds { @node_row(id) is none } else { identical(self, old self) }
   claim @differs_at_node(old self, id) and @next_node_id() == (old self).next_node_id()
 
-  at_node: (NodeId, Text) = (id, any_label)
-  if @first_outgoing(at_node, 0) is not none or @first_incoming(at_node, 0) is not none {
-    fail Refusal.attached(@key_of(id))
-  }
-
+  if not @edges_at(id, most: 1).is_empty() { fail Refusal.attached(@key_of(id)) }
   @nodes.remove(id)
   @deleted_nodes += 1
 }
@@ -125,12 +121,8 @@ fn Graph.detach(edit self, node: NodeId) {
   claim succeeds and @lacks_just_edges_at(old self, node)
   claim @has_nodes_of(old self) and @next_edge_id() == (old self).next_edge_id()
 
-  at_node: (NodeId, Text) = (node, any_label)
-  outgoing = @edges.all_with_key(it => it.outgoing, at_node).keys()
-  incoming = @edges.all_with_key(it => it.incoming, at_node).keys()
-
   // The store is several times faster at a great many edits if they're in the order of their keys.
-  ids = (outgoing + incoming).sorted()
+  ids = @edges_at(node).sorted()
   for done, id in ids {
     invariant @lacks_just(old self, ids[..done])
 

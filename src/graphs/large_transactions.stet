@@ -5,10 +5,6 @@ part of graphs
 // The store takes a second or two over this many.
 const many_keys = 200_000
 
-// Beside those for its labels and properties, an element has its row and these other keys.
-const node_keys = 2
-const edge_keys = 6
-
 pub fn Graph.is_large(self, changes: [Change]) -> Bool {
   var keys = 0
   changes.any(change => {
@@ -17,13 +13,11 @@ pub fn Graph.is_large(self, changes: [Change]) -> Bool {
   })
 }
 
-fn keys_of(node: Node) -> Int { node_keys + node.labels.size + node.properties.size }
-
 fn keys_added(change: Change) -> Int {
   match change {
-    :add_node(node) | :replace_node(node) => keys_of(node)
-    :add_edge(edge) => edge_keys + edge.properties.size
-    :replace_edge(_, properties) => edge_keys + properties.size
+    :add_node(node) | :replace_node(node) => count_node_keys(node)
+    :add_edge(edge) => count_edge_keys(edge.properties)
+    :replace_edge(_, properties) => count_edge_keys(properties)
     :delete_node(_, _) | :delete_edge(_) => 0
   }
 }
@@ -39,18 +33,14 @@ fn Graph.keys_removed(self, change: Change) -> Int {
 }
 
 fn Graph.keys_of_edge(self, id: EdgeId) -> Int {
-  @edges.read(id, edge => edge_keys + edge.properties.size) else 0
+  @edges.read(id, edge => count_edge_keys(edge.properties)) else 0
 }
 
 // It counts no more edges than it takes to make many keys.
 fn Graph.keys_at_node(self, key: Str, with_edges: Bool) -> Int {
   id = @find_node(key) else return 0
-  own = @nodes.read(id, keys_of) else panic("the id came from this graph")
+  own = @nodes.read(id, count_node_keys) else panic("the id came from this graph")
   if not with_edges { return own }
-
-  at_node: (NodeId, Text) = (id, any_label)
-  enough = many_keys / edge_keys + 1
-  outgoing = @edges.all_with_key(it => it.outgoing, at_node).limit(enough).keys()
-  incoming = @edges.all_with_key(it => it.incoming, at_node).limit(enough).keys()
-  own + (outgoing + incoming).sum(edge => @keys_of_edge(edge))
+  enough = many_keys / keys_of_bare_edge + 1
+  own + @edges_at(id, most: enough).sum(edge => @keys_of_edge(edge))
 }

@@ -1,6 +1,7 @@
 // What the commands and the search read from a graph.
 part of graphs
 
+import system
 import ../elements { KeyedEdge }
 import ../patterns { Hop, NodeTest }
 import ../refusal { Refusal }
@@ -73,60 +74,6 @@ pub fn Graph.ends_of(self, id: EdgeId) -> (NodeId, NodeId) {
   @edges.read(id, edge => (edge.from, edge.to)) else panic("the id came from this graph")
 }
 
-// The first of a node's edges in `ids` that has the hop's label and direction.
-pub fn Graph.first_edge_at(self, node: NodeId, hop: Hop, ids: IdRange) -> EdgeId? {
-  claim if result is some(id) { ids.has(id) and @touches(id, node) }
-
-  // It passes over no edge that the hop could follow.
-  claim every id: EdgeId {
-    if @is_indexed() and ids.has(id) and @edge_passes(id, hop, node) {
-      result is some(first) and first <= id
-    }
-  }
-
-  key: (NodeId, Text) = (node, hop.label else any_label)
-  var first = ids.end
-  if hop.direction is not :incoming and @first_outgoing(key, ids.start) is some(id) {
-    first = min(first, id)
-  }
-
-  if hop.direction is not :outgoing and @first_incoming(key, ids.start) is some(id) {
-    first = min(first, id)
-  }
-
-  if first < ids.end { first } else { none }
-}
-
-fn Graph.first_outgoing(self, key: (NodeId, Text), start: EdgeId) -> EdgeId? {
-  claim if result is some(id) { start <= id }
-  claim if result is some(id) { @touches(id, key.0) }
-  claim every id: EdgeId {
-    if start <= id and @lists_outgoing(key, id) { result is some(first) and first <= id }
-  }
-
-  var rows = @edges.all_with_key(it => it.outgoing, key).from(start)
-  prove every id: EdgeId {
-    if start <= id and @lists_outgoing(key, id) { rows.plan.rows.has(id) }
-  }
-
-  rows.next()?.key()
-}
-
-fn Graph.first_incoming(self, key: (NodeId, Text), start: EdgeId) -> EdgeId? {
-  claim if result is some(id) { start <= id }
-  claim if result is some(id) { @touches(id, key.0) }
-  claim every id: EdgeId {
-    if start <= id and @lists_incoming(key, id) { result is some(first) and first <= id }
-  }
-
-  var rows = @edges.all_with_key(it => it.incoming, key).from(start)
-  prove every id: EdgeId {
-    if start <= id and @lists_incoming(key, id) { rows.plan.rows.has(id) }
-  }
-
-  rows.next()?.key()
-}
-
 pub fn Graph.sort_key(self, kind: Kind, id: Size, name: Str) -> Text {
   claim result == @sort_key_in(kind, id, name)
 
@@ -169,4 +116,65 @@ pub fn Graph.first_term(self, kind: Kind, from: Term) -> Term? {
   }
 
   none
+}
+
+// ## A node's edges
+
+type Side = outgoing | incoming
+
+// The edges that one side's index lists under a node and a label, in the order of their ids.
+fn Graph.walk_side(
+  self,
+  side: Side,
+  key: (NodeId, Text),
+) -> store.Iter<EdgeId, Edge, store.InMemory, store.ByIndex<EdgeId>> {
+  match side {
+    :outgoing => @edges.all_with_key(it => it.outgoing, key)
+    :incoming => @edges.all_with_key(it => it.incoming, key)
+  }
+}
+
+// Every edge at the node, or the first `most` on each side. A loop is listed twice.
+fn Graph.edges_at(self, node: NodeId, most: Int = system.no_limit) -> List<EdgeId> {
+  key: (NodeId, Text) = (node, any_label)
+  @walk_side(:outgoing, key).limit(most).keys() + @walk_side(:incoming, key).limit(most).keys()
+}
+
+// The first of a node's edges in `ids` that has the hop's label and direction.
+pub fn Graph.first_edge_at(self, node: NodeId, hop: Hop, ids: IdRange) -> EdgeId? {
+  claim if result is some(id) { ids.has(id) and @touches(id, node) }
+
+  // It passes over no edge that the hop could follow.
+  claim every id: EdgeId {
+    if @is_indexed() and ids.has(id) and @edge_passes(id, hop, node) {
+      result is some(first) and first <= id
+    }
+  }
+
+  key: (NodeId, Text) = (node, hop.label else any_label)
+  var first = ids.end
+  if hop.direction is not :incoming and @first_on_side(:outgoing, key, ids.start) is some(id) {
+    first = min(first, id)
+  }
+
+  if hop.direction is not :outgoing and @first_on_side(:incoming, key, ids.start) is some(id) {
+    first = min(first, id)
+  }
+
+  if first < ids.end { first } else { none }
+}
+
+fn Graph.first_on_side(self, side: Side, key: (NodeId, Text), start: EdgeId) -> EdgeId? {
+  claim if result is some(id) { start <= id }
+  claim if result is some(id) { @touches(id, key.0) }
+  claim every id: EdgeId {
+    if start <= id and @lists(side, key, id) { result is some(first) and first <= id }
+  }
+
+  var rows = @walk_side(side, key).from(start)
+  prove every id: EdgeId {
+    if start <= id and @lists(side, key, id) { rows.plan.rows.has(id) }
+  }
+
+  rows.next()?.key()
 }

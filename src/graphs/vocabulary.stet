@@ -37,10 +37,10 @@ pub spec fn Graph.is_indexed(self) -> Bool {
   opaque
   every id: EdgeId {
     if @edge_row(id) is some(edge) {
-      @lists_outgoing((edge.from, edge.label), id)
-        and @lists_outgoing((edge.from, any_label), id)
-        and @lists_incoming((edge.to, edge.label), id)
-        and @lists_incoming((edge.to, any_label), id)
+      @lists(:outgoing, (edge.from, edge.label), id)
+        and @lists(:outgoing, (edge.from, any_label), id)
+        and @lists(:incoming, (edge.to, edge.label), id)
+        and @lists(:incoming, (edge.to, any_label), id)
     }
   }
 }
@@ -51,12 +51,11 @@ pub spec fn Graph.is_searchable(self) -> Bool {
   @is_valid() and @is_indexed()
 }
 
-spec fn Graph.lists_outgoing(self, key: (NodeId, Text), id: EdgeId) -> Bool {
-  @edges.rows_with(it => it.outgoing, key).has(id)
-}
-
-spec fn Graph.lists_incoming(self, key: (NodeId, Text), id: EdgeId) -> Bool {
-  @edges.rows_with(it => it.incoming, key).has(id)
+spec fn Graph.lists(self, side: Side, key: (NodeId, Text), id: EdgeId) -> Bool {
+  match side {
+    :outgoing => @edges.rows_with(it => it.outgoing, key).has(id)
+    :incoming => @edges.rows_with(it => it.incoming, key).has(id)
+  }
 }
 
 spec fn Graph.has_key(self, id: NodeId, key: Str) -> Bool {
