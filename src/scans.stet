@@ -1,4 +1,5 @@
 // Goes through the nodes or the edges that might fit one part of a pattern, one at a time.
+// turns.stet depends on the order in which they come.
 import ./graphs { Graph, Kind }
 import ./patterns { Hop, NodeTest, PropertyTest }
 import ./terms { Term, TermRange }

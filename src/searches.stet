@@ -5,6 +5,11 @@
 // From each starting point it matches the plan's forward half, and for each of those matches it
 // goes back to the starting point and matches the backward half. So it comes to some nodes again
 // and again, and remembers their dead ends so as not to try those each time.
+//
+// **turns.stet depends on the order in which this tries things.** Starting points come in the
+// scan's order, each is finished before the next, and a node's edges come in the order of their
+// ids. Change either order only together with `Order.turn_of`, or a path that's found from several
+// starts will be held back past its first find.
 part proofs/dead_ends, proofs/searches
 
 import ./dead_ends { Branch, DeadEnds, Spot }
@@ -37,19 +42,25 @@ data Frame {
   trail: Trail,
   progress: Progress,
   untried: IdRange,
-  way_in: Branch? = none,  // what else is a dead end, if this frame turns out to be one
+
+  // The edge that this frame's parent followed to get here, with any that it passed over just
+  // before. If no trail could match from here, the parent's spot has those as dead ends. It's none
+  // for a frame that begins a half, or if they aren't worth remembering.
+  parent_branch: Branch? = none,
 }
 
 fn Frame.spot(self) -> Spot {
   Spot { end: @phase.end, node: @trail.node_at(@phase.end), progress: @progress }
 }
 
-// Its untried edges up to this one, if they're worth remembering. A search comes to a trail with no
-// edges just once, unless it's probing.
-fn Frame.branch_through(self, edge: EdgeId) -> Branch? {
-  if @trail.edges.is_empty() and @phase is not :probe { return none }
-  Branch { spot: @spot(), edges: IdRange { start: @untried.start, end: edge + 1 } }
-}
+// The lowest frame of a probe, which is left only once the whole probe has failed.
+fn Frame.begins_probe(self) -> Bool { @phase is :probe and @trail.edges.is_empty() }
+
+// What comes of following an edge from a frame.
+type Step =
+  | onward(Frame)
+  | dead_end(to_remember: Branch?)  // No trail could match by this edge.
+  | already_used  // This trail has the edge, but another that comes to this spot may not.
 
 pub type Search {
   // A commit makes a new version, which shares what it didn't touch with this one. So no commit
@@ -67,7 +78,7 @@ pub type Search {
     every frame in @frames { frame.is_sound(@plan, @graph) }
   }
   claim if @graph.is_searchable() {
-    every frame in @frames { frame.knows_its_way_in(@plan, @graph) }
+    every frame in @frames { frame.decides_parent_branch(@plan, @graph) }
   }
   // **What it passes over as a dead end can't lead to a match.**
   claim if @graph.is_searchable() { are_dead(@dead_ends, @plan, @graph) }
@@ -123,6 +134,8 @@ pub fn Search.new(take graph: Frozen<Graph>, pattern: Pattern) -> Search {
   }
 }
 
+// ## Searching
+
 pub fn Search.is_finished(self) -> Bool { @frames.is_empty() and @starts.is_empty() }
 
 // Tries one edge or one starting point. Returns the match that this completes, if any.
@@ -153,6 +166,7 @@ pub fn Search.try_next(edit self) -> Trail? {
   @try_next_start()
 }
 
+// Leaves the top frame, which has no edge left to try.
 fn Search.backtrack(edit self) {
   proved require @is_between_steps() and @frames.last() is some(frame) and @comes_first(frame, none)
   proved require @frames.last() is some(frame) and @is_dead_before(frame, frame.untried.end)
@@ -163,35 +177,16 @@ fn Search.backtrack(edit self) {
 
   proof backtracking_loses_nothing(self)
   frame = @frames.pop() else return
-  if frame.phase is :probe and frame.trail.edges.is_empty() {
-    @frames.retain(other => other.trail.origin_node() != frame.trail.origin_node())
-  }
-
-  if frame.way_in is some(branch)
-      and not frame.progress.is_match(half(@plan, frame.phase))
-      and @dead_ends.skip(frame.spot(), 0) >= frame.untried.start {
-    proof way_in_is_dead(self, frame, branch)
+  if frame.begins_probe() { @drop_start(frame.trail.origin_node()) }
+  if frame.parent_branch is some(branch) and @led_nowhere(frame) {
+    proof parent_branch_is_dead(self, frame, branch)
     @add_dead_end(branch)
   }
 }
 
-fn Search.add_dead_end(edit self, branch: Branch) {
-  proved require if @graph.is_searchable() { is_dead(branch, @plan, @graph) }
-  claim identical(self, Search { ..old self, dead_ends: @dead_ends })
-
-  @dead_ends.add(branch)
-  if @dead_ends.needs_sweep() { @dead_ends.sweep(@spots_in_use()) }
-}
-
-// The spots on the stack, and the one where each match of the forward half will turn back.
-fn Search.spots_in_use(self) -> List<Spot> {
-  var spots = @frames.map(frame => frame.spot())
-  if @frames.last()?.trail.origin_node() is some(node)
-      and matching.start(@graph, @plan.backward, node) is some(progress) {
-    spots.push(Spot { end: :first, node, progress })
-  }
-
-  spots
+// Gives up on a starting point from which the backward half has no match.
+fn Search.drop_start(edit self, start: NodeId) {
+  @frames.retain(other => other.trail.origin_node() != start)
 }
 
 fn Search.try_next_start(edit self) -> Trail? {
@@ -243,40 +238,47 @@ fn Search.try_edge(edit self, edge: EdgeId) -> Trail? {
   }
 
   top = @frames.size - 1
-  (next, dead_end) = @follow(@frames[top], edge)
-  proof trying_an_edge_keeps_count(self, edge, next)
+  step = @follow(@frames[top], edge)
+  proof trying_an_edge_keeps_count(self, edge, step.child())
   @frames[top].untried.start = edge + 1
-  if dead_end is some(branch) { @add_dead_end(branch) }
-  @enter(try next)
+  match take step {
+    :onward(child) => return @enter(child)
+    :dead_end(to_remember) => if to_remember is some(branch) { @add_dead_end(branch) }
+    :already_used => {}
+  }
+
+  none
 }
 
-// The frame after following an edge from this one, or none if that can't lead to a match. If it
-// couldn't for any other trail either, this also returns the dead end.
-fn Search.follow(self, frame: Frame, edge: EdgeId) -> (Frame?, Branch?) {
+fn Search.follow(self, frame: Frame, edge: EdgeId) -> Step {
   proved require @graph.touches(edge, frame.trail.node_at(frame.phase.end))
   proved require if @graph.is_searchable() { frame.is_sound(@plan, @graph) }
   proved require @is_dead_before(frame, edge)
-  claim if @graph.is_searchable() and result.0 is some(next) {
-    next.knows_its_way_in(@plan, @graph)
+  claim if @graph.is_searchable() and result is :onward(child) {
+    child.decides_parent_branch(@plan, @graph)
   }
 
-  claim if @graph.is_searchable() and result.1 is some(branch) { is_dead(branch, @plan, @graph) }
-  claim if result.0 is some(next) { next.is_child_of(frame) }
-  claim if @graph.is_searchable() { @takes_over(frame, edge, result.0) }
+  claim if @graph.is_searchable() and result is :dead_end(some(branch)) {
+    is_dead(branch, @plan, @graph)
+  }
+
+  claim if result is :onward(child) { child.is_child_of(frame) }
+  claim if @graph.is_searchable() { @takes_over(frame, edge, result.child()) }
 
   Frame { phase, trail, progress, .. } = frame
   near = trail.node_at(phase.end)
   (from, to) = @graph.ends_of(edge)
   far = if from == near { to } else { from }
-  way_in = frame.branch_through(edge)
+  branch = frame.branch_through(edge)
   stepped = progress.after(@graph, half(@plan, phase), near, edge, far)
   proof step_shows_dead_end(self, frame, edge, far, stepped)
-  after = stepped else return (none, way_in)
+  after = stepped else return :dead_end(branch)
   proof used_edge_leads_nowhere(self, frame, edge)
-  longer = trail.extended(phase.end, edge, far) else return (none, none)
-  child = Frame { phase, trail: longer, progress: after, untried: @graph.edge_ids(), way_in }
+  longer = trail.extended(phase.end, edge, far) else return :already_used
+  untried = @graph.edge_ids()
+  child = Frame { phase, trail: longer, progress: after, untried, parent_branch: branch }
   proof child_takes_over(self, frame, edge, far, child)
-  (child, none)
+  :onward(child)
 }
 
 // Puts a frame on the stack, and returns its trail if that matches the whole pattern.
@@ -284,7 +286,7 @@ fn Search.enter(edit self, take frame: Frame) -> Trail? {
   proved require frame.is_deeper_probe() or (has_no_probe(@frames) and frame.phase is not :probe)
   proved require if @graph.is_searchable() {
     frame.is_sound(@plan, @graph)
-      and frame.knows_its_way_in(@plan, @graph)
+      and frame.decides_parent_branch(@plan, @graph)
       and probes_hold_with(@frames, frame, @plan, @graph)
   }
 
@@ -342,4 +344,40 @@ fn Search.turn_back(edit self, trail: Trail) -> Trail? {
   }
 
   none
+}
+
+// ## Dead ends
+
+// Its untried edges up to this one, if they're worth remembering. A search comes to a trail with no
+// edges just once, unless it's probing.
+fn Frame.branch_through(self, edge: EdgeId) -> Branch? {
+  if @trail.edges.is_empty() and @phase is not :probe { return none }
+  Branch { spot: @spot(), edges: IdRange { start: @untried.start, end: edge + 1 } }
+}
+
+// Whether a frame that has nothing left to try has shown that no trail can match from its spot. It
+// mustn't be a match itself, and all that it tried has to be remembered as dead. An edge isn't if
+// it led to a match, or was turned down only because this trail had used it.
+fn Search.led_nowhere(self, frame: Frame) -> Bool {
+  not frame.progress.is_match(half(@plan, frame.phase))
+    and @dead_ends.skip(frame.spot(), 0) >= frame.untried.start
+}
+
+fn Search.add_dead_end(edit self, branch: Branch) {
+  proved require if @graph.is_searchable() { is_dead(branch, @plan, @graph) }
+  claim identical(self, Search { ..old self, dead_ends: @dead_ends })
+
+  @dead_ends.add(branch)
+  if @dead_ends.needs_sweep() { @dead_ends.sweep(@spots_in_use()) }
+}
+
+// The spots on the stack, and the one where each match of the forward half will turn back.
+fn Search.spots_in_use(self) -> List<Spot> {
+  var spots = @frames.map(frame => frame.spot())
+  if @frames.last()?.trail.origin_node() is some(node)
+      and matching.start(@graph, @plan.backward, node) is some(progress) {
+    spots.push(Spot { end: :first, node, progress })
+  }
+
+  spots
 }

@@ -56,9 +56,9 @@ spec fn Search.is_dead_before(self, frame: Frame, end: Int) -> Bool {
   }
 }
 
-// If the half can't match from this frame, its way in is dead.
-spec fn Frame.knows_its_way_in(self, plan: Plan, graph: Graph) -> Bool {
-  branch = @way_in else return true
+// If the half can't match from this frame, its parent's branch is dead.
+spec fn Frame.decides_parent_branch(self, plan: Plan, graph: Graph) -> Bool {
+  branch = @parent_branch else return true
   @untried.end == graph.edge_ids().end
     and (can_match(@spot(), plan, graph) or is_dead(branch, plan, graph))
 }
@@ -137,17 +137,18 @@ proof fn step_shows_dead_end(
   }
 }
 
-proof fn way_in_is_dead(search: Search, frame: Frame, branch: Branch) {
+proof fn parent_branch_is_dead(search: Search, frame: Frame, branch: Branch) {
   spec plan = search.plan
   spec graph = search.graph
 
-  require frame.way_in == branch, not frame.progress.has_matched(frame.phase.pattern_in(plan))
+  require frame.parent_branch == branch,
+    not frame.progress.has_matched(frame.phase.pattern_in(plan))
   require search.is_dead_before(frame, frame.untried.end)
   require every edge: EdgeId {
     if edge < frame.untried.start { search.dead_ends.has(frame.spot(), edge) }
   }
 
-  claim if graph.is_searchable() and frame.knows_its_way_in(plan, graph) {
+  claim if graph.is_searchable() and frame.decides_parent_branch(plan, graph) {
     is_dead(branch, plan, graph)
   }
 }

@@ -369,6 +369,10 @@ proof fn starting_gains_its_matches(
 
 // ## Following an edge
 
+spec fn Step.child(self) -> Frame? {
+  if self is :onward(frame) { frame } else { none }
+}
+
 spec fn Frame.is_child_of(self, parent: Frame) -> Bool {
   @phase == parent.phase
     and not @trail.edges.is_empty()
