@@ -93,11 +93,6 @@ pub spec fn Path.is_seen_as(self, graph: Graph, trail: Trail) -> Bool {
   @is_seen_in(graph) and @nodes == trail.nodes and @edges == trail.edges
 }
 
-pub proof fn sees_node(graph: Graph, path: Path, at: Int, test: NodeTest) {
-  require path.is_seen_in(graph), 0 <= at < path.nodes.size
-  claim path.node_passes(at, test) == graph.node_passes(path.nodes[at], test)
-}
-
 pub proof fn sees_edge(graph: Graph, path: Path, at: Int, hop: Hop) {
   require path.is_seen_in(graph), 0 <= at < path.edges.size
   claim graph.is_indexed() and graph.joins(path.edges[at], path.nodes[at], path.nodes[at + 1])

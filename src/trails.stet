@@ -66,16 +66,3 @@ pub spec fn Trail.extends(self, shorter: Trail, end: End, edge: EdgeId, node: No
       and @origin == shorter.origin
   }
 }
-
-pub proof fn still_exists(
-  graph: Graph,
-  trail: Trail,
-  longer: Trail,
-  end: End,
-  edge: EdgeId,
-  node: NodeId,
-) {
-  require trail.exists_in(graph), longer.extends(trail, end, edge, node)
-  require graph.joins(edge, trail.node_at(end), node), graph.node_row(node) is not none
-  claim longer.exists_in(graph)
-}

@@ -60,8 +60,6 @@ proof fn hop_goes_on_or_ends(pattern: Pattern, goal: Goal, at: Int, position: Po
     == (position.leads_to(pattern, goal, at) or position.ends_hop(pattern, goal, at))
 }
 
-// ## Starting
-
 // ## Following an edge
 
 // `next` has just the positions, in the first `hops` hops, that follow this edge.
@@ -264,15 +262,6 @@ proof fn adds_no_goal(
         is some(other) {
       adds_no_goal(graph, pattern, given, all, node, goal, at, other)
     }
-  }
-}
-
-// ## Ending
-
-pub proof fn reaching_the_end(pattern: Pattern, progress: Progress) {
-  claim every path: Path {
-    progress.can_reach(pattern, goal_of(path, pattern), path.edges.size)
-      == progress.has_matched(pattern)
   }
 }
 

@@ -75,11 +75,6 @@ pub proof fn length_is_bounded(path: Path, pattern: Pattern, first: Int, from: I
   }
 }
 
-pub proof fn halves_are_seen(path: Path, graph: Graph, origin: Int) {
-  require path.is_seen_in(graph), 0 <= origin <= path.edges.size
-  claim path.onward(origin).is_seen_in(graph) and path.back(origin).is_seen_in(graph)
-}
-
 pub proof fn onward_spans(
   path: Path,
   origin: Int,

@@ -44,18 +44,6 @@ pub spec fn Trail.is_part_of(self, whole: Trail) -> Bool {
     and every at in 0..@edges.size { @edges[at] == whole.edges[shift + at] }
 }
 
-pub proof fn whole_part(part: Trail, whole: Trail) {
-  claim (part == whole)
-    == (part.is_part_of(whole)
-      and part.reach(:first) == whole.reach(:first)
-      and part.reach(:last) == whole.reach(:last))
-}
-
-pub proof fn smallest_part(part: Trail, whole: Trail) {
-  require part.edges.is_empty()
-  claim part.is_part_of(whole) == (part.origin_node() == whole.origin_node())
-}
-
 pub proof fn longer_part(
   part: Trail,
   longer: Trail,
@@ -67,11 +55,6 @@ pub proof fn longer_part(
   require longer.extends(part, end, edge, node)
   claim longer.is_part_of(whole)
     == (part.is_part_of(whole) and whole.step_at(end, part.reach(end)) == some((edge, node)))
-}
-
-pub proof fn next_edge_is_new(part: Trail, whole: Trail, end: End) {
-  require part.is_part_of(whole)
-  claim if whole.step_at(end, part.reach(end)) is some((edge, _)) { not part.edges.has(edge) }
 }
 
 // Where a part of a trail has got to along one of that trail's halves.
