@@ -164,21 +164,16 @@ fn run_slices(
   fetch: Fetch,
   edit connection: listener.Connection,
 ) -> Reply {
+  // Its two numbers are what it really did.
   claim if succeeds {
     result.paths == Reply.add_path.calls.size and result.work == Traversal.step.calls.size
   }
 
-  claim if succeeds {
-    result.paths <= fetch.page_size and result.work <= fetch.allowance
-  }
-
-  claim if succeeds {
-    result.paths == fetch.page_size or result.work == fetch.allowance or traversal.is_finished()
-  }
-
-  claim if succeeds { traversal.has_gone_on_from(old traversal, result.written) }
+  // It writes the page that the limits decide, which the traversal records as returned.
   claim if succeeds {
     result.is_page(old traversal, traversal, fetch.page_size, fetch.allowance)
+      and result.paths <= fetch.page_size
+      and traversal.has_gone_on_from(old traversal, result.written)
   }
 
   var reply = Reply {}
@@ -221,20 +216,24 @@ fn Reply.add_slice(
 ) {
   proved require @paths < fetch.page_size and @work < fetch.allowance
   claim @paths <= fetch.page_size and @work <= fetch.allowance
-  claim if succeeds { @paths == old @paths + Reply.add_path.calls.size }
-  claim if succeeds { @work == old @work + Traversal.step.calls.size }
+
+  // Its two numbers go up by what it really did.
+  claim if succeeds {
+    @paths == old @paths + Reply.add_path.calls.size
+      and @work == old @work + Traversal.step.calls.size
+  }
+
+  // It gets somewhere, but does no more than a slice before other sessions can run.
   claim if succeeds {
     (@work > old @work or traversal.is_finished()) and @work <= old @work + work_per_slice
   }
 
-  claim if succeeds {
-    (old @written).is_prefix_of(@written)
-      and traversal.has_gone_on_from(old traversal, @written[(old @written).size..])
-  }
-
+  // It adds just what the traversal finds in that work, which the traversal records as returned.
   claim if succeeds {
     added = @written[(old @written).size..]
-    @paths == old @paths + added.size
+    (old @written).is_prefix_of(@written)
+      and @paths == old @paths + added.size
+      and traversal.has_gone_on_from(old traversal, added)
       and traversal.has_run_from(
         old traversal,
         fetch.page_size - old @paths,
