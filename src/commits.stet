@@ -1,8 +1,8 @@
 // Saves a transaction, as one change to the store.
 //
 // A transaction is *large* if we forecast that it will keep the store busy for long. A try is
-// *dropped* if the store finds that it did, while another change was waiting. The forecast makes
-// that rare, and a dropped try is made again.
+// *dropped* if the store finds that it did, while another change was waiting. The store gives that
+// failure the cause `:slow`. The forecast makes it rare, and a dropped try is made again.
 import error
 import semaphore
 import server/rules

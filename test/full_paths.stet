@@ -1,4 +1,4 @@
-// Runs the built server with the longest lines that FETCH … FULL can give, and watches its memory.
+// Runs the built server with the longest lines that FULL can give, and watches its memory.
 import tasks
 import server/listener { Connection }
 import ./support/clients { commit_in_batches, expect_reply, read_line, with_client }
